@@ -1,0 +1,86 @@
+// Splits a script's lines into blocks. A heading, a field or a speaker's name begins one.
+import unicode
+import ./directions { is_capitalized, is_in_capitals, is_particle }
+import ./words
+
+pub type Kind =
+  | title
+  | heading
+  | speech(speakers: List<Text>)
+  | unspoken  // Directions, and any text that has no speaker.
+
+// `text` has a line break for each in the file, so that a place in it gives a line number.
+pub data Block { line: Size, kind: Kind, text: Text }
+
+pub fn split(source: Str) -> List<Block> {
+  var blocks = List<Block>(), last_line = 0, follows_blank = false
+  tidied =
+    source.trim_prefix("\u{feff}").replace("\r\n", "\n").replace("\r", "\n").replace("\t", " ")
+  for index, written in tidied.lines() {
+    line = index + 1
+    text = unicode.trim(written)
+    if text.is_empty() { follows_blank = true }
+    if text.is_empty() or text.starts_with("//") { continue }
+
+    is_indented = not written.starts_with(text)
+    may_continue = not follows_blank or is_indented or text[0] is '[' | '('
+    if opening(text, is_indented) is some((kind, rest)) {
+      blocks.push(Block { line, kind, text: rest })
+    } else if may_continue
+        and edit blocks.last() is some(open)
+        and open.kind is :speech(_) | :unspoken {
+      open.text.add("\n".repeat(line - last_line) + text)
+    } else {
+      blocks.push(Block { line, kind: :unspoken, text })
+    }
+
+    (last_line, follows_blank) = (line, false)
+  }
+
+  blocks
+}
+
+// Returns the kind of block that this line begins, and the block's text so far.
+fn opening(text: Str, is_indented: Bool) -> (Kind, Text)? {
+  if text.starts_with("#") { return (:heading, text.trim_chars("#").trim()) }
+  if text.strip_prefix("Title:") is some(title) { return (:title, title.trim()) }
+
+  // A manner, as in TOM (offstage), becomes the start of the speech.
+  (label, rest) = text.cut(':')
+  speech = try rest
+  if speech.get(0) is some('0'..='9') { return none }  // This is a time, such as 9:30.
+  manner = words.brackets(label).first()
+  if manner is some(bracket)
+      and (not bracket.is_closed or bracket.span.end < label.trim_end().size) {
+    return none
+  }
+
+  names_end = manner?.span.start else label.size
+  speakers = try speakers_in(label[..names_end], is_indented)
+  (:speech(speakers), "{label[names_end..].trim()} {speech.trim()}".trim())
+}
+
+// A name in capitals is a speaker anywhere. One such as Vera has to be alone and not indented, so
+// that there's a way to continue a speech with a line such as "Listen: I told you".
+fn speakers_in(label: Str, is_indented: Bool) -> List<Text>? {
+  spaced = label.replace(",", " , ")
+  tokens = unicode.words(spaced)
+  names = tokens
+    .split_where(token => token is "," | "&" | "and" | "AND")
+    .filter(name => not name.is_empty())
+  if names.is_empty() or not names.all(name => is_name(name)) { return none }
+
+  is_plain = names.size == 1 and names[0].size == tokens.size and not is_indented
+  has_capitals = label.char_list().any(char => unicode.is_upper(char))
+    and names.all(name => name.all(word => is_in_capitals(word) or not is_capitalized(word)))
+  if is_plain or has_capitals { names.map(name => name.join(" ")) } else { none }
+}
+
+fn is_name(parts: [Str]) -> Bool {
+  is_capitalized(parts[0])
+    and parts.all(part => is_capitalized(part) or is_particle(part) or part.to_u64() is not none)
+    and parts.all(
+      part => part.char_list()
+        .all(char => words.is_word_char(char) or char is '.' | '-' | '\'' | '’')
+    )
+}

@@ -1,0 +1,54 @@
+fn outline(source: Str) -> List<Text> {
+  split(source).map(block => {
+    kind: Text = match block.kind {
+      :title => "title"
+      :heading => "heading"
+      :speech(speakers) => speakers.join("+")
+      :unspoken => "unspoken"
+    }
+
+    "{block.line} {kind}|{block.text}"
+  })
+}
+
+test "a title, a heading, a direction and a speech" {
+  newline = each("\n", "\r\n", "\r")
+  source = ["\u{feff}Title: Rain", "", "## Act One", "[Night]", "// a note", "VERA: Who's there?"]
+  expect outline(source.join(newline))
+    == ["1 title|Rain", "3 heading|Act One", "4 unspoken|[Night]", "6 VERA|Who's there?"]
+}
+
+test "speakers" {
+  expect outline("MRS. PIKE: No\n  GUARD 2: Halt\nDuke of York: Ha\nMcDUFF:\nO horror")
+    == ["1 MRS. PIKE|No", "2 GUARD 2|Halt", "3 Duke of York|Ha", "4 McDUFF|\nO horror"]
+  expect outline("VERA, TOM and NED: Oh!") == ["1 VERA+TOM+NED|Oh!"]
+}
+
+test "a manner goes at the start of the speech" {
+  expect outline("TOM (offstage, loudly): Help") == ["1 TOM|(offstage, loudly) Help"]
+}
+
+test "a colon in a speech doesn't make a speaker" {
+  line = each(
+    "I said: no",
+    "  Listen: no",
+    "No, Tom: never",
+    "At 9:30",
+    "Well (he said: no)",
+    "Oh! Tom: no",
+  )
+  expect outline("VERA: So\n{line}") == ["1 VERA|So\n{line.trim()}"]
+}
+
+test "after a blank line, a speech only goes on with a bracket or an indent" {
+  expect outline("VERA: One\n\n[Sits]\n\n\ttwo\n\nthree")
+    == ["1 VERA|One\n\n[Sits]\n\ntwo", "7 unspoken|three"]
+}
+
+test "a heading ends a speech" {
+  expect outline("VERA: One\n# Two\nthree") == ["1 VERA|One", "2 heading|Two", "3 unspoken|three"]
+}
+
+test "any text can be split" (source: Text) {
+  expect split(source).map(block => block.line).is_sorted()
+}
