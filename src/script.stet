@@ -1,0 +1,154 @@
+// Reads a script into cues: the things that happen, in order. Nothing is dropped. What can't be
+// understood becomes a cue with a problem.
+import ./blocks { Block }
+import ./cast { Cast, Id }
+import ./directions { Move, Sentence }
+import ./words { Bracket, Span }
+
+pub data Speech { speakers: List<Id>, words: Size, is_offstage: Bool = false }
+
+pub type Action =
+  | heading
+  | business  // A direction that moves nobody, or text that has no speaker.
+  | enter(List<Id>)
+  | exit(List<Id>)
+  | exit_all_but(List<Id>)
+  | speech(Speech)
+
+pub table Problem | message: Str {
+  no_speaker      | "nobody says this. Indent it to continue a speech"
+  open_bracket    | "a bracket isn't closed"
+  unclear_move    | "it isn't clear who enters or exits"
+}
+
+pub data Cue { line: Size, text: Text, action: Action, problem: Problem? = none }
+
+pub fn Cue.words(self) -> Size {
+  if @action is :speech(speech) { speech.words } else { 0 }
+}
+
+pub data Script { title: Text? = none, cast: Cast = Cast.new(), cues: List<Cue> = [] }
+
+pub fn parse(source: Str) -> Script {
+  var script = Script {}
+  for block in blocks.split(source) {
+    match block.kind {
+      :title => script.title = block.text
+      :heading => script.cues.push(Cue { line: block.line, text: block.text, action: :heading })
+      :speech(names) => script.add_block(block, script.ids(names))
+      :unspoken => script.add_block(block, [])
+    }
+  }
+
+  script
+}
+
+fn Script.ids(edit self, names: [Text]) -> List<Id> {
+  var ids = List<Id>()
+  for name in names { _ = ids.push_unique(@cast.add(name)) }
+  ids
+}
+
+// A speech is cut wherever a direction interrupts it, since the stage may be different after that.
+fn Script.add_block(edit self, block: Block, speakers: [Id]) {
+  text = block.text
+  var line = block.line, start = 0, is_offstage = false
+  for bracket in words.brackets(text) {
+    is_manner = not speakers.is_empty() and not interrupts(text, bracket)
+    if is_manner { continue }
+
+    before = text[start..bracket.span.start]
+    is_offstage = is_offstage or is_marked_offstage(before)
+    if not before.is_blank() {
+      @add_text(line, before, speakers, is_offstage, is_first: start == 0)
+    }
+
+    line += before.count("\n")
+    @add_direction(line, text, bracket, speakers)
+    line += bracket.span.of(text).count("\n")
+    start = bracket.span.end
+  }
+
+  rest = text[start..]
+  is_offstage = is_offstage or is_marked_offstage(rest)
+  if start == 0 or not rest.is_blank() {
+    @add_text(line, rest, speakers, is_offstage, is_first: start == 0)
+  }
+}
+
+// A direction stays inside its speech unless it moves someone, has a problem or has lines to
+// itself.
+fn interrupts(text: Str, bracket: Bracket) -> Bool {
+  has_own_lines = text[..bracket.span.start].ends_with("\n")
+    and (text.get(bracket.span.end) is none | some('\n'))
+    and not is_marked_offstage(bracket.span.of(text))
+  has_own_lines
+    or not bracket.is_closed
+    or directions.read(bracket.inside(text)).any(sentence => matters(sentence))
+}
+
+fn matters(sentence: Sentence) -> Bool { sentence.move is not none or sentence.is_unclear }
+
+// The mark has to come first, and be a whole phrase, so "(looking offstage)" isn't one.
+fn is_marked_offstage(text: Str) -> Bool {
+  bracket = words.brackets(text).first() else return false
+  if not text[..bracket.span.start].is_blank() { return false }
+  manner = bracket.inside(text).lower_ascii().replace(".", "")
+  manner.split(',').any(phrase => {
+    phrase.trim() is "offstage" | "off stage" | "off-stage" | "off" | "within" | "os" | "vo"
+      or phrase.trim().ends_with("from offstage")
+  })
+}
+
+fn Script.add_text(
+  edit self,
+  line: Size,
+  text: Str,
+  speakers: [Id],
+  is_offstage: Bool,
+  is_first: Bool,
+) {
+  // A speech begins on the line that names its speaker.
+  skipped = if is_first { 0 } else { text[..text.size - text.trim_start().size].count("\n") }
+  var cue = Cue { line: line + skipped, text: text.trim(), action: :business }
+  count = words.spoken(cue.text).size
+  if speakers.is_empty() {
+    if count > 0 { cue.problem = :no_speaker }
+  } else if is_first or count > 0 {  // The full stop in "[Exit]." isn't a line.
+    cue.action = :speech(Speech { speakers, words: count, is_offstage })
+  }
+
+  @cues.push(cue)
+}
+
+fn Script.add_direction(edit self, line: Size, text: Str, bracket: Bracket, speakers: [Id]) {
+  inside = bracket.inside(text)
+  sentences = directions.read(inside)
+  if not bracket.is_closed or not sentences.any(sentence => matters(sentence)) {
+    problem: Problem? = if bracket.is_closed { none } else { :open_bracket }
+    return @cues.push(Cue { line, text: inside.trim(), action: :business, problem })
+  }
+
+  for sentence in sentences {
+    written = sentence.span.of(inside)
+    if written.is_blank() { continue }
+    action = if sentence.move is some(move) { @action_of(move, speakers) } else { none }
+    is_unclear = sentence.is_unclear or (sentence.move is not none and action is none)
+    @cues.push(Cue {
+      line: line + inside[..sentence.span.end - written.trim_start().size].count("\n"),
+      text: written.trim(),
+      action: action else :business,
+      problem: if is_unclear { :unclear_move } else { none },
+    })
+  }
+}
+
+// Returns none for a bare exit that doesn't follow a speech.
+fn Script.action_of(edit self, move: Move, speakers: [Id]) -> Action? {
+  match move {
+    :enter(names) => :enter(@ids(names))
+    :exit(names) => :exit(@ids(names))
+    :exit_all_but(names) => :exit_all_but(@ids(names))
+    :exit_last_speaker => if speakers.is_empty() { none } else { :exit(speakers) }
+  }
+}

@@ -1,0 +1,104 @@
+fn outline(source: Str) -> List<Text> {
+  script = parse(source)
+  script.cues.map(cue => {
+    action: Text = match cue.action {
+      :heading => "heading"
+      :business => "business"
+      :enter(ids) => "enter {named(script, ids)}"
+      :exit(ids) => "exit {named(script, ids)}"
+      :exit_all_but(ids) => "keep {named(script, ids)}"
+      :speech(speech) => {
+        "{named(script, speech.speakers)} {if speech.is_offstage { "calls" } else { "says" }} {speech.words}"
+      }
+    }
+
+    if cue.problem is some(problem) {
+      "{cue.line} {action}: {problem}"
+    } else {
+      "{cue.line} {action}"
+    }
+  })
+}
+
+fn named(script: Script, ids: [Id]) -> Text { ids.map(id => script.cast.names[id]).join("+") }
+
+test "a short scene" {
+  source = """
+    Title: Rain
+    # One
+    [Night. Enter VERA and Mrs Pike's cat.
+    Enter TOM.]
+    VERA: Who's there? (she listens)
+    Anyone?
+    [A crash]
+    Tom!
+    [Exeunt]
+    """
+  expect parse(source).title == "Rain"
+  expect outline(source) == [
+    "2 heading", "3 business", "3 enter VERA", "4 enter TOM", "5 VERA says 3", "7 business",
+    "8 VERA says 1", "9 keep ",
+  ]
+}
+
+test "an exit in the middle of a speech cuts it in two" {
+  expect outline("TOM: I'm going. (Exit) I've gone.")
+    == ["1 TOM says 2", "1 exit TOM", "1 TOM says 2"]
+  expect outline("TOM: Bye [Exit].") == ["1 TOM says 1", "1 exit TOM", "1 business"]
+  expect outline("TOM: [Exit]") == ["1 exit TOM"]
+}
+
+test "the ways to mark a line as offstage" {
+  label = each(
+    "TOM (offstage):",
+    "TOM (O.S.):",
+    "TOM [within]:",
+    "TOM: (loudly, off)",
+    "TOM:\n(Offstage)\n",
+  )
+  expect outline("{label} Help") == ["1 TOM calls 1"]
+}
+
+test "the mark lasts for the rest of its speech, and no longer" {
+  expect outline("TOM (off): Help\n[Thunder]\nme\nTOM: Hello")
+    == ["1 TOM calls 1", "2 business", "3 TOM calls 1", "4 TOM says 1"]
+  expect outline("TOM: Bye [Exit] (off) now") == ["1 TOM says 1", "1 exit TOM", "1 TOM calls 1"]
+}
+
+test "what only sounds like that mark" {
+  line = each("TOM (looking offstage): Help", "TOM (hat off): Help", "TOM: Help (offstage)")
+  expect outline(line) == ["1 TOM says 1"]
+}
+
+test "a speech may have two speakers, or no words" {
+  expect outline("TOM and VERA and TOM: No!\nNED: ...\nNED:")
+    == ["1 TOM+VERA says 1", "2 NED says 0", "3 NED says 0"]
+}
+
+test "what can't be understood is kept, with its problem" {
+  expect outline("Once upon a time") == ["1 business: no_speaker"]
+  expect outline("[Exit]") == ["1 business: unclear_move"]
+  expect outline("[Enter TOM, looking for VERA]") == ["1 enter TOM: unclear_move"]
+  expect outline("TOM: Yes (he\nlies\n\n  I did")
+    == ["1 TOM says 1", "1 business: open_bracket", "4 TOM says 2"]
+}
+
+table Piece | written: Str {
+  speaker   | "\nTOM: "
+  word      | "né "
+  opener    | "["
+  closer    | "]"
+  round     | "("
+  exit      | "Exit. "
+  enter     | "Enter TOM"
+  newline   | "\n"
+  heading   | "\n# "
+}
+
+test "a jumbled script's cues are in order, and count the words in their text" (
+  pieces: List<Piece>,
+) {
+  cues = parse(pieces.map(piece => piece.written).join("")).cues
+  expect cues.map(cue => cue.line).is_sorted()
+  expect cues.all(cue => cue.action is not :speech(_) or cue.words() == words.spoken(cue.text).size)
+}
