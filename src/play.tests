@@ -1,0 +1,46 @@
+fn stages(source: Str) -> List<Text> {
+  play = Play.new(script.parse(source))
+  play.beats.map(beat => beat.on_stage.map(who => play.name(who)).join(""))
+}
+
+fn flags(source: Str) -> List<Text> {
+  play = Play.new(script.parse(source))
+  play.beats.flat_map(beat => beat.flags.map(flag => "{beat.cue.line}: {play.describe(flag)}"))
+}
+
+test "entrances and exits change the stage, and a heading doesn't" {
+  expect stages("[Enter B and C]\n[Enter A]\n# Two\n[Exit C]\n[Exeunt all but A]\n[Exeunt]")
+    == ["BC", "BCA", "BCA", "BA", "A", ""]
+}
+
+test "a line from someone who hasn't entered, or has left, is flagged" {
+  expect flags("A: Early\n[Enter A]\nA: In time [Exit]\nand late\nA and B: Oh") == [
+    "1: A speaks but isn't on stage",
+    "4: A speaks but isn't on stage",
+    "5: A speaks but isn't on stage",
+    "5: B speaks but isn't on stage",
+  ]
+}
+
+test "a line that's marked offstage isn't flagged" {
+  expect flags("A (offstage): Coming! [Enter A] Here I am.") == []
+}
+
+test "speaking doesn't bring anyone on" { expect stages("A: One\nB (offstage): Two") == ["", ""] }
+
+test "moves that can't happen are flagged" {
+  source = "[Enter A]\n[Enter A]\n[Exit B]\n[Exeunt all but A and B]\n[She exits]"
+  expect stages(source) == ["A", "A", "A", "A", "A"]
+  expect flags(source) == [
+    "2: A enters but is already on stage",
+    "3: B exits but isn't on stage",
+    "4: B stays but isn't on stage",
+    "5: it isn't clear who enters or exits",
+  ]
+}
+
+test "beats are measured in spoken words" {
+  play = Play.new(script.parse("[Enter A]\nA: One (slowly) two\n[A long pause]\nB (off): Three"))
+  expect play.beats.map(beat => (beat.start, beat.end)) == [(0, 0), (0, 2), (2, 2), (2, 3)]
+  expect play.words == 3
+}
