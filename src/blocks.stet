@@ -5,6 +5,7 @@ import ./words
 
 pub type Kind =
   | title
+  | alias(name: Text, aliases: List<Text>)
   | heading
   | speech(speakers: List<Text>)
   | unspoken  // Directions, and any text that has no speaker.
@@ -44,6 +45,7 @@ pub fn split(source: Str) -> List<Block> {
 fn opening(text: Str, is_indented: Bool) -> (Kind, Text)? {
   if text.starts_with("#") { return (:heading, text.trim_chars("#").trim()) }
   if text.strip_prefix("Title:") is some(title) { return (:title, title.trim()) }
+  if text.strip_prefix("Alias:") is some(field) { return (alias_in(field) else :unspoken, text) }
 
   // A manner, as in TOM (offstage), becomes the start of the speech.
   (label, rest) = text.cut(':')
@@ -59,6 +61,15 @@ fn opening(text: Str, is_indented: Bool) -> (Kind, Text)? {
   speakers = try speakers_in(label[..names_end], is_indented)
   (:speech(speakers), "{label[names_end..].trim()} {speech.trim()}".trim())
 }
+
+// Reads a field such as "VERA = Miss Lomax, the landlady".
+fn alias_in(field: Str) -> Kind? {
+  (name, rest) = field.cut('=')
+  aliases = (try rest).split(',').map(alias => "{alias.trim()}").filter(alias => has_words(alias))
+  if has_words(name) { :alias(name.trim(), aliases) } else { none }
+}
+
+fn has_words(text: Str) -> Bool { not words.spoken(text).is_empty() }
 
 // A name in capitals is a speaker anywhere. One such as Vera has to be alone and not indented, so
 // that there's a way to continue a speech with a line such as "Listen: I told you".

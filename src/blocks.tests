@@ -2,6 +2,7 @@ fn outline(source: Str) -> List<Text> {
   split(source).map(block => {
     kind: Text = match block.kind {
       :title => "title"
+      :alias(name, aliases) => "{name}={aliases.join("=")}"
       :heading => "heading"
       :speech(speakers) => speakers.join("+")
       :unspoken => "unspoken"

@@ -1,11 +1,22 @@
 // The characters of a play, in the order that the script first names them.
 import unicode
-import ./words
+import ./directions { is_capitalized }
+import ./words { Span }
 
 // A position in `Cast.names`.
 pub type Id = Size
 
-pub type Cast { pub readonly names: List<Text> = [], by_key: Map<Text, Id> = Map() }
+// A place in a speech where a character is named.
+pub data Mention { who: Id, span: Span }
+
+// Something that a character is called aloud.
+type SpokenName { who: Id, words: List<Text>, needs_capital: Bool }
+
+pub type Cast {
+  pub readonly names: List<Text> = [],
+  by_key: Map<Text, Id> = Map(),
+  by_first_word: Map<Text, List<SpokenName>> = Map(),
+}
 
 pub fn Cast.new() -> Cast { Cast {} }
 
@@ -17,7 +28,54 @@ pub fn Cast.add(edit self, name: Str) -> Id {
   id = @names.size
   @names.push(unicode.upper(without_article(name)))
   @by_key[key_of(name)] = id
+  @add_spoken_name(id, @names[id])
   id
+}
+
+pub fn Cast.add_aliases(edit self, name: Str, aliases: [Text]) {
+  who = @add(name)
+  for alias in aliases { @add_spoken_name(who, alias) }
+}
+
+fn Cast.add_spoken_name(edit self, who: Id, name: Str) {
+  keys = word_keys(name)
+
+  // A character called A or I would otherwise be named in most sentences.
+  if keys.is_empty() or keys == ["a"] or keys == ["i"] { return }
+  @by_first_word.get_or_insert(keys[0], [])
+    .push(SpokenName { who, words: keys, needs_capital: is_capitalized(name) })
+}
+
+// Returns the names that are spoken in a speech. Where names overlap, the longest wins, so that
+// "Mrs Pike" doesn't also name PIKE.
+pub fn Cast.mentions(self, speech: Str) -> List<Mention> {
+  spans = words.spoken(speech)
+  keys = word_keys(speech)
+  var found = List<Mention>(), at = 0
+  while at < keys.size {
+    has_capital = is_capitalized(spans[at].of(speech))
+    heard = @names_starting(keys[at..]).filter(name => has_capital or not name.needs_capital)
+    size = heard.map(name => name.words.size).max() else 1
+    span = Span { start: spans[at].start, end: spans[at + size - 1].end }
+    for name in heard {
+      if name.words.size == size { _ = found.push_unique(Mention { who: name.who, span }) }
+    }
+
+    at += size
+  }
+
+  found
+}
+
+fn Cast.names_starting(self, keys: [Text]) -> List<SpokenName> {
+  candidates = @by_first_word.get(keys[0]) else return []
+  candidates.filter(name => keys.first_items(name.words.size) == name.words[..])
+}
+
+// "Tom's" and "Tom'll" name TOM as well as "Tom" does.
+fn word_keys(text: Str) -> List<Text> {
+  words.spoken(text)
+    .map(word => "{word_key(word.of(text)).trim_suffix("'s").trim_suffix("'ll").trim_suffix("'d")}")
 }
 
 // Case, full stops and a leading article don't make a different character.
@@ -32,13 +90,4 @@ fn without_article(name: Str) -> Text {
   parts = unicode.words(name)
   has_article = parts.size > 1 and parts[0].lower_ascii() is "the" | "a" | "an"
   parts[if has_article { 1 } else { 0 }..].join(" ")
-}
-
-test "spellings of one name are one character" {
-  var cast = Cast.new()
-  ids = ["Mrs. Pike", "THE DOCTOR", "MRS  PIKE", "Doctor", "A", "O’Neil", "O'NEIL"].map(
-    name => cast.add(name)
-  )
-  expect ids == [0, 1, 0, 1, 2, 3, 3]
-  expect cast.names == ["MRS. PIKE", "DOCTOR", "A", "O’NEIL"]
 }

@@ -1,11 +1,16 @@
 // Reads a script into cues: the things that happen, in order. Nothing is dropped. What can't be
 // understood becomes a cue with a problem.
 import ./blocks { Block }
-import ./cast { Cast, Id }
+import ./cast { Cast, Id, Mention }
 import ./directions { Move, Sentence }
 import ./words { Bracket, Span }
 
-pub data Speech { speakers: List<Id>, words: Size, is_offstage: Bool = false }
+pub data Speech {
+  speakers: List<Id>,
+  words: Size,
+  is_offstage: Bool = false,
+  mentions: List<Mention> = [],
+}
 
 pub type Action =
   | heading
@@ -34,10 +39,16 @@ pub fn parse(source: Str) -> Script {
   for block in blocks.split(source) {
     match block.kind {
       :title => script.title = block.text
+      :alias(name, aliases) => script.cast.add_aliases(name, aliases)
       :heading => script.cues.push(Cue { line: block.line, text: block.text, action: :heading })
       :speech(names) => script.add_block(block, script.ids(names))
       :unspoken => script.add_block(block, [])
     }
+  }
+
+  // This comes last, since someone can be talked about before the script has introduced them.
+  for edit cue in script.cues {
+    if edit cue.action is :speech(speech) { speech.mentions = script.cast.mentions(cue.text) }
   }
 
   script

@@ -83,6 +83,13 @@ test "what can't be understood is kept, with its problem" {
     == ["1 TOM says 1", "1 business: open_bracket", "4 TOM says 2"]
 }
 
+test "someone can be named before they appear, or without ever appearing" {
+  script = parse("TOM: Vera is waiting for the boss.\n[Enter VERA]\nAlias: GODOT = the boss")
+  :speech(speech) = script.cues[0].action else panic("the first cue is a speech")
+  expect named(script, speech.mentions.map(mention => mention.who)) == "VERA+GODOT"
+  expect outline("Alias: GODOT") == ["1 business: no_speaker"]
+}
+
 table Piece | written: Str {
   speaker   | "\nTOM: "
   word      | "né "

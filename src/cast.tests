@@ -1,0 +1,35 @@
+test "spellings of one name are one character" {
+  var cast = Cast.new()
+  ids = ["Mrs. Pike", "THE DOCTOR", "MRS  PIKE", "Doctor", "A", "O’Neil", "O'NEIL"].map(
+    name => cast.add(name)
+  )
+  expect ids == [0, 1, 0, 1, 2, 3, 3]
+  expect cast.names == ["MRS. PIKE", "DOCTOR", "A", "O’NEIL"]
+}
+
+fn heard(speech: Str) -> List<Text> {
+  var cast = Cast.new()
+  for name in ["WILL", "PIKE", "MRS. PIKE", "A", "ZOË"] { _ = cast.add(name) }
+  cast.add_aliases("WILL", ["the lodger", "Darling", "Will"])
+  cast.add_aliases("ZOË", ["Darling"])
+  cast.mentions(speech).map(mention => "{cast.names[mention.who]}:{mention.span.of(speech)}")
+}
+
+test "a name is a whole word with a capital" {
+  expect heard("Will's here. I will, William. A pike!") == ["WILL:Will's"]
+  expect heard("ZOE\u{308}—Pike?") == ["ZOË:ZOE\u{308}", "PIKE:Pike"]
+}
+
+test "the longest name wins" {
+  expect heard("Mrs Pike, Mr Pike and Mrs") == ["MRS. PIKE:Mrs Pike", "PIKE:Pike"]
+}
+
+test "an alias needs a capital only if it's written with one" {
+  expect heard("The lodger, darling, is the lodger") == ["WILL:The lodger", "WILL:the lodger"]
+}
+
+test "an alias that two people share names both" {
+  expect heard("Darling") == ["WILL:Darling", "ZOË:Darling"]
+}
+
+test "a name in a direction isn't spoken" { expect heard("(to Pike) No") == [] }
