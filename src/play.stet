@@ -14,6 +14,30 @@ pub type Flag =
 // entrance, and is shared by the beats between one move and the next.
 pub data Beat { cue: Cue, start: Size, end: Size, on_stage: Frozen<List<Id>>, flags: List<Flag> }
 
+// `calling` is speaking from offstage.
+pub type Presence = speaking | calling | listening | talked_about | absent
+
+// A flagged speaker is taken to be on stage for that one line, since that's where the script has
+// them. So a forgotten entrance can't hide a meeting with whoever hears the line.
+pub fn Beat.presence(self, who: Id) -> Presence {
+  claim (result is :speaking | :listening) == (@on_stage.has(who) or speaks_unmarked(@cue, who))
+  claim (result is :speaking | :calling) == speaks(@cue, who)
+  claim (result is :talked_about)
+    == (is_named(@cue, who) and not @on_stage.has(who) and not speaks(@cue, who))
+
+  is_on_stage = @on_stage.has(who)
+  :speech(speech) = @cue.action else return if is_on_stage { :listening } else { :absent }
+  if speech.speakers.has(who) {
+    if speech.is_offstage and not is_on_stage { :calling } else { :speaking }
+  } else if is_on_stage {
+    :listening
+  } else if speech.mentions.any(mention => mention.who == who) {
+    :talked_about
+  } else {
+    :absent
+  }
+}
+
 pub type Play {
   pub readonly title: Text?,
   pub readonly cast: Cast,
@@ -46,6 +70,14 @@ spec fn has_entered(cues: [Cue], who: Id) -> Bool {
     :exit_all_but(ids) if not ids.has(who) => false
     else => has_entered(cues[..cues.size - 1], who)
   }
+}
+
+spec fn speaks(cue: Cue, who: Id) -> Bool {
+  cue.action is :speech(speech) and speech.speakers.has(who)
+}
+
+spec fn is_named(cue: Cue, who: Id) -> Bool {
+  cue.action is :speech(speech) and any mention in speech.mentions { mention.who == who }
 }
 
 spec fn speaks_unmarked(cue: Cue, who: Id) -> Bool {
