@@ -38,6 +38,9 @@ pub fn Beat.presence(self, who: Id) -> Presence {
   }
 }
 
+// Whether the audience can see this character.
+pub fn Beat.shows(self, who: Id) -> Bool { @presence(who) is :speaking | :listening }
+
 pub type Play {
   pub readonly title: Text?,
   pub readonly cast: Cast,
