@@ -1,0 +1,97 @@
+import ./drafts { Length, Person, Step }
+
+const ann = 0
+const bob = 1
+
+fn judged(steps: [Step], gap: Size) -> Verdict { verdict(drafts.play_of(steps), ann, bob, gap) }
+
+const there_and_back: List<Step> = [
+  :enter(:ann),
+  :say(:ann, 3),
+  :exit(:ann),
+  :call(:cy, 6),
+  :enter(:bob),
+  :say(:bob, 1),
+  :exeunt,
+  :call(:cy, 4),
+  :enter(:ann),
+]
+
+test "a change of exactly the gap is enough, and one word less isn't" {
+  back = Change { from: bob, to: ann, last_seen: 5, next_seen: 8, words: 4 }
+  expect judged(there_and_back, 4) == :can_double(back)
+  expect judged(there_and_back, 5) == :too_tight(back)
+}
+
+test "of two changes that tie, the first is shown" {
+  steps: List<Step> = [:enter(:ann), :exeunt, :enter(:bob), :exeunt, :enter(:ann)]
+  expect judged(steps, 0) is :can_double(some(Change { next_seen: 2, words: 0, .. }))
+}
+
+test "passing in the doorway is a meeting, though nothing is said" {
+  steps: List<Step> = [:enter(:ann), :say(:ann, 2), :enter(:bob), :exit(:ann), :say(:bob, 2)]
+  expect judged(steps, 0) == :shares_stage
+  expect meetings(drafts.play_of(steps), ann, bob) == [Stretch { first_beat: 2, start: 2, end: 2 }]
+  expect tightest_change(drafts.play_of(steps), ann, bob) is none
+}
+
+test "a forgotten entrance doesn't hide a meeting" {
+  expect judged([:enter(:ann), :say(:bob, 1)], 0) == :shares_stage
+}
+
+test "a voice from offstage needs the actor, but no costume" {
+  expect judged([:enter(:ann), :call(:bob, 1)], 0) == :heard_offstage(1)
+  expect judged([:enter(:ann), :exeunt, :call(:bob, 3), :enter(:bob)], 3) is :can_double(_)
+}
+
+test "a part that's never seen needs no change" {
+  expect judged([:enter(:ann), :name(:ann, :bob)], 1000) == :can_double(none)
+  expect judged([], 1000) == :can_double(none)
+}
+
+// Follows one actor through the play, who wears one costume at a time.
+fn can_one_actor_play(steps: [Step], gap: Int) -> Bool {
+  var on = Set<Person>(), costume: Person? = none, rested = 0
+  for step in steps {
+    var seen = List<Person>(), voice: Person? = none, length = 0
+    match step {
+      :enter(who) => _ = on.add(who)
+      :exit(who) => _ = on.swap_remove(who)
+      :exeunt => on = Set()
+      :say(who, words) => (seen, length) = ([who], words)
+      :name(who, _) => (seen, length) = ([who], 2)
+      :call(who, words) => (voice, length) = (who, words)
+      :heading => {}
+    }
+
+    worn = [Person.ann, Person.bob].filter(who => on.has(who) or seen.has(who))
+    if [Person.ann, Person.bob].all(who => worn.has(who) or voice == who) { return false }
+    if worn.first() is some(who) {
+      if costume is some(last) and last != who and rested < gap { return false }
+      (costume, rested) = (who, 0)
+    } else {
+      rested += length
+    }
+  }
+
+  true
+}
+
+test "the verdict agrees with following the actor" (steps: List<Step>, gap: Length) {
+  expect (judged(steps, gap) is :can_double(_)) == can_one_actor_play(steps, gap)
+}
+
+test "it does so for every short play" {
+  choices: List<Step> = [
+    :enter(:ann),
+    :enter(:bob),
+    :exeunt,
+    :say(:ann, 1),
+    :call(:bob, 1),
+    :say(:cy, 2),
+  ]
+  for number in 0..choices.size.pow(5) {
+    steps = List.filled_by(5, at => choices[number / choices.size.pow(at) % choices.size])
+    expect (judged(steps, 2) is :can_double(_)) == can_one_actor_play(steps, 2)
+  }
+}
