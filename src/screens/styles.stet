@@ -1,0 +1,17 @@
+// The colors that the screens share. Nothing is shown by color alone.
+import extra/tui { Style }
+import /src/cast { Id }
+
+pub const plain = Style {}
+pub const strong = Style { bold: true }
+pub const muted = Style { dim: true }
+pub const warning = Style { color: :red, bold: true }
+
+// These are middle tones, which can be read on a light or a dark background.
+const character_colors: [u8; 8] = [32, 172, 71, 169, 37, 136, 98, 131]
+
+pub fn of(who: Id) -> Style {
+  Style { color: :numbered(character_colors[who % character_colors.size]) }
+}
+
+pub fn name_of(who: Id) -> Style { Style { ..of(who), bold: true } }
