@@ -1,8 +1,10 @@
 // The state of the interface, and what the user can do to it. It knows nothing about the screen.
+import ./cast { Id }
 import ./part { Part }
 import ./place { Place }
 import ./play { Beat, Play }
 import ./script
+import ./zoom { Zoom }
 
 pub type EmptyScript {}
 
@@ -11,7 +13,9 @@ pub data App {
   play: Frozen<Play>,
   parts: Frozen<List<Part>>,  // In the order of the cast.
   place: Place = Place { beat: 0 },
-  notice: Text = "",  // This is shown until the next key.
+  zoom: Zoom = :dialogue,
+  highlighted: Id = 0,  // A row of the chart, unless the cast is empty.
+  notice: Text = "",    // This is shown until the next key.
 }
 
 pub fn App.open(source: Str) -> App {
@@ -24,6 +28,12 @@ pub fn App.open(source: Str) -> App {
 pub fn App.beat(self) -> read Beat { @play.beats[@place.beat] }
 
 pub fn App.go_to(edit self, beat: Size) { @place = Place { beat } }
+
+pub fn App.go_to_word(edit self, word: Size) { @place = Place.of_word(@play.value, word) }
+
+pub fn App.highlight_by(edit self, rows: Int) {
+  if 0 <= @highlighted + rows < @parts.size { @highlighted += rows }
+}
 
 // Goes to the first of these beats that's after the current one, or else back to the first of all.
 fn App.go_to_next(edit self, beats: [Size], if_none: Str) {

@@ -6,6 +6,15 @@ import ./words
 // `offset` counts bytes in the beat's text, so that a place doesn't depend on how that's wrapped.
 pub data Place { beat: Size, offset: Size = 0 }
 
+// Returns where the word is that has `word` others before it.
+pub fn Place.of_word(play: Play, word: Size) -> Place {
+  require word < play.words
+
+  at = play.beats.partition_point(beat => beat.end <= word)
+  beat = play.beats[at]
+  Place { beat: at, offset: words.spoken(beat.cue.text)[word - beat.start].start }
+}
+
 // Returns how many words are spoken before this place.
 pub fn Place.word(self, play: Play) -> Size {
   beat = play.beats[@beat]
@@ -21,4 +30,5 @@ test "only spoken words count toward a place" {
     Place { beat: 2, offset: 12 },
   ]
   expect places.map(place => place.word(staged)) == [1, 2, 3]
+  for word in 0..4 { expect Place.of_word(staged, word).word(staged) == word }
 }

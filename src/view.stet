@@ -2,7 +2,9 @@
 import extra/term_ui as ui
 import extra/tui { Key, Style }
 import ./app { App }
+import ./screens/chart
 import ./screens/dialogue
+import ./screens/grid { Grid }
 import ./screens/styles
 
 pub fn show(edit app: App) {
@@ -11,14 +13,20 @@ pub fn show(edit app: App) {
     false
   })
 
-  show_header(app)
-  dialogue.show(edit app)
-  show_footer(app)
-  ui.on_event(event => event is :key(key, :plain) and press(edit app, key))
+  ui.with_size((columns, _) => {
+    grid = Grid.new(app, columns)
+    show_header(app, grid)
+    if app.zoom is :dialogue { dialogue.show(edit app) } else { chart.show(edit app, grid) }
+    show_footer(app)
+    ui.on_event(event => event is :key(key, :plain) and press(edit app, key, grid))
+  })
 }
 
-fn press(edit app: App, key: Key) -> Bool {
+fn press(edit app: App, key: Key, grid: Grid) -> Bool {
   match key {
+    :char('-' | '_') => app.zoom = app.zoom.further(grid.fit)
+    :char('+' | '=') => app.zoom = app.zoom.closer(grid.fit)
+    :char('z') => app.zoom = if app.zoom is :dialogue { :whole_play } else { :dialogue }
     :home => app.go_to(0)
     :end => app.go_to(app.play.beats.size - 1)
     :char('[') => app.previous_scene()
@@ -31,7 +39,7 @@ fn press(edit app: App, key: Key) -> Bool {
   true
 }
 
-fn show_header(app: App) {
+fn show_header(app: App, grid: Grid) {
   flags = app.play.beats.sum(beat => beat.flags.size)
   word = app.place.word(app.play.value)
   ui.row(gap: 2, padding: (1, 0), style: Style { reverse: true }, () => {
@@ -40,6 +48,7 @@ fn show_header(app: App) {
       ui.label("! {flags.with_noun("flag", "flags")}", style: styles.strong)
     }
 
+    if app.zoom is not :dialogue { ui.label("{grid.scale.with_commas()} per column") }
     ui.label("line {app.beat().cue.line}")
     ui.label("{word.with_commas()} of {app.play.words.with_commas()} words")
   })
@@ -47,5 +56,11 @@ fn show_header(app: App) {
 
 fn show_footer(app: App) {
   if not app.notice.is_empty() { return ui.label(" {app.notice}", style: styles.strong) }
-  ui.label(" ↑↓ read  [ ] scene  f flag  q quit", style: styles.muted)
+  hints = if app.zoom is :dialogue {
+    "↑↓ read  - + zoom  z whole play  [ ] scene  f flag  q quit"
+  } else {
+    "←→ move  ↑↓ part  - + zoom  z read  q quit"
+  }
+
+  ui.label(" {hints}", style: styles.muted)
 }

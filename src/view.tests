@@ -1,33 +1,4 @@
-// A Session runs the view with no terminal.
-
-const sample: Str = embed "../examples/the-spare-key.txt"
-
-const up = "\x1b[A"
-const down = "\x1b[B"
-const end = "\x1b[F"
-
-fn type_into(edit app: App, keys: Str, size: (Int, Int) = (80, 24)) -> Text {
-  var session = ui.Session.new(size)
-  session.send_keys(keys)
-  session.render((edit provider) => with ui.View = edit provider { show(edit app) }).text()
-}
-
-// Returns the text on the screen after these keys are typed.
-fn screen_after(source: Str, keys: Str, size: (Int, Int) = (80, 24)) -> Text {
-  var app = App.open(source)
-  type_into(edit app, keys, size)
-}
-
-// Returns the margin's rows, with single spaces.
-fn margin(screen: Str) -> List<Text> {
-  rows = screen.lines().filter_map(line => line.cut_text(" │").1)
-  rows.map(row => row.words().list().join(" ")).filter(row => not row.is_empty())
-}
-
-fn cursor_row(screen: Str) -> Text {
-  row = screen.lines().first_where(line => line.starts_with("▶")) else panic("there's no cursor")
-  row.cut_text(" │").0.words().list().join(" ")
-}
+import ./typing { cursor_row, down, end, margin, sample, screen_after, up }
 
 test "the margin follows the cursor" {
   source = "[Enter ANN and BOB]\nANN: Where is Cy?\n[Exit BOB]\nCY (off): Here"

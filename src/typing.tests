@@ -1,0 +1,45 @@
+// Types into the view with no terminal, and reads the screen.
+import extra/term_ui as ui
+import ./app { App }
+import ./view
+
+pub const sample: Str = embed "../examples/the-spare-key.txt"
+
+pub const up = "\x1b[A"
+pub const down = "\x1b[B"
+pub const end = "\x1b[F"
+
+pub fn type_into(edit app: App, keys: Str, size: (Int, Int) = (80, 24)) -> Text {
+  var session = ui.Session.new(size)
+  session.send_keys(keys)
+  session.render((edit provider) => with ui.View = edit provider { view.show(edit app) }).text()
+}
+
+// Returns the text on the screen after these keys are typed.
+pub fn screen_after(source: Str, keys: Str, size: (Int, Int) = (80, 24)) -> Text {
+  var app = App.open(source)
+  type_into(edit app, keys, size)
+}
+
+// Returns the margin's rows, with single spaces.
+pub fn margin(screen: Str) -> List<Text> {
+  rows = screen.lines().filter_map(line => line.cut_text(" │").1)
+  rows.map(row => row.words().list().join(" ")).filter(row => not row.is_empty())
+}
+
+pub fn cursor_row(screen: Str) -> Text {
+  row = screen.lines().first_where(line => line.starts_with("▶")) else panic("there's no cursor")
+  row.cut_text(" │").0.words().list().join(" ")
+}
+
+// Returns what follows a character's name in the chart.
+pub fn row_of(screen: Str, name: Str) -> Text {
+  row = screen.lines().filter_map(line => line.cut_text(" {name} ").1).first()
+  (row else panic("{name} has no row in\n{screen}")).trim()
+}
+
+// Returns the band of a short play, which has only blanks between it and the right-hand column.
+pub fn band_of(screen: Str, name: Str) -> Text {
+  row = row_of(screen, name)
+  (row.cut(' ').1 else "").cut_text(" ".repeat(20)).0
+}
