@@ -48,6 +48,30 @@ pub fn App.next_flag(edit self) {
   @go_to_next(flagged, "Nothing is flagged.")
 }
 
+pub fn App.next_gossip(edit self) {
+  part = @parts.get(@highlighted) else return
+  @go_to_next(
+    part.gossip.map(talk => talk.first_beat),
+    "{@play.name(@highlighted)} is never named while absent.",
+  )
+}
+
+// Goes to the highlighted part's longest silence, or from one silence to the next longest.
+pub fn App.next_silence(edit self) {
+  part = @parts.get(@highlighted) else return
+  if part.silences.is_empty() {
+    @notice = "{@play.name(@highlighted)} is never silent on stage."
+    return
+  }
+
+  current = part.silences.find_where(silence => silence.first_beat == @place.beat)
+  rank = if current is some(last) { (last + 1) % part.silences.size } else { 0 }
+  silence = part.silences[rank]
+  @notice =
+    "Silence {rank + 1} of {part.silences.size}: {silence.words().with_noun("word", "words")}."
+  @go_to(silence.first_beat)
+}
+
 pub fn App.next_scene(edit self) {
   after = @place.beat + 1
   found = @play.beats[after..].find_where(beat => beat.cue.action is :heading)

@@ -145,6 +145,10 @@ fn missing(ids: [Id], on_stage: [Id]) -> List<Id> { ids.filter(id => not on_stag
 
 pub fn Play.name(self, who: Id) -> Str { @cast.names[who] }
 
+pub fn Play.names(self, people: [Id]) -> Text { people.map(who => @name(who)).join(" & ") }
+
+pub fn Play.line_of(self, beat: Size) -> Size { @beats[beat].cue.line }
+
 pub fn Play.describe(self, flag: Flag) -> Text {
   match flag {
     :speaks_unentered(who) => "{@name(who)} speaks but isn't on stage"

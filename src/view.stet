@@ -32,6 +32,8 @@ fn press(edit app: App, key: Key, grid: Grid) -> Bool {
     :char('[') => app.previous_scene()
     :char(']') => app.next_scene()
     :char('f') => app.next_flag()
+    :char('s') => app.next_silence()
+    :char('t') => app.next_gossip()
     :char('q') => ui.quit()
     else => return false
   }
@@ -59,7 +61,7 @@ fn show_footer(app: App) {
   hints = if app.zoom is :dialogue {
     "↑↓ read  - + zoom  z whole play  [ ] scene  f flag  q quit"
   } else {
-    "←→ move  ↑↓ part  - + zoom  z read  q quit"
+    "←→ move  ↑↓ part  s silence  t talk  - + zoom  z read  q quit"
   }
 
   ui.label(" {hints}", style: styles.muted)

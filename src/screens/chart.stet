@@ -6,7 +6,9 @@ import /src/app { App }
 import /src/band
 import /src/cast { Id }
 import /src/play { Presence }
+import ./details
 import ./grid { Grid, mark_width, number_width }
+import ./lane
 import ./styles
 
 table Shade    | glyph: Str | meaning: Str {
@@ -18,9 +20,9 @@ table Shade    | glyph: Str | meaning: Str {
   crossing     | "¦"        | "passes"
 }
 
-// The scenes and the cursor go above the bands, and the axis below.
+// The scenes and the cursor go above the bands, and the axis and the lane below.
 const rows_above = 2
-const rows_below = 1
+const rows_below = 2
 
 // The axis has a number at every so many columns.
 const tick_spacing = 10
@@ -28,6 +30,7 @@ const tick_spacing = 10
 pub fn show(edit app: App, grid: Grid) {
   ui.canvas((edit frame) => draw(edit frame, app, grid))
   show_legend()
+  details.show(app)
   ui.on_event(event => event is :key(key, :plain) and press(edit app, key, grid))
 }
 
@@ -67,6 +70,7 @@ fn draw(edit frame: Frame, app: App, grid: Grid) {
   }
 
   draw_axis(edit frame, grid, axis)
+  lane.draw(edit frame, app, grid, axis + 1)
 
   below = cast_size - top - shown
   if top > 0 {
@@ -101,6 +105,8 @@ fn draw_top(edit frame: Frame, app: App, grid: Grid) {
     if app.beat().flags.is_empty() { styles.strong } else { styles.warning },
   )
   frame.put(grid.left - number_width, 1, right_aligned("words"), styles.muted)
+  frame.put(grid.right(), 0, right_aligned("longest"), styles.muted)
+  frame.put(grid.right(), 1, right_aligned("silence"), styles.muted)
 }
 
 fn draw_axis(edit frame: Frame, grid: Grid, y: Int) {
@@ -116,6 +122,9 @@ fn draw_part(edit frame: Frame, app: App, grid: Grid, who: Id, y: Int) {
   name_style = Style { ..styles.name_of(who), reverse: who == app.highlighted }
   frame.put(mark_width, y, tui.truncate(app.play.name(who), grid.name_width), name_style)
   frame.put(grid.left - number_width, y, right_aligned(part.spoken.with_commas()), styles.plain)
+  if part.silences.first() is some(longest) {
+    frame.put(grid.right(), y, right_aligned(longest.words().with_commas()), styles.muted)
+  }
 
   // An appearance during which nothing is said has no width, so it needs a mark of its own.
   for appearance in part.appearances {

@@ -2,7 +2,8 @@
 import /src/app { App }
 import /src/band { Scale }
 
-// Each row has a mark, a name and a word total to the left of its band, and a number to the right.
+// Each row has a mark, a name and a word total to the left of its band, and the longest
+// silence to the right.
 pub const mark_width = 2
 pub const number_width = 8
 const max_name_width = 14
@@ -46,3 +47,11 @@ pub fn Grid.column_of(self, word: Size) -> Size { min(word / @scale, @count - 1)
 pub fn Grid.shows(self, column: Size) -> Bool { @first <= column < @end }
 
 pub fn Grid.x(self, column: Size) -> Int { @left + column - @first }
+
+// Returns the screen column at which the numbers to the right of the bands begin.
+pub fn Grid.right(self) -> Int { @left + @width + 1 }
+
+// Returns the first and last columns that hold these words. Even no words get one.
+pub fn Grid.columns_of(self, start: Size, end: Size) -> (Size, Size) {
+  (@column_of(start), @column_of(max(end - 1, start)))
+}

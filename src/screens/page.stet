@@ -57,7 +57,7 @@ fn wrapped(runs: [Run], width: Size) -> List<List<Run>> {
 fn label_of(play: Play, beat: Beat) -> Run {
   match beat.cue.action {
     :speech(speech) => Run {
-      text: speech.speakers.map(who => play.name(who)).join(" & "),
+      text: play.names(speech.speakers),
       style: styles.name_of(speech.speakers[0]),
     }
     :enter(_) => Run { text: "→", style: styles.strong }
