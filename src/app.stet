@@ -1,5 +1,6 @@
 // The state of the interface, and what the user can do to it. It knows nothing about the screen.
 import ./cast { Id }
+import ./casting { Pair }
 import ./part { Part }
 import ./place { Place }
 import ./play { Beat, Play }
@@ -8,21 +9,30 @@ import ./zoom { Zoom }
 
 pub type EmptyScript {}
 
+const choose_first = "First choose two parts in the chart, with Space."
+
 // The state is copied at each key, so what's large is frozen.
 pub data App {
   play: Frozen<Play>,
   parts: Frozen<List<Part>>,  // In the order of the cast.
   place: Place = Place { beat: 0 },
   zoom: Zoom = :dialogue,
-  highlighted: Id = 0,  // A row of the chart, unless the cast is empty.
-  notice: Text = "",    // This is shown until the next key.
+  highlighted: Id = 0,    // A row of the chart, unless the cast is empty.
+  gap: Size,              // The fewest spoken words that a costume change needs.
+  chosen: List<Id> = [],  // Up to two parts.
+  // These two follow from the three fields above, and `update_casting` keeps them in step.
+  partners: List<Id> = [],
+  pair: Frozen<Pair>? = none,
+  notice: Text = "",  // This is shown until the next key.
 }
 
-pub fn App.open(source: Str) -> App {
+pub fn App.open(source: Str, gap: Size = casting.default_gap) -> App {
   staged = Play.new(script.parse(source))
   if staged.beats.is_empty() { fail EmptyScript {} }
   parts = List.filled_by(staged.cast.names.size, who => Part.new(staged, who))
-  App { play: Frozen.of(staged), parts: Frozen.of(parts) }
+  var app = App { play: Frozen.of(staged), parts: Frozen.of(parts), gap }
+  app.update_casting()
+  app
 }
 
 pub fn App.beat(self) -> read Beat { @play.beats[@place.beat] }
@@ -33,6 +43,33 @@ pub fn App.go_to_word(edit self, word: Size) { @place = Place.of_word(@play.valu
 
 pub fn App.highlight_by(edit self, rows: Int) {
   if 0 <= @highlighted + rows < @parts.size { @highlighted += rows }
+  if @chosen.is_empty() { @update_casting() }
+}
+
+// The part whose partners are shown.
+pub fn App.subject(self) -> Id { @chosen.first() else @highlighted }
+
+// Chooses the highlighted part, or lets it go if it's chosen. A third choice replaces the second.
+pub fn App.toggle_choice(edit self) {
+  if @parts.is_empty() { return }
+  if @chosen.find(@highlighted) is some(at) {
+    _ = @chosen.remove(at)
+  } else {
+    @chosen.truncate(1)
+    @chosen.push(@highlighted)
+  }
+
+  @update_casting()
+}
+
+pub fn App.clear_choice(edit self) {
+  @chosen.clear()
+  @update_casting()
+}
+
+fn App.update_casting(edit self) {
+  @partners = casting.partners(@play.value, @subject(), @gap)
+  @pair = if @chosen is [a, b] { Frozen.of(Pair.new(@play.value, a, b, @gap)) } else { none }
 }
 
 // Goes to the first of these beats that's after the current one, or else back to the first of all.
@@ -70,6 +107,19 @@ pub fn App.next_silence(edit self) {
   @notice =
     "Silence {rank + 1} of {part.silences.size}: {silence.words().with_noun("word", "words")}."
   @go_to(silence.first_beat)
+}
+
+pub fn App.next_meeting(edit self) {
+  pair = @pair else return @notice.add(choose_first)
+  @go_to_next(pair.meetings.map(meeting => meeting.first_beat), "They never meet.")
+}
+
+// Goes to where the tightest change begins, or from there to where it ends.
+pub fn App.go_to_change(edit self) {
+  pair = @pair else return @notice.add(choose_first)
+  change = pair.tightest else return @notice.add("There's no change between these parts.")
+  departure = change.departure(@play.value)
+  @go_to(if @place.beat == departure { change.next_seen } else { departure })
 }
 
 pub fn App.next_scene(edit self) {

@@ -7,6 +7,12 @@ import ./play { Beat, Play }
 // spoken in between.
 pub data Change { from: Id, to: Id, last_seen: Size, next_seen: Size, words: Size }
 
+// Returns the beat at which the actor leaves. That's the exit, unless they only spoke a flagged
+// line.
+pub fn Change.departure(self, play: Play) -> Size {
+  if play.beats[@last_seen].on_stage.has(@from) { @last_seen + 1 } else { @last_seen }
+}
+
 pub type Verdict =
   | shares_stage
   | heard_offstage(beat: Size)  // One is heard from offstage while the other is seen or heard.
@@ -75,7 +81,7 @@ pub fn verdict(play: Play, a: Id, b: Id, gap: Size) -> Verdict {
   }
 }
 
-fn is_needed(beat: Beat, who: Id) -> Bool { beat.presence(who) is not :absent | :talked_about }
+pub fn is_needed(beat: Beat, who: Id) -> Bool { beat.presence(who) is not :absent | :talked_about }
 
 // Returns the change with the fewest words to make it in, or the first of those that tie. For parts
 // that meet, it's the tightest that would be left if the meetings were written out.

@@ -34,6 +34,9 @@ fn press(edit app: App, key: Key, grid: Grid) -> Bool {
     :char('f') => app.next_flag()
     :char('s') => app.next_silence()
     :char('t') => app.next_gossip()
+    :char('m') => app.next_meeting()
+    :char('c') => app.go_to_change()
+    :escape => app.clear_choice()
     :char('q') => ui.quit()
     else => return false
   }
@@ -60,8 +63,10 @@ fn show_footer(app: App) {
   if not app.notice.is_empty() { return ui.label(" {app.notice}", style: styles.strong) }
   hints = if app.zoom is :dialogue {
     "↑↓ read  - + zoom  z whole play  [ ] scene  f flag  q quit"
+  } else if app.pair is not none {
+    "←→ move  m meeting  c change  Esc clear  - + zoom  z read  q quit"
   } else {
-    "←→ move  ↑↓ part  s silence  t talk  - + zoom  z read  q quit"
+    "←→↑↓ move  Space choose  s silence  t talk  - + zoom  z read  q quit"
   }
 
   ui.label(" {hints}", style: styles.muted)

@@ -43,6 +43,7 @@ fn press(edit app: App, key: Key, grid: Grid) -> Bool {
     :page_down => move(edit app, grid, leap)
     :up | :char('k') => app.highlight_by(-1)
     :down | :char('j') => app.highlight_by(1)
+    :char(' ') => app.toggle_choice()
     :enter => app.zoom = :dialogue
     else => return false
   }
@@ -119,6 +120,8 @@ fn right_aligned(text: Str) -> Text { unicode.pad_start(text, number_width - 1) 
 
 fn draw_part(edit frame: Frame, app: App, grid: Grid, who: Id, y: Int) {
   part = app.parts[who]
+  if app.chosen.has(who) { frame.put(0, y, "●", styles.strong) }
+  if app.partners.has(who) and not app.chosen.has(who) { frame.put(0, y, "✓", styles.good) }
   name_style = Style { ..styles.name_of(who), reverse: who == app.highlighted }
   frame.put(mark_width, y, tui.truncate(app.play.name(who), grid.name_width), name_style)
   frame.put(grid.left - number_width, y, right_aligned(part.spoken.with_commas()), styles.plain)

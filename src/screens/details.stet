@@ -4,9 +4,8 @@ import extra/term_ui as ui
 import extra/tui { Run }
 import /src/app { App }
 import /src/cast { Id }
+import /src/casting { Pair }
 import ./styles
-
-const height = 3
 
 pub fn show(app: App) {
   ui.canvas(height: :fixed(1), (edit frame) => {
@@ -14,8 +13,15 @@ pub fn show(app: App) {
     frame.put(1, 0, " {tui.truncate(quotation(app), max(frame.columns - 4, 0))} ", styles.plain)
   })
 
-  ui.column(height: :fixed(height), padding: (1, 0), () => {
-    if not app.parts.is_empty() { show_part(app, app.highlighted) }
+  ui.column(padding: (1, 0), () => {
+    if app.pair is some(pair) {
+      show_verdict(app, pair.value)
+      show_meetings(app, pair.value)
+      show_change(app, pair.value)
+    } else if not app.parts.is_empty() {
+      show_part(app, app.highlighted)
+      show_partners(app)
+    }
   })
 }
 
@@ -48,6 +54,65 @@ fn show_part(app: App, who: Id) {
   }
 }
 
+fn show_partners(app: App) {
+  partners: Text = if app.partners.is_empty() {
+    "nobody"
+  } else {
+    app.partners.map(who => app.play.name(who)).join(", ")
+  }
+
+  line([
+    plain("With a gap of {in_words(app.gap)}, "),
+    name(app, app.subject()),
+    plain(" could double with {partners}."),
+  ])
+}
+
+fn show_verdict(app: App, pair: Pair) {
+  gap = in_words(app.gap)
+  reason: Text = match pair.verdict {
+    :shares_stage => "they share the stage"
+    :heard_offstage(beat) => "both are needed at line {app.play.line_of(beat)}, one as a voice"
+    :too_tight(_) => "a change is under the gap of {gap}"
+    :can_double(some(_)) => "every change leaves the gap of {gap}"
+    :can_double(none) => "no change is needed"
+  }
+
+  answer = if pair.verdict is :can_double(_) {
+    Run { text: " can double", style: styles.good }
+  } else {
+    Run { text: " can't double", style: styles.warning }
+  }
+
+  ui.styled_text([
+    name(app, pair.a),
+    plain(" and "),
+    name(app, pair.b),
+    answer,
+    plain(": {reason}."),
+  ])
+}
+
+fn show_meetings(app: App, pair: Pair) {
+  if pair.meetings.is_empty() { return line([plain("They never meet.")]) }
+  each_one = pair.meetings.map(
+    meeting => "line {app.play.line_of(meeting.first_beat)} ({in_words(meeting.words())})"
+  )
+  line([plain("{pair.meetings.size.with_noun("meeting", "meetings")}: {each_one.join(", ")}.")])
+}
+
+fn show_change(app: App, pair: Pair) {
+  change = pair.tightest else return line([plain("No change from one to the other.")])
+  ui.styled_text([
+    plain("Tightest change: {in_words(change.words)}, from "),
+    name(app, change.from),
+    plain(" (line {app.play.line_of(change.departure(app.play.value))}) to "),
+    name(app, change.to),
+    plain(" (line {app.play.line_of(change.next_seen)})."),
+  ])
+}
+
+// This is cut off at the edge of the screen. The verdict and the change wrap instead.
 fn line(take runs: List<Run>) { ui.styled_text(runs, wraps: false) }
 
 fn plain(text: Str) -> Run { Run { text } }

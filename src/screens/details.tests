@@ -25,3 +25,64 @@ test "it says when there's nothing to go to" {
   expect screen_after("[Enter ANN]\nANN: Hm.", "zs").contains("ANN is never silent on stage.")
   expect screen_after("[Enter ANN]\nANN: Hm.", "zt").contains("ANN is never named while absent.")
 }
+
+const relay = """
+  [Enter ANN]
+  ANN: I'm off. [Exit]
+  CY (offstage): One two three.
+  [Enter BOB and CY]
+  BOB: Here.
+  [Exit CY]
+  [Enter CY]
+  [Exeunt]
+  DI (offstage): One two three four.
+  [Enter ANN]
+  DI (offstage): Godot!
+  Alias: GODOT =
+  """
+
+// The rows are ANN, CY, BOB, DI and GODOT.
+fn relay_after(keys: Str, gap: Size) -> Text {
+  var app = App.open(relay, gap)
+  typing.type_into(edit app, "z{keys}")
+}
+
+test "two parts that can double, and their tightest change" {
+  screen = relay_after(" jj ", gap: 3)
+  expect screen.contains("ANN and BOB can double: every change leaves the gap of 3 words.")
+  expect screen.contains("They never meet.")
+  expect screen.contains("Tightest change: 3 words, from ANN (line 2) to BOB (line 4).")
+  expect row_of(screen, "tightest change") == "├─┤"
+}
+
+test "each reason that two parts can't double" {
+  expect relay_after(" jj ", gap: 4)
+    .contains("ANN and BOB can't double: a change is under the gap of 4 words.")
+  expect relay_after(" jjj ", gap: 0)
+    .contains("ANN and DI can't double: both are needed at line 11, one as a voice.")
+  expect relay_after("j j ", gap: 0).contains("CY and BOB can't double: they share the stage.")
+}
+
+test "m steps through the meetings" {
+  expect relay_after("j j ", gap: 0).contains("2 meetings: line 4 (1 word), line 7 (0 words).")
+  expect row_of(relay_after("j j ", gap: 0), "together") == "▀▀"
+  expect relay_after("j j mm", gap: 0).contains("─ [Enter CY] ─")
+  expect relay_after("m", gap: 0).contains("First choose two parts")
+}
+
+test "c goes to each end of the tightest change" {
+  expect relay_after(" jj c", gap: 0).contains("─ [Exit] ─")
+  expect relay_after(" jj cc", gap: 0).contains("─ [Enter BOB and CY] ─")
+}
+
+test "the first choice's partners stay ticked while the second is looked for" {
+  screen = relay_after(each("", " jjj"), gap: 3)
+  expect screen.contains("ANN could double with CY, BOB.") and screen.contains("✓ BOB")
+  expect relay_after("", gap: 4).contains("ANN could double with nobody.")
+}
+
+test "a choice can be replaced, let go or cleared" {
+  expect relay_after(" j j ", gap: 3).contains("ANN and BOB")
+  expect relay_after(" jj kk ", gap: 3).contains("BOB could double with ANN, DI.")
+  expect not relay_after(" j \x1b", gap: 3).contains("●")
+}

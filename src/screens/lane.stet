@@ -1,10 +1,41 @@
-// The row below the chart's axis, which measures the highlighted part's silences.
+// The row below the chart's axis. It measures the highlighted part's silences, or once two parts
+// are chosen, their meetings and tightest change.
 import extra/tui { Frame, Style }
 import /src/app { App }
+import /src/casting { Pair }
 import ./grid { Grid, mark_width }
 import ./styles
 
 pub fn draw(edit frame: Frame, app: App, grid: Grid, y: Int) {
+  if app.pair is some(pair) {
+    draw_pair(edit frame, app, grid, y, pair.value)
+  } else {
+    draw_silences(edit frame, app, grid, y)
+  }
+}
+
+fn draw_pair(edit frame: Frame, app: App, grid: Grid, y: Int, pair: Pair) {
+  frame.put(
+    mark_width,
+    y,
+    if pair.meetings.is_empty() { "tightest change" } else { "together" },
+    styles.strong,
+  )
+  if pair.tightest is some(change) {
+    start = app.play.beats[change.last_seen].end
+    style = if change.words < app.gap { styles.warning } else { styles.good }
+    draw_measure(edit frame, grid, y, start, start + change.words, style)
+  }
+
+  for meeting in pair.meetings {
+    (first, last) = grid.columns_of(meeting.start, meeting.end)
+    for column in max(first, grid.first)..min(last + 1, grid.end) {
+      frame.put(grid.x(column), y, "▀", styles.warning)
+    }
+  }
+}
+
+fn draw_silences(edit frame: Frame, app: App, grid: Grid, y: Int) {
   part = app.parts.get(app.highlighted) else return
   style = styles.of(app.highlighted)
   frame.put(mark_width, y, "silent", style)

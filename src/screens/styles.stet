@@ -5,6 +5,7 @@ import /src/cast { Id }
 pub const plain = Style {}
 pub const strong = Style { bold: true }
 pub const muted = Style { dim: true }
+pub const good = Style { color: :green, bold: true }
 pub const warning = Style { color: :red, bold: true }
 
 // These are middle tones, which can be read on a light or a dark background.
