@@ -23,7 +23,8 @@ pub data App {
   // These two follow from the three fields above, and `update_casting` keeps them in step.
   partners: List<Id> = [],
   pair: Frozen<Pair>? = none,
-  notice: Text = "",  // This is shown until the next key.
+  typed_gap: Text? = none,  // This is none unless the user is being asked for a gap.
+  notice: Text = "",        // This is shown until the next key.
 }
 
 pub fn App.open(source: Str, gap: Size = casting.default_gap) -> App {
@@ -65,6 +66,28 @@ pub fn App.toggle_choice(edit self) {
 pub fn App.clear_choice(edit self) {
   @chosen.clear()
   @update_casting()
+}
+
+fn App.set_gap(edit self, gap: Size) {
+  @gap = gap
+  @update_casting()
+}
+
+pub fn App.adjust_gap(edit self, words: Int) {
+  @set_gap((@gap + words).clamp(0, Size.largest()))
+  if @zoom is :dialogue { @notice = "The gap is {@gap.with_noun("word", "words")}." }
+}
+
+pub fn App.accept_typed_gap(edit self) {
+  typed = @typed_gap else return
+  if not typed.is_blank() {
+    number = typed.trim().to_int()
+    gap = (if number is some(words) { Size.of(words) } else { none })
+      else return @notice.add("Type a whole number of words, 0 or more.")
+    @set_gap(gap)
+  }
+
+  @typed_gap = none
 }
 
 fn App.update_casting(edit self) {

@@ -7,18 +7,22 @@ import screen_io { ScreenIo }
 import terminal
 import extra/term_ui as ui
 import ./app { App }
+import ./casting
 import ./view
 
 // Shows who is on stage in a play script, as dialogue or as a chart.
-data Options { script: cli.File }
+data Options {
+  script: cli.File,
+  gap: Size = casting.default_gap,  // the spoken words that a costume change needs
+}
 
-Options is cli.Cli { script as "SCRIPT" }
+Options is cli.Cli { script as "SCRIPT", gap as "--gap WORDS" }
 
 type Unreadable { message: LogLine }
 
-fn open(path: Path) -> App {
+fn open(path: Path, gap: Size) -> App {
   source = io.read_text(path) catch e { fail Unreadable { message: "can't read the script: {e}" } }
-  App.open(source) catch _ {
+  App.open(source, gap) catch _ {
     fail Unreadable { message: "the script has no lines or directions" }
   }
 }
@@ -41,7 +45,10 @@ fn run_on_screen(edit app: App) -> ui.Ending {
 
 fn main() -> u8 {
   options = cli.read<Options>("onstage") catch e { return cli.report(e) }
-  var app = open(options.script.path()) catch e { return io.report(1, "onstage: {e.message}") }
+  var app = open(options.script.path(), options.gap) catch e {
+    return io.report(1, "onstage: {e.message}")
+  }
+
   ending = run_on_screen(edit app) catch e {
     return io.report(1, "onstage: can't use the terminal: {e}")
   }

@@ -53,3 +53,14 @@ test "it says why it can't open a script" {
   if contents is some(bytes) { Fs.files["scene.txt"] = bytes }
   expect main() == 1 and Log.lines.any(line => line.contains(reason))
 }
+
+test "--gap sets the gap" with Env = FakeEnv { arguments: ["scene.txt", "--gap", "42"] } {
+  run_as_written()
+  Stdin.after(1s, "z")
+  Stdin.after(2s, "q")
+  expect main() == 0 and Stdout.out.contains("With a gap of 42 words")
+}
+
+test "a negative gap is refused" with Env = FakeEnv { arguments: ["scene.txt", "--gap=-1"] } {
+  expect main() == 2
+}

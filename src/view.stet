@@ -4,8 +4,11 @@ import extra/tui { Key, Style }
 import ./app { App }
 import ./screens/chart
 import ./screens/dialogue
+import ./screens/gap_dialog
 import ./screens/grid { Grid }
 import ./screens/styles
+
+const gap_step = 10
 
 pub fn show(edit app: App) {
   ui.intercept_keys(_ => {
@@ -20,6 +23,8 @@ pub fn show(edit app: App) {
     show_footer(app)
     ui.on_event(event => event is :key(key, :plain) and press(edit app, key, grid))
   })
+
+  gap_dialog.show(edit app)
 }
 
 fn press(edit app: App, key: Key, grid: Grid) -> Bool {
@@ -36,6 +41,9 @@ fn press(edit app: App, key: Key, grid: Grid) -> Bool {
     :char('t') => app.next_gossip()
     :char('m') => app.next_meeting()
     :char('c') => app.go_to_change()
+    :char('g') => app.typed_gap = ""
+    :char('<' | ',') => app.adjust_gap(-gap_step)
+    :char('>' | '.') => app.adjust_gap(gap_step)
     :escape => app.clear_choice()
     :char('q') => ui.quit()
     else => return false
@@ -64,7 +72,7 @@ fn show_footer(app: App) {
   hints = if app.zoom is :dialogue {
     "↑↓ read  - + zoom  z whole play  [ ] scene  f flag  q quit"
   } else if app.pair is not none {
-    "←→ move  m meeting  c change  Esc clear  - + zoom  z read  q quit"
+    "←→ move  m meeting  c change  g gap  Esc clear  - + zoom  z read  q quit"
   } else {
     "←→↑↓ move  Space choose  s silence  t talk  - + zoom  z read  q quit"
   }
