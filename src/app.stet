@@ -36,6 +36,21 @@ pub fn App.open(source: Str, gap: Size = casting.default_gap) -> App {
   app
 }
 
+// Carries the user's place and choices over from an earlier draft. Characters are matched by name,
+// since an edit can change their order.
+pub fn App.resume_from(edit self, earlier: App) {
+  @zoom = earlier.zoom
+  @chosen = earlier.chosen.filter_map(who => @play.cast.find(earlier.play.name(who)))
+  if earlier.play.cast.names.get(earlier.highlighted) is some(name) {
+    @highlighted = @play.cast.find(name) else 0
+  }
+
+  @set_gap(earlier.gap)
+
+  line = earlier.beat().cue.line
+  @go_to(@play.beats.find_where(beat => beat.cue.line >= line) else @play.beats.size - 1)
+}
+
 pub fn App.beat(self) -> read Beat { @play.beats[@place.beat] }
 
 pub fn App.go_to(edit self, beat: Size) { @place = Place { beat } }

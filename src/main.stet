@@ -27,14 +27,23 @@ fn open(path: Path, gap: Size) -> App {
   }
 }
 
+// A draft that can't be opened leaves the one on the screen as it is.
+fn reload(edit app: App, path: Path) {
+  var fresh = open(path, app.gap) catch e { return app.notice.add("Not reloaded: {e.message}") }
+  fresh.resume_from(app)
+  fresh.notice = "Reloaded."
+  app = fresh
+}
+
 // How long the program has to finish after a signal such as SIGTERM.
 const time_to_stop = 5s
 
 // Takes over the terminal, runs the view until it ends, and then puts the terminal back.
-fn run_on_screen(edit app: App) -> ui.Ending {
+fn run_on_screen(edit app: App, path: Path) -> ui.Ending {
   (ending, received) = terminal.full_screen(time_to_stop, screen => with ScreenIo = screen.io() {
     ui.run(edit app, (edit draft, edit provider) => with ui.View = edit provider {
       view.show(edit draft)
+      if ui.is_pressed(:char('r')) { reload(edit draft, path) }
     })
   })
 
@@ -44,12 +53,15 @@ fn run_on_screen(edit app: App) -> ui.Ending {
 }
 
 fn main() -> u8 {
+  // The script is never changed.
+  claim never uses files except [files.read]
+
   options = cli.read<Options>("onstage") catch e { return cli.report(e) }
   var app = open(options.script.path(), options.gap) catch e {
     return io.report(1, "onstage: {e.message}")
   }
 
-  ending = run_on_screen(edit app) catch e {
+  ending = run_on_screen(edit app, options.script.path()) catch e {
     return io.report(1, "onstage: can't use the terminal: {e}")
   }
 

@@ -54,6 +54,18 @@ test "it says why it can't open a script" {
   expect main() == 1 and Log.lines.any(line => line.contains(reason))
 }
 
+test "r reads the script again" {
+  run_as_written()
+  var state = open("scene.txt", 150)
+  Fs.files["scene.txt"] = copy "{scene} Is anyone there?".bytes
+  reload(edit state, "scene.txt")
+  expect state.play.words == 4 and state.notice == "Reloaded."
+
+  _ = Fs.files.swap_remove("scene.txt")
+  reload(edit state, "scene.txt")
+  expect state.play.words == 4 and state.notice.contains("Not reloaded: can't read the script")
+}
+
 test "--gap sets the gap" with Env = FakeEnv { arguments: ["scene.txt", "--gap", "42"] } {
   run_as_written()
   Stdin.after(1s, "z")

@@ -33,6 +33,11 @@ fn main() {
   wait_for(terminal, edit screen, "On stage")
   terminal.add("f".bytes)
   wait_for(terminal, edit screen, "Not entered")
+  io.save("scene.txt", "[Enter ANN]\nANN: Hello?\nBOB (offstage): Here")
+  terminal.add("r".bytes)
+  wait_for(terminal, edit screen, "Offstage")
+  terminal.add("z".bytes)
+  wait_for(terminal, edit screen, "1 █░")
   terminal.add("q".bytes)
 
   // Read to the end, since it can't end while the terminal's buffer is full.

@@ -1,0 +1,24 @@
+test "a new draft keeps the place, the gap and the chosen parts, and judges them again" {
+  var earlier = App.open("[Enter ANN and BOB]\nANN: One\nBOB: Two", gap: 1)
+  earlier.toggle_choice()
+  earlier.highlight_by(1)
+  earlier.toggle_choice()
+  earlier.go_to(2)
+  expect earlier.pair?.verdict == :shares_stage
+
+  var later = App.open("[Enter BOB]\n[Exit BOB]\nCY (off): Hush\n[Enter ANN]")
+  later.resume_from(earlier)
+  expect later.chosen == [2, 0] and later.highlighted == 0 and later.beat().cue.line == 3
+  expect later.gap == 1 and later.pair?.verdict is some(:can_double(_))
+}
+
+test "a new draft may have lost the place and the chosen parts" {
+  var earlier = App.open("[Enter ANN and BOB]\nANN: One\nBOB: Two")
+  earlier.highlight_by(1)
+  earlier.toggle_choice()
+  earlier.go_to(2)
+
+  var later = App.open("# Nothing yet")
+  later.resume_from(earlier)
+  expect later.chosen == [] and later.place.beat == 0 and later.partners == []
+}
