@@ -24,7 +24,8 @@ pub data App {
   partners: List<Id> = [],
   pair: Frozen<Pair>? = none,
   typed_gap: Text? = none,  // This is none unless the user is being asked for a gap.
-  notice: Text = "",        // This is shown until the next key.
+  is_showing_help: Bool = false,
+  notice: Text = "",  // This is shown until the next key.
 }
 
 pub fn App.open(source: Str, gap: Size = casting.default_gap) -> App {

@@ -6,6 +6,7 @@ import ./screens/chart
 import ./screens/dialogue
 import ./screens/gap_dialog
 import ./screens/grid { Grid }
+import ./screens/help
 import ./screens/styles
 
 const gap_step = 10
@@ -25,6 +26,7 @@ pub fn show(edit app: App) {
   })
 
   gap_dialog.show(edit app)
+  help.show(edit app)
 }
 
 fn press(edit app: App, key: Key, grid: Grid) -> Bool {
@@ -45,6 +47,7 @@ fn press(edit app: App, key: Key, grid: Grid) -> Bool {
     :char('<' | ',') => app.adjust_gap(-gap_step)
     :char('>' | '.') => app.adjust_gap(gap_step)
     :escape => app.clear_choice()
+    :char('?') => app.is_showing_help = true
     :char('q') => ui.quit()
     else => return false
   }
@@ -70,11 +73,11 @@ fn show_header(app: App, grid: Grid) {
 fn show_footer(app: App) {
   if not app.notice.is_empty() { return ui.label(" {app.notice}", style: styles.strong) }
   hints = if app.zoom is :dialogue {
-    "↑↓ read  - + zoom  z whole play  [ ] scene  f flag  q quit"
+    "↑↓ read  - + zoom  z whole play  [ ] scene  f flag  ? help  q quit"
   } else if app.pair is not none {
-    "←→ move  m meeting  c change  g gap  Esc clear  - + zoom  z read  q quit"
+    "←→ move  m meeting  c change  g gap  Esc clear  - + zoom  z read  ? help"
   } else {
-    "←→↑↓ move  Space choose  s silence  t talk  - + zoom  z read  q quit"
+    "←→↑↓ move  Space choose  s silence  t talk  - + zoom  z read  ? help  q quit"
   }
 
   ui.label(" {hints}", style: styles.muted)

@@ -27,3 +27,8 @@ test "every row of a speech that's taller than the screen can be read" {
   expect cursor_row(screen_after(source, "{end}{down}{up}{up}")) == "▶ verse 58"
   expect cursor_row(screen_after(source, "  b")) == "▶ verse 19"
 }
+
+test "? shows the keys, and Esc puts them away" {
+  expect screen_after(sample, "?").contains("next flagged line")
+  expect screen_after(sample, "?\x1b") == screen_after(sample, "")
+}
