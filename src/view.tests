@@ -1,4 +1,8 @@
+import ./casting
+import ./doubling
+import ./drafts { Step }
 import ./typing { cursor_row, down, end, margin, sample, screen_after, up }
+import ./zoom { Zoom }
 
 test "the margin follows the cursor" {
   source = "[Enter ANN and BOB]\nANN: Where is Cy?\n[Exit BOB]\nCY (off): Here"
@@ -31,4 +35,76 @@ test "every row of a speech that's taller than the screen can be read" {
 test "? shows the keys, and Esc puts them away" {
   expect screen_after(sample, "?").contains("next flagged line")
   expect screen_after(sample, "?\x1b") == screen_after(sample, "")
+}
+
+const all_keys: List<Str> = [
+  "z",
+  "-",
+  "+",
+  " ",
+  "j",
+  "k",
+  "h",
+  "l",
+  "f",
+  "s",
+  "t",
+  "m",
+  "c",
+  "<",
+  ">",
+  "[",
+  "]",
+  "\r",
+  "\x1b",
+  "g2\r",
+  "?",
+  end,
+  "\x1b[H",
+  "\x1b[5~",
+  "\x1b[6~",
+]
+
+type Columns = Int where 0 <= it <= 100
+type Rows = Int where 0 <= it <= 30
+
+test "any keys work on any play and screen, and what's shown is never stale" (
+  steps: List<Step>,
+  choices: List<u8>,
+  columns: Columns,
+  rows: Rows,
+) {
+  var state = App.open(drafts.source_of(steps + [:heading]), gap: 2)
+  for choice in choices.first_items(40) {
+    _ = typing.type_into(edit state, all_keys[choice % all_keys.size], (columns, rows))
+    expect state.partners == casting.partners(state.play.value, state.subject(), state.gap)
+    expected: doubling.Verdict? = if state.chosen is [a, b] {
+      doubling.verdict(state.play.value, a, b, state.gap)
+    } else {
+      none
+    }
+
+    expect state.pair?.verdict == expected
+  }
+}
+
+test "every key works on an odd script" {
+  source = each(
+    "# Only a heading",
+    "#",
+    "[]",
+    "A:",
+    "Alias: A = B\nstray",
+    "李: 你好 \x1b[31m\u{2028}é\u{301} (李",
+    "A: {"x".repeat(300)}",
+  )
+  size = each((1, 1), (12, 5), (80, 24))
+  var state = App.open(source)
+  for start in [Zoom.dialogue, :chart(1), :whole_play] {
+    for key in all_keys {
+      (state.zoom, state.is_showing_help) = (start, false)
+      _ = typing.type_into(edit state, key, size)
+      expect state.place.word(state.play.value) <= state.play.words
+    }
+  }
 }
