@@ -1,6 +1,6 @@
 // Splits a script's lines into blocks. A heading, a field or a speaker's name begins one.
 import unicode
-import ./directions { is_capitalized, is_in_capitals, is_particle }
+import ./directions { is_capitalized, is_in_capitals, is_number, is_particle }
 import ./words
 
 pub type Kind =
@@ -50,14 +50,13 @@ fn opening(text: Str, is_indented: Bool) -> (Kind, Text)? {
   // A manner, as in TOM (offstage), becomes the start of the speech.
   (label, rest) = text.cut(':')
   speech = try rest
-  if speech.get(0) is some('0'..='9') { return none }  // This is a time, such as 9:30.
-  manner = words.brackets(label).first()
-  if manner is some(bracket)
-      and (not bracket.is_closed or bracket.span.end < label.trim_end().size) {
+  is_time = label.bytes.last() is some('0'..='9') and speech.get(0) is some('0'..='9')
+  manners = words.brackets(label)
+  names_end = manners.first()?.span.start else label.size
+  if is_time or manners.any(manner => not manner.is_closed) or has_words(label[names_end..]) {
     return none
   }
 
-  names_end = manner?.span.start else label.size
   speakers = try speakers_in(label[..names_end], is_indented)
   (:speech(speakers), "{label[names_end..].trim()} {speech.trim()}".trim())
 }
@@ -74,24 +73,26 @@ fn has_words(text: Str) -> Bool { not words.spoken(text).is_empty() }
 // A name in capitals is a speaker anywhere. One such as Vera has to be alone and not indented, so
 // that there's a way to continue a speech with a line such as "Listen: I told you".
 fn speakers_in(label: Str, is_indented: Bool) -> List<Text>? {
-  spaced = label.replace(",", " , ")
+  spaced = label.replace(",", " , ").replace("/", " , ")
   tokens = unicode.words(spaced)
   names = tokens
     .split_where(token => token is "," | "&" | "and" | "AND")
-    .filter(name => not name.is_empty())
-  if names.is_empty() or not names.all(name => is_name(name)) { return none }
+    .filter(name => has_words(name.join(" ")))
+  if names.is_empty() { return none }
 
-  is_plain = names.size == 1 and names[0].size == tokens.size and not is_indented
+  is_plain = names[0].size == tokens.size and is_capitalized_name(tokens) and not is_indented
   has_capitals = label.char_list().any(char => unicode.is_upper(char))
-    and names.all(name => name.all(word => is_in_capitals(word) or not is_capitalized(word)))
+    and names.all(name => name.all(word => is_in_capitals(word) or goes_in_name(word)))
   if is_plain or has_capitals { names.map(name => name.join(" ")) } else { none }
 }
 
-fn is_name(parts: [Str]) -> Bool {
+fn is_capitalized_name(parts: [Str]) -> Bool {
   is_capitalized(parts[0])
-    and parts.all(part => is_capitalized(part) or is_particle(part) or part.to_u64() is not none)
-    and parts.all(
-      part => part.char_list()
-        .all(char => words.is_word_char(char) or char is '.' | '-' | '\'' | '’')
-    )
+    and parts.all(part => goes_in_name(part) or (is_capitalized(part) and is_one_word(part)))
+}
+
+fn goes_in_name(word: Str) -> Bool { is_particle(word) or is_number(word) }
+
+fn is_one_word(text: Str) -> Bool {
+  text.char_list().all(char => words.is_word_char(char) or char is '.' | '-' | '\'' | '’')
 }

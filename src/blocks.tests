@@ -25,6 +25,11 @@ test "speakers" {
   expect outline("VERA, TOM and NED: Oh!") == ["1 VERA+TOM+NED|Oh!"]
 }
 
+test "a label in capitals is never taken for part of the speech above" {
+  expect outline("A: Hm\nGUARD #2: Halt\nVERA/TOM:3 times\nVOICE 1 & 2: Oh")
+    == ["1 A|Hm", "2 GUARD #2|Halt", "3 VERA+TOM|3 times", "4 VOICE 1+2|Oh"]
+}
+
 test "a manner goes at the start of the speech" {
   expect outline("TOM (offstage, loudly): Help") == ["1 TOM|(offstage, loudly) Help"]
 }

@@ -42,7 +42,12 @@ fn is_abbreviation(lowercase: Str) -> Bool {
 }
 
 fn read_sentence(text: Str, span: Span) -> Sentence {
-  spaced = span.of(text).trim().trim_chars(ascii_set(".;!?")).replace(",", " , ")
+  spaced = span.of(text)
+    .trim()
+    .trim_chars(ascii_set(".;!?"))
+    .replace(":", ",")
+    .replace("—", ",")
+    .replace(",", " , ")
   tokens = unicode.words(spaced)
   verbs = tokens.filter_map(token => verb_of(token.lower_ascii()))
   verb_at = tokens.find_where(token => verb_of(token.lower_ascii()) is not none)
@@ -84,7 +89,8 @@ type NameList {
   names: List<Text> = [],
   // The position of the token after each name.
   ends: List<Size> = [],
-  // Whether a name in capitals was found in a description, as in "looking for TOM".
+  // Whether someone was left out who may have been meant, as in "VERA, looking for TOM" or "VERA
+  // and Tom".
   has_stray_name: Bool = false,
 }
 
@@ -98,6 +104,8 @@ fn list_names(tokens: [Str]) -> NameList {
     if size == 0 {
       is_listing = is_connector(tokens[at])
         or (tokens[at] == "by" and at > 0 and tokens[at - 1] is "followed" | "pursued")
+      may_be_name = at > 0 and tokens[at - 1] is "and" | "&" and is_capitalized(tokens[at])
+      if may_be_name and not is_listing and not is_in_description { listed.has_stray_name = true }
       is_in_description = tokens[at] != "," and (is_in_description or not is_listing)
       at += 1
       continue
@@ -122,7 +130,7 @@ fn list_names(tokens: [Str]) -> NameList {
 fn name_size(tokens: [Str], uses_capitals: Bool) -> Size {
   var size = 0
   for at, token in tokens {
-    if is_name_word(token, uses_capitals) or (size > 0 and token.to_u64() is not none) {
+    if is_name_word(token, uses_capitals) or (size > 0 and is_number(token)) {
       size = at + 1
     } else if size == 0 or not is_particle(token) {
       break
@@ -162,3 +170,6 @@ pub fn is_capitalized(word: Str) -> Bool {
 
 // These may come in the middle of a name, as in Duke of York.
 pub fn is_particle(word: Str) -> Bool { word is "of" | "de" | "van" | "von" }
+
+// As in GUARD 2 or GUARD #2.
+pub fn is_number(word: Str) -> Bool { word.trim_prefix("#").to_u64() is not none }

@@ -33,6 +33,7 @@ test "a name may have several words" {
 test "a description isn't a name" {
   expect moves("Enter VERA, wet, followed by TOM in a Panama hat") == "+VERA+TOM"
   expect moves("Enter VERA with TOM'S hat, looking for Ned") == "+VERA"
+  expect moves(each("Enter GUARD #2—wet", "Enter GUARD #2: he is wet")) == "+GUARD #2"
   expect moves("Enter Vera, looking for Ned") == "+Vera"
 }
 
@@ -53,7 +54,7 @@ test "other business moves nobody" {
 }
 
 test "what could be read two ways is unclear" {
-  expect moves("Enter VERA, looking for TOM") == "+VERA?"
+  expect moves(each("Enter VERA, looking for TOM", "Enter VERA and Tom")) == "+VERA?"
   expect moves(each("Enter", "She exits", "Exit the maid", "Exit with TOM")) == "?"
   expect moves(each("Exit TOM as VERA enters", "A man enters", "Exeunt all but the maid")) == "?"
 }

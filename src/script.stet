@@ -100,11 +100,15 @@ fn interrupts(text: Str, bracket: Bracket) -> Bool {
 
 fn matters(sentence: Sentence) -> Bool { sentence.move is not none or sentence.is_unclear }
 
-// The mark has to come first, and be a whole phrase, so "(looking offstage)" isn't one.
+// The mark has to come before the first word.
 fn is_marked_offstage(text: Str) -> Bool {
-  bracket = words.brackets(text).first() else return false
-  if not text[..bracket.span.start].is_blank() { return false }
-  manner = bracket.inside(text).lower_ascii().replace(".", "")
+  opening = text[..words.spoken(text).first()?.start else text.size]
+  words.brackets(opening).any(bracket => says_offstage(bracket.inside(opening)))
+}
+
+// It has to be a whole phrase, so "looking offstage" isn't one.
+fn says_offstage(direction: Str) -> Bool {
+  manner = direction.lower_ascii().replace(".", "")
   manner.split(',').any(phrase => {
     phrase.trim() is "offstage" | "off stage" | "off-stage" | "off" | "within" | "os" | "vo"
       or phrase.trim().ends_with("from offstage")

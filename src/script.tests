@@ -26,7 +26,7 @@ test "a short scene" {
   source = """
     Title: Rain
     # One
-    [Night. Enter VERA and Mrs Pike's cat.
+    [Night. Enter VERA with Mrs Pike's cat.
     Enter TOM.]
     VERA: Who's there? (she listens)
     Anyone?
@@ -53,6 +53,7 @@ test "the ways to mark a line as offstage" {
     "TOM (offstage):",
     "TOM (O.S.):",
     "TOM [within]:",
+    "TOM (CONT'D) (V.O.):",
     "TOM: (loudly, off)",
     "TOM:\n(Offstage)\n",
   )
