@@ -27,6 +27,9 @@ const rows_below = 2
 // The axis has a number at every so many columns.
 const tick_spacing = 10
 
+// A scene that has less room than this for its title is only ticked.
+const min_title_width = 4
+
 pub fn show(edit app: App, grid: Grid) {
   ui.canvas((edit frame) => draw(edit frame, app, grid))
   show_legend()
@@ -93,8 +96,10 @@ fn draw_top(edit frame: Frame, app: App, grid: Grid) {
     start = max(column, grid.first)
     if beat.cue.action is :heading and start < limit {
       mark = if column < grid.first { "‹" } else { "▏" }
-      title = "{mark}{tui.truncate(beat.cue.text, limit - start - 1)}"
-      frame.put(grid.x(start), 0, title, styles.plain)
+      room = limit - start - 1
+      is_legible = room >= min(tui.display_width(beat.cue.text), min_title_width)
+      title = if is_legible { tui.truncate(beat.cue.text, room) } else { "" }
+      frame.put(grid.x(start), 0, "{mark}{title}", styles.plain)
       limit = start
     }
   }

@@ -51,3 +51,8 @@ test "a large cast scrolls" {
     and not screen_after(source, "z").contains("GUARD 49")
   expect screen_after(source, "z{"j".repeat(60)}").contains("GUARD 49")
 }
+
+test "a scene's title is cut to fit, or left out if too little would be left" {
+  source = "# Morning\nA: {"la ".repeat(6)}\n# Noon\nA: la la la\n# II\nA: la la la"
+  expect screen_after(source, "z").contains("▏Morn…▏  ▏II")
+}
