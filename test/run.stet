@@ -1,6 +1,4 @@
 // Types into the built program, PROGRAM, on a terminal of its own, and checks what it draws.
-//
-// Keep this to starting, a key or two and quitting. Test whole screens with a ui.Session.
 import exec
 import io
 import net
@@ -8,15 +6,19 @@ import settings
 import tasks
 import extra/tui
 
+// Keys to type, and text that has to appear before the next are typed.
+type Exchange = (Str, Str)
+
 // Plays the program's output on `screen`, which is a terminal emulator, until that shows `text`.
 fn wait_for(terminal: net.Conn, edit screen: tui.Pane, text: Str) {
   while not screen.frame(0).text().contains(text) {
-    output = tasks.limit_waits(10s, () => terminal.next()) catch _ { none }
+    output = tasks.limit_waits(60s, () => terminal.next()) catch _ { none }
     _ = screen.push(output else panic("it didn't show {text}, but {screen.frame(0).text()}"))
   }
 }
 
-fn main() {
+// Opens `source`, and saves `redraft` over it before any r is typed.
+fn converse(source: Str, exchanges: [Exchange], redraft: Str = "") {
   program = settings.program("PROGRAM") else panic("PROGRAM isn't set")
   options = exec.Start {
     input: :terminal,
@@ -26,21 +28,45 @@ fn main() {
     input_permit: exec.any_input(),
   }
 
-  io.save("scene.txt", "[Enter ANN]\nANN: Hello?\nBOB: Here")
+  io.save("scene.txt", source)
   :started(child) = exec.start("{program} scene.txt", options) else panic("it didn't start")
   terminal = Exec.stream(child, :input) else panic("it has no terminal")
   var screen = tui.Pane.new(80, 24, 0)
-  wait_for(terminal, edit screen, "On stage")
-  terminal.add("f".bytes)
-  wait_for(terminal, edit screen, "Not entered")
-  io.save("scene.txt", "[Enter ANN]\nANN: Hello?\nBOB (offstage): Here")
-  terminal.add("r".bytes)
-  wait_for(terminal, edit screen, "Offstage")
-  terminal.add("z".bytes)
-  wait_for(terminal, edit screen, "1 █░")
+  for (keys, text) in exchanges {
+    if keys == "r" { io.save("scene.txt", redraft) }
+    terminal.add(keys.bytes)
+    wait_for(terminal, edit screen, text)
+  }
+
   terminal.add("q".bytes)
 
   // Read to the end, since it can't end while the terminal's buffer is full.
-  while tasks.limit_waits(10s, () => terminal.next()) is not none {}
+  while tasks.limit_waits(60s, () => terminal.next()) is not none {}
   if not exec.wait_for_end(child) is :exited(0) { panic("it didn't end cleanly") }
+}
+
+// Returns a million words, which is some thirty Hamlets. A hundred guards take turns at soliloquies
+// of a thousand words.
+fn epic() -> Text {
+  var source = ""
+  for scene in 0..1000 {
+    guard = "GUARD {scene % 100}"
+    speech = "{guard}: {"Halt! ".repeat(20)}\n"
+    source.add("# Scene {scene}\n[Enter {guard}]\n{speech.repeat(50)}[Exit]\n")
+  }
+
+  source
+}
+
+fn main() {
+  converse(
+    "[Enter ANN]\nANN: Hello?\nBOB: Here",
+    [("", "On stage"), ("f", "Not entered"), ("r", "Offstage"), ("z", "1 █░")],
+    redraft: "[Enter ANN]\nANN: Hello?\nBOB (offstage): Here",
+  )
+  converse(epic(), [
+    ("", "0 of 1,000,000 words"),
+    ("z", "GUARD 0 says 10,000 words"),
+    (" jj ", "Tightest change: 1,000 words, from GUARD 0 (line 53) to GUARD 2 (line 108)."),
+  ])
 }
