@@ -14,3 +14,19 @@
 5. I'm never told that one actor can play two parts if any change is shorter than the gap I chose, and the change that I'm shown is the tightest.
 6. Nobody is shown as talked about while they're on stage.
 7. My script is never changed.
+
+## Other rules
+- A flagged speaker counts as on stage for that one line, in the chart and for doubling. Speaking doesn't bring them on.
+- Two people share the stage if both are on it at once, even if nothing is said. `[Exit A. Enter B]` isn't a meeting, and is a change of 0 words.
+- A change of exactly the gap is enough. Of changes that tie, the first is shown.
+- A line from offstage needs no costume, so it neither begins nor ends a change.
+- For parts that meet, the tightest change is the tightest between their appearances apart.
+- Someone who is only talked about isn't offered as a partner for doubling.
+- A word is a run of letters and digits. An apostrophe or a hyphen doesn't split it, and a dash does. Text that has no spaces isn't split into words.
+- A line that two people speak together counts for each of them, and once for the play. ALL and BOTH are names like any other, so list the speakers.
+- Case, full stops and a leading "the" or "a" don't make a different character.
+- A spoken name needs its capital, unless it's an alias that's written without one. So "will" doesn't name WILL, though "Will you?" does. A character called A or I is named only by an alias.
+- Someone who is named while absent is shaded for that whole speech, or as far as a direction that interrupts it.
+- A silence is a stretch on stage without saying a word. An exit ends it, and a new scene doesn't.
+- A column that holds several things shows the first of speaking, calling from offstage, listening and being talked about. It's `▓` if the character speaks less than half of it.
+- A script with no speeches, directions or headings is refused.
