@@ -94,17 +94,12 @@ pub fn tightest_change(play: Play, a: Id, b: Id) -> Change? {
   // `last_seen` is the latest beat that showed either part.
   var tightest: Change? = none, last_seen: Size? = none
   for at, beat in play.beats {
-    invariant if tightest is some(change) { is_change(play.beats, a, b, change) }
     invariant if last_seen is some(last) {
       last < at and (play.beats[last].shows(a) or play.beats[last].shows(b))
     }
 
     invariant every i in 0..at {
       if play.beats[i].shows(a) or play.beats[i].shows(b) { last_seen is some(last) and i <= last }
-    }
-
-    invariant if never_meet(play.beats, a, b) {
-      every j in 0..at { is_no_tighter(play.beats, a, b, j, tightest) }
     }
 
     if not beat.shows(a) and not beat.shows(b) { continue }

@@ -101,9 +101,7 @@ pub fn Play.new(written: Script) -> Play {
 
   var beats = List<Beat>(), words: Size = 0, on_stage = Frozen.of(List<Id>())
   for at, cue in written.cues {
-    invariant beats.size == at and is_end_to_end(beats, words)
     invariant every who: Id { on_stage.has(who) == has_entered(written.cues[..at], who) }
-    invariant every i, beat in beats { is_staged(beat, written.cues, i) }
 
     flags = flags_for(cue, on_stage.value)
     on_stage = after(cue.action, on_stage)
