@@ -76,11 +76,11 @@ A line from someone who isn't on stage is flagged unless it's marked offstage. S
 These hold for any list of entrances, exits and speeches:
 
 - Someone is on stage exactly when their last move was an entrance.
-- A line is flagged exactly when its speaker isn't on stage and it isn't marked offstage.
+- A speaker is flagged exactly when they aren't on stage and their line isn't marked offstage.
 - Someone counts as talked about exactly when a speech names them and they're neither on stage nor speaking.
 - Each column of a band counts exactly its own words, and at every scale the columns add up to the same totals.
 - Two parts can be doubled exactly when they never share the stage, neither is heard offstage while the other is seen or heard, and every change leaves the gap. For parts that never meet, the change that's found is a real one, and none is tighter.
 
-The compiler checks that the program only reads files, and it can read none but the script.
+The compiler checks that the program never writes a file. At run time it's allowed to read only the script.
 
 The rest is only tested: reading the text into those moves and speeches, counting its words, recognizing names, listing silences and meetings, and all that's drawn or done by a key. The totals, silences and doubling verdicts are also compared with plain models on generated plays, and the built program is run on a million words.
