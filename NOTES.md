@@ -1,10 +1,7 @@
 # Notes
 
 ## Open questions
-- **Should an interval count toward a costume change?** The spec measures the play in spoken words, so the gap is in words too. An interval, a heading or a dumb show adds nothing to it.
-- **Can an actor call from offstage as one part while on stage as the other?** The spec only names two conditions that doubling needs. It's refused here, with its own reason, so that a director who would record the line can see that.
-- **Does a new scene clear the stage?** Here it doesn't. Only an exit takes someone off.
-- **What is an overheard name?** Here it's a name that's spoken while its owner is neither on stage nor speaking.
+None.
 
 ## Rules that must always hold
 1. The margin lists exactly the people who have entered and not yet left.
@@ -16,6 +13,10 @@
 7. My script is never changed.
 
 ## Other rules
+- The gap is in spoken words alone. An interval, a heading or a dumb show adds nothing to it.
+- A voice from offstage needs its actor. Two parts can't be doubled if one calls from offstage while the other is seen or heard, and that's given as the reason.
+- A new scene doesn't clear the stage. Only an exit takes someone off.
+- An overheard name is one that's spoken while its owner is absent: neither on stage nor speaking.
 - A flagged speaker counts as on stage for that one line, in the chart and for doubling. Speaking doesn't bring them on.
 - Two people share the stage if both are on it at once, even if nothing is said. `[Exit A. Enter B]` isn't a meeting, and is a change of 0 words.
 - A change of exactly the gap is enough. Of changes that tie, the first is shown.
