@@ -44,3 +44,30 @@ test "beats are measured in spoken words" {
   expect play.beats.map(beat => (beat.start, beat.end)) == [(0, 0), (0, 2), (2, 2), (2, 3)]
   expect play.words == 3
 }
+
+// Returns who is left on stage at the end, with a ? for each unclear direction and a ! for each
+// other flag.
+fn outcome(source: Str) -> Text {
+  play = Play.new(script.parse(source))
+  marks = play.beats
+    .flat_map(beat => beat.flags)
+    .map(flag => if flag is :misread(:unclear_move) { "?" } else { "!" })
+  "{play.names(play.beats[play.beats.size - 1].on_stage.value)}{marks.join("")}"
+}
+
+test "a bystander doesn't move, and the direction is flagged" {
+  direction =
+    each("ANN exits, BOB stays.", "BOB stands, ANN exits.", "ANN exits and BOB sits down.")
+  expect outcome("[Enter ANN and BOB]\n[{direction}]") == "BOB?"
+  expect outcome("[Enter ANN]\n[CY enters, BOB waits outside.]") == "ANN & CY?"
+}
+
+test "those who are listed move together, with no flag" {
+  both = "[Enter ANN and BOB]\n"
+  together = each("ANN and BOB exit.", "ANN exits with BOB.", "ANN exits, followed by BOB.")
+  expect outcome("{both}[{together}]") == ""
+  expect outcome("{both}[{each("All but BOB exit", "Exit ANN. BOB sits.")}]") == "BOB"
+
+  three = each("CY enters, followed by DI and EVE.", "Enter CY, DI and EVE laughing")
+  expect outcome("{both}[{three}]") == "ANN & BOB & CY & DI & EVE"
+}

@@ -86,3 +86,25 @@ test "a choice can be replaced, let go or cleared" {
   expect relay_after(" jj kk ", gap: 3).contains("BOB could double with ANN, DI.")
   expect not relay_after(" j \x1b", gap: 3).contains("●")
 }
+
+test "someone who stays behind meets whoever comes on next" {
+  source = """
+    [Enter ANN and BOB]
+    ANN: Wait here.
+    [ANN exits, BOB stays.]
+    ANN (offstage): One two three.
+    [Enter CY]
+    CY: Hello.
+    [Exeunt]
+    """
+  var app = App.open(source, gap: 3)
+  chart = typing.type_into(edit app, "zj j ")
+  expect chart.contains("BOB and CY can't double: they share the stage.")
+  expect chart.contains("1 meeting: line 5 (1 word).")
+  expect screen_after(source, "zj").contains("Longest silence: 6 words")
+  expect typing.margin(screen_after(source, "jjjjj")) == ["On stage words", "BOB 0", "» CY 1"]
+
+  flagged = screen_after(source, "f")
+  expect cursor_row(flagged).contains("ANN exits, BOB stays.")
+  expect flagged.contains("! it isn't clear who enters or exits") and flagged.contains("! 1 flag")
+}
