@@ -71,3 +71,80 @@ test "those who are listed move together, with no flag" {
   three = each("CY enters, followed by DI and EVE.", "Enter CY, DI and EVE laughing")
   expect outcome("{both}[{three}]") == "ANN & BOB & CY & DI & EVE"
 }
+
+// The pieces of a sentence such as "GUS stands, ANN and BOB exit with DI, HAL stays".
+type Few = Int where 1 <= it <= 3
+data Bystanders { count: Few, link: Link, business: Business }
+data Company { count: Few, lead: Lead, is_laughing: Bool }
+
+table Link   | written: Str {
+  comma      | ", "
+  comma_and  | ", and "
+  comma_then | ", then "
+  only_and   | " and "
+  dash       | "—"
+}
+
+table Business | of_one: Str         | of_several: Str {
+  stay         | "stays"             | "stay"
+  sit          | "sits down"         | "sit down"
+  wait         | "waits by the door" | "wait by the door"
+}
+
+table Lead   | written: Str {
+  along      | " with "
+  comma_with | ", with "
+  followed   | ", followed by "
+  pursued    | " pursued by the "
+  described  | ", weeping, followed by "
+}
+
+fn in_prose(names: [Str]) -> Text {
+  if names is [only] { return only }
+  "{names[..names.size - 1].join(", ")} and {names[names.size - 1]}"
+}
+
+fn Bystanders.clause(self, names: [Str]) -> Text {
+  "{in_prose(names[..@count])} {if @count == 1 { @business.of_one } else { @business.of_several }}"
+}
+
+test "only those who are said to enter or exit move, and naming anyone else is flagged" (
+  before: Bystanders?,
+  count: Few,
+  is_entrance: Bool,
+  company: Company?,
+  behind: Bystanders?,
+) {
+  everyone: List<Str> = [
+    "ANN", "BOB", "CY", "DI", "EVE", "MRS PIKE", "GUS", "HAL", "GUARD 2", "JO", "KIT", "LEN",
+  ]
+  var movers = copy everyone[..count], sentence = ""
+  if before is some(others) {
+    // In "GUS waits by HAL and ANN exits", nothing shows where the movers begin.
+    link = if others.link is :only_and { Link.comma_and } else { others.link }
+    sentence.add("{others.clause(everyone[6..])}{link.written}")
+  }
+
+  sentence.add("{in_prose(movers)} {if is_entrance { "enter" } else { "exit" }}")
+  if count == 1 { sentence.add("s") }
+  if company is some(others) {
+    movers.extend(everyone[3..3 + others.count])
+    sentence.add("{others.lead.written}{in_prose(everyone[3..3 + others.count])}")
+    if others.is_laughing { sentence.add(" laughing") }
+  }
+
+  if behind is some(others) {
+    // Nor does anything show whether JO leaves in "with DI and JO, KIT and LEN stay".
+    most = if company is none { 3 } else if others.link is :only_and { 1 } else { 2 }
+    staying = Bystanders { ..others, count: min(others.count, most) }
+    sentence.add("{others.link.written}{staying.clause(everyone[9..])}")
+  }
+
+  flag = if before is none and behind is none { "" } else { "?" }
+  if is_entrance {
+    expect outcome("[{sentence}.]") == "{movers.join(" & ")}{flag}"
+  } else {
+    left = everyone.filter(name => not movers.has(name))
+    expect outcome("[Enter {everyone.join(", ")}]\n[{sentence}.]") == "{left.join(" & ")}{flag}"
+  }
+}
