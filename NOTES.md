@@ -1,7 +1,7 @@
 # Notes
 
 ## Open questions
-None.
+- **Where does a list that's led by "with" end?** "ANN exits with BOB and CY sits" has the same shape as "ANN enters with BOB and CY laughing". Here CY stays, and the sentence is flagged, if the next word looks like a verb: it ends in "s" (but not "as", "upstairs" and the like), or it's stay, remain, wait, stand or sit. So does a name between a comma and more words, as in "with BOB, CY watching". In "with BOB and CY slowly sits", CY leaves with no flag.
 
 ## Rules that must always hold
 1. The margin lists exactly the people who have entered and not yet left.
@@ -11,12 +11,16 @@ None.
 5. I'm never told that one actor can play two parts if any change is shorter than the gap I chose, and the change that I'm shown is the tightest.
 6. Nobody is shown as talked about while they're on stage.
 7. My script is never changed.
+8. In a sentence such as "ANN exits, BOB stays", nobody is moved just for being named.
 
 ## Other rules
 - The gap is in spoken words alone. An interval, a heading or a dumb show adds nothing to it.
 - A voice from offstage needs its actor. Two parts can't be doubled if one calls from offstage while the other is seen or heard, and that's given as the reason.
 - A new scene doesn't clear the stage. Only an exit takes someone off.
 - An overheard name is one that's spoken while its owner is absent: neither on stage nor speaking.
+- In a direction with no capitals, "Ann exits, Bob stays" is read and flagged as it would be with them.
+- "ANN exits quickly with BOB" moves only ANN, and "BOB stands and ANN exits" moves nobody. Both are flagged as unclear. A comma before "with" or "and" makes the list count.
+- "All" and "all but" clear the stage only at the start of a sentence about an exit. "BOB sits, all exit", "Slowly, all but BOB exit" and "All but BOB enter" move nobody, and are flagged as unclear.
 - A flagged speaker counts as on stage for that one line, in the chart and for doubling. Speaking doesn't bring them on.
 - Two people share the stage if both are on it at once, even if nothing is said. `[Exit A. Enter B]` isn't a meeting, and is a change of 0 words.
 - A change of exactly the gap is enough. Of changes that tie, the first is shown.

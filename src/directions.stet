@@ -48,7 +48,7 @@ fn read_sentence(text: Str, span: Span) -> Sentence {
     .replace(":", ",")
     .replace("—", ",")
     .replace(",", " , ")
-  tokens = unicode.words(spaced)
+  var tokens = unicode.words(spaced)
   verbs = tokens.filter_map(token => verb_of(token.lower_ascii()))
   verb_at = tokens.find_where(token => verb_of(token.lower_ascii()) is not none)
     else return Sentence { span }
@@ -57,16 +57,41 @@ fn read_sentence(text: Str, span: Span) -> Sentence {
     return Sentence { span }  // As in "looks for the exit" or "is about to exit".
   }
 
+  if verb_at > 0 { lower_followed_by(edit tokens) }
   listed = list_names(tokens)
-  follows_name =
-    verb_at == 0 or listed.ends.has(verb_at) or tokens[verb_at - 1].lower_ascii() == "all"
+  follows_name = verb_at == 0
+    or listed.names.any(name => name.end == verb_at)
+    or tokens[verb_at - 1].lower_ascii() == "all"
   move = if verbs.size == 1 and follows_name {
-    move_of(verbs[0], tokens, listed.names)
+    move_of(verbs[0], tokens, listed.names.map(name => name.text))
   } else {
     none
   }
 
-  Sentence { span, move, is_unclear: move is none or listed.has_stray_name }
+  if verb_at == 0 or move is not some(:enter(_) | :exit(_)) {
+    return Sentence { span, move, is_unclear: move is none or listed.has_stray_name }
+  }
+
+  // A sentence that doesn't begin with its verb may have other clauses, about other people.
+  before = listed.names.partition_point(name => name.start < verb_at)
+  leaders = leaders_in(tokens[..verb_at], listed.names[..before])
+  if leaders.is_empty() { return Sentence { span, is_unclear: true } }
+  movers = leaders + companions_in(tokens, listed.names[before..], verb_at)
+  Sentence {
+    span,
+    move: if verbs[0] is :enter { :enter(movers) } else { :exit(movers) },
+    is_unclear: listed.has_stray_name or listed.names.any(name => not movers.has(name.text)),
+  }
+}
+
+// Keeps BY from being taken for the start of a name, in a sentence that's all in capitals.
+fn lower_followed_by(edit tokens: [Str]) {
+  for at in 1..tokens.size {
+    if tokens[at] == "BY" and tokens[at - 1] is "FOLLOWED" | "PURSUED" {
+      tokens[at - 1] = if tokens[at - 1] == "FOLLOWED" { "followed" } else { "pursued" }
+      tokens[at] = "by"
+    }
+  }
 }
 
 fn move_of(verb: Verb, tokens: [Str], names: [Text]) -> Move? {
@@ -85,10 +110,74 @@ fn move_of(verb: Verb, tokens: [Str], names: [Text]) -> Move? {
   }
 }
 
+// Returns the list of names that comes directly before the verb, or before the "all" of "all exit".
+// `tokens` stop short of the verb.
+fn leaders_in(tokens: [Str], names: [Name]) -> List<Text> {
+  last = names.last() else return []
+  if tokens[last.end..].any(token => token.lower_ascii() != "all") { return [] }
+  var first = names.size - 1
+  while first > 0 and is_plain_link(tokens[names[first - 1].end..names[first].start]) { first -= 1 }
+
+  // Those in "Slowly, all but VERA exit" are the very ones who don't.
+  is_excepted = link_word(tokens[..names[first].start]) is "but" | "except"
+  if is_excepted { [] } else { names[first..].map(name => name.text) }
+}
+
+// Returns those of the names after the verb that are in a list led by "with", "followed by" or
+// "pursued by".
+fn companions_in(tokens: [Str], names: [Name], verb_at: Size) -> List<Text> {
+  var companions = List<Text>(), is_companion = false, link_start = verb_at + 1
+  for name in names {
+    link = tokens[link_start..name.start]
+    word = link_word(link)
+    goes_on = is_companion
+      and (is_plain_link(link) or word is "and" | "&")
+      and not begins_clause(tokens[name.end..], follows_comma: word == ",")
+    is_companion = word is "with" | "by" or goes_on
+    if is_companion { companions.push(name.text) }
+    link_start = name.end
+  }
+
+  companions
+}
+
+// Whether the tokens between two names do no more than put them in one list.
+fn is_plain_link(link: [Str]) -> Bool {
+  link.all(token => {
+    lowercase = token.lower_ascii()
+    lowercase is "," | "by" or (is_connector(token) and lowercase is not "all" | "but" | "except")
+  })
+}
+
+// Returns the word that leads up to a name, in lower case, and not counting an article.
+fn link_word(link: [Str]) -> Text {
+  word = link.last_where(token => token.lower_ascii() is not "a" | "an" | "the") else ""
+  word.lower_ascii()
+}
+
+// Whether what follows a name in a list makes it the subject of a clause, as NED is in "with TOM,
+// NED watching", "with TOM and NED sits" and "with TOM, NED and PAT stay".
+fn begins_clause(rest: [Str], follows_comma: Bool) -> Bool {
+  if rest.first() is none | some(",") { return false }
+  word = rest.first_where(token => not may_be_in_list(token)) else return false
+  word is "stay" | "remain" | "wait" | "stand" | "sit"
+    or (word == rest[0] and (follows_comma or may_be_singular_verb(word)))
+}
+
+fn may_be_in_list(token: Str) -> Bool {
+  is_connector(token) or is_capitalized(token) or is_number(token)
+}
+
+fn may_be_singular_verb(word: Str) -> Bool {
+  word.ends_with("s")
+    and not (word is "as" | "across" or word.ends_with("stairs") or word.ends_with("wards"))
+}
+
+// A name, and the range of tokens that spell it.
+data Name { text: Text, start: Size, end: Size }
+
 type NameList {
-  names: List<Text> = [],
-  // The position of the token after each name.
-  ends: List<Size> = [],
+  names: List<Name> = [],
   // Whether someone was left out who may have been meant, as in "VERA, looking for TOM" or "VERA
   // and Tom".
   has_stray_name: Bool = false,
@@ -118,8 +207,7 @@ fn list_names(tokens: [Str]) -> NameList {
     } else if is_in_description {
       if uses_capitals { listed.has_stray_name = true }
     } else {
-      listed.names.push(name)
-      listed.ends.push(at)
+      listed.names.push(Name { text: name, start: at - size, end: at })
     }
   }
 

@@ -44,6 +44,49 @@ test "an exit needn't name anyone" {
   expect moves("All exit except VERA") == "keep(VERA)"
 }
 
+test "before the verb, only the last list of names moves" {
+  expect moves(each("VERA, TOM and NED all exit", "VERA with TOM, then NED exits"))
+    == "-VERA-TOM-NED"
+  expect moves(each("NED stands, VERA and TOM exit", "A door slams: VERA and TOM exit"))
+    == "-VERA-TOM?"
+  expect moves(each("Vera exits, Tom stays", "Tom stands, Vera exits")) == "-Vera?"
+  expect moves("VERA EXITS, TOM STAYS") == "-VERA?"
+}
+
+test "after the verb, only a list that's led by with, followed by or pursued by moves" {
+  expect moves(
+    each(
+      "VERA enters with TOM, NED, and PAT",
+      "VERA enters with TOM and the NED, pursued by PAT",
+      "VERA enters with a tray, followed by TOM in a hat, and NED & PAT as guards",
+      "VERA enters with TOM, NED and PAT to wait",
+      "VERA enters with TOM, NED and PAT, VERA leading",
+      "VERA ENTERS WITH TOM, FOLLOWED BY NED AND PAT",
+    )
+  ) == "+VERA+TOM+NED+PAT"
+  expect moves(each("VERA exits, then TOM", "VERA exits, all but TOM follow")) == "-VERA?"
+  expect moves(each("VERA exits with a sigh, TOM stays", "VERA exits, TOM stays with NED"))
+    == "-VERA?"
+}
+
+test "that list ends where someone does something else" {
+  ending = each(", NED watching", " and NED sits", ", NED and PAT remain", ", leaving NED, PAT")
+  expect moves("VERA exits with TOM{ending}") == "-VERA-TOM?"
+}
+
+test "those who are left out of all never move in its place" {
+  expect moves("All but VERA and TOM exit") == "keep(VERA,TOM)"
+  expect moves("All except VERA exit") == "keep(VERA)"
+  expect moves(each("Slowly, all but TOM exit", "All but TOM enter", "Everyone but Tom exits"))
+    == "?"
+  expect moves(each("TOM sits, all exit", "They all exit, TOM stays", "They all exit, except TOM"))
+    == "?"
+}
+
+test "a sentence that begins with its verb moves everyone whom it lists" {
+  expect moves(each("Exit VERA and TOM sits", "Exit VERA, TOM stays")) == "-VERA-TOM"
+}
+
 test "each sentence is read by itself" {
   expect moves("Exit TOM. A pause; enter DR. LOW!") == "-TOM||+DR. LOW"
   expect moves("") == ""
