@@ -148,3 +148,11 @@ test "only those who are said to enter or exit move, and naming anyone else is f
     expect outcome("[Enter {everyone.join(", ")}]\n[{sentence}.]") == "{left.join(" & ")}{flag}"
   }
 }
+
+fn cast_of(source: Str) -> List<Text> { script.parse(source).cast.names }
+
+test "a full stop in a speaker's name doesn't end a sentence" {
+  source = "[J. ALFRED enters.]\nJ ALFRED: Hello.\n[Exit J. ALFRED. Enter ANN.]"
+  expect cast_of(source) == ["J. ALFRED", "ANN"] and outcome(source) == "ANN"
+  expect outcome("[COL. PICKERING enters.]\nCOL. PICKERING: Good morning.") == "COL. PICKERING"
+}

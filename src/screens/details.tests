@@ -108,3 +108,32 @@ test "someone who stays behind meets whoever comes on next" {
   expect cursor_row(flagged).contains("ANN exits, BOB stays.")
   expect flagged.contains("! it isn't clear who enters or exits") and flagged.contains("! 1 flag")
 }
+
+test "someone with a full stop in their name has one band, and comes and goes" {
+  source = """
+    [Enter HIGGINS and COL. PICKERING]
+    COL. PICKERING: Good morning.
+    [Exit COL. PICKERING]
+    HIGGINS: Gone.
+    """
+  expect App.open(source).play.cast.names == ["HIGGINS", "COL. PICKERING"]
+  expect screen_after(source, "f").contains("Nothing is flagged.")
+  expect typing.margin(screen_after(source, "j"))
+    == ["On stage words", "HIGGINS 1", "» COL. PICKERING 2"]
+  expect typing.margin(screen_after(source, "jjj")) == ["On stage words", "» HIGGINS 1"]
+
+  chart = screen_after(source, "z j ")
+  expect row_of(chart, "HIGGINS").starts_with("1 ")
+  expect row_of(chart, "COL. PICKERING").starts_with("2 ")
+  expect chart.contains("HIGGINS and COL. PICKERING can't double: they share the stage.")
+  expect chart.contains("1 meeting: line 1 (2 words).")
+}
+
+test "an alias line, even a later one, keeps a silent part's name whole" {
+  source = "[Enter ANN and LT. COLE]\nANN: At ease.\nAlias: LT. COLE ="
+  expect App.open(source).play.cast.names == ["ANN", "LT. COLE"]
+  expect screen_after(source, "f").contains("Nothing is flagged.")
+
+  chart = screen_after(source, "zj")
+  expect chart.contains("LT. COLE says 0 words") and chart.contains("Longest silence: 2 words")
+}
