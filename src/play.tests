@@ -156,3 +156,61 @@ test "a full stop in a speaker's name doesn't end a sentence" {
   expect cast_of(source) == ["J. ALFRED", "ANN"] and outcome(source) == "ANN"
   expect outcome("[COL. PICKERING enters.]\nCOL. PICKERING: Good morning.") == "COL. PICKERING"
 }
+
+// The ways to write the words of one name, as in "J. R. EWING", "J.R.EWING" and "JR EWING".
+data Spelling { breaks: [Break; 3], joins_initials: Bool, ends_in_stop: Bool }
+
+table Break      | written: Str {
+  space          | " "
+  stop_and_space | ". "
+  stop           | "."
+}
+
+table FullName  | spaced: Str        | is_abbreviated_last: Bool {
+  title         | "LT COL PICKERING" | false
+  initial       | "J ALFRED"         | false
+  initials      | "J R EWING"        | false
+  like_article  | "A J COOK"         | false
+  middle        | "ÉMILE É O'NEIL"   | false
+  numbered      | "P C 49"           | false
+  only_initials | "J R"              | true
+  junior        | "SAM DAVIS JR"     | true
+}
+
+fn Spelling.of(self, name: FullName) -> Text {
+  parts = name.spaced.words().list()
+  var written = ""
+  for at, part in parts {
+    if at > 0 and not (@joins_initials and part.size == 1 and parts[at - 1].size == 1) {
+      written.add(@breaks[at - 1].written)
+    }
+
+    written.add(part)
+  }
+
+  if @ends_in_stop and name.is_abbreviated_last { written.add(".") }
+  written
+}
+
+table Wording  | before: Str      | after: Str {
+  verb_first   | "Enter "         | " and ANN"
+  verb_last    | ""               | " enters with ANN"
+  among_others | "A bell. Enter " | "; ANN enters. BOB sits"
+  in_capitals  | ""               | " AND ANN ENTER"
+}
+
+test "someone is the same character in a direction, whatever full stops their name has" (
+  name: FullName,
+  labeled: Spelling,
+  entering: Spelling,
+  leaving: Spelling,
+  wording: Wording,
+  is_silent: Bool,
+) {
+  line: Text = if is_silent { "Alias: {labeled.of(name)} =" } else { "{labeled.of(name)}: Hello." }
+  arrival = "[{wording.before}{entering.of(name)}{wording.after}]\n{line}\n"
+  expect cast_of(arrival).size == 2 and outcome(arrival) == cast_of(arrival).join(" & ")
+
+  departure = "{arrival}[Exit {leaving.of(name).trim_suffix(".")}. ANN sits.]"
+  expect cast_of(departure).size == 2 and outcome(departure) == "ANN"
+}
