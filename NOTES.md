@@ -29,7 +29,7 @@
 - Someone who is only talked about isn't offered as a partner for doubling.
 - A word is a run of letters and digits. An apostrophe or a hyphen doesn't split it, and a dash does. Text that has no spaces isn't split into words.
 - A line that two people speak together counts for each of them, and once for the play. ALL and BOTH are names like any other, so list the speakers.
-- Case, full stops and a leading "the" or "a" don't make a different character.
+- Case, full stops and a leading "the" or "a" don't make a different character. A full stop separates words as a space does, and initials may be run together, so J. R. EWING, J.R.EWING and JR EWING are one.
 - A spoken name needs its capital, unless it's an alias that's written without one. So "will" doesn't name WILL, though "Will you?" does. A character called A or I is named only by an alias.
 - Someone who is named while absent is shaded for that whole speech, or as far as a direction that interrupts it.
 - A silence is a stretch on stage without saying a word. An exit ends it, and a new scene doesn't.

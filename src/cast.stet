@@ -20,14 +20,16 @@ pub type Cast {
 
 pub fn Cast.new() -> Cast { Cast {} }
 
-pub fn Cast.find(self, name: Str) -> Id? { @by_key.get(key_of(name)) }
+pub fn Cast.find(self, name: Str) -> Id? {
+  @by_key.get(key_of(name)) else @by_key.get(key_of(without_article(name)))
+}
 
 // Returns the character who has this name, who is added if they're new.
 pub fn Cast.add(edit self, name: Str) -> Id {
   if @find(name) is some(known) { return known }
   id = @names.size
   @names.push(unicode.upper(without_article(name)))
-  @by_key[key_of(name)] = id
+  for key in keys_of(name) { @by_key[key] = id }
   @add_spoken_name(id, @names[id])
   id
 }
@@ -78,10 +80,27 @@ fn word_keys(text: Str) -> List<Text> {
     .map(word => "{word_key(word.of(text)).trim_suffix("'s").trim_suffix("'ll").trim_suffix("'d")}")
 }
 
-// Case, full stops and a leading article don't make a different character.
-fn key_of(name: Str) -> Text {
-  bare = without_article(name)
-  words.spoken(bare).map(word => word_key(word.of(bare))).join(" ")
+// A leading article doesn't make a different character. But it may be an initial without its full
+// stop, as in A SMITH, so a name is known both with it and without it.
+pub fn keys_of(name: Str) -> [Text; 2] { [key_of(name), key_of(without_article(name))] }
+
+// Case and full stops don't change a key. A full stop separates words as a space does, and initials
+// are run together, so that J. R., J.R. and JR are the same. More words only add to a key's end.
+pub fn key_of(name: Str) -> Text {
+  spaced = name.replace(".-", "-").replace(".", " ")
+  var key = "", follows_initial = false
+  for span in words.spoken(spaced) {
+    word = span.of(spaced)
+    if not key.is_empty() and not (follows_initial and is_initial(word)) { key.add(" ") }
+    key.add(word_key(word))
+    follows_initial = is_initial(word)
+  }
+
+  key
+}
+
+pub fn is_initial(word: Str) -> Bool {
+  unicode.grapheme_count(word) == 1 and unicode.lower(word) != unicode.upper(word)
 }
 
 fn word_key(word: Str) -> Text { unicode.name_key(word).replace("’", "'") }

@@ -7,6 +7,24 @@ test "spellings of one name are one character" {
   expect cast.names == ["MRS. PIKE", "DOCTOR", "A", "O’NEIL"]
 }
 
+fn is_one_character(one: Str, other: Str) -> Bool {
+  var cast = Cast.new()
+  cast.add(one) == cast.add(other)
+}
+
+test is_one_character {
+  "J.R. EWING", "JR EWING"         => true
+  "J. R. EWING", "j.r.ewing"       => true
+  "COL.PICKERING", "COL PICKERING" => true
+  "J.-P. MARAT", "J-P MARAT"       => true
+  "A. SMITH", "A SMITH"            => true
+  "A SMITH", "A. SMITH"            => true
+  "A. SMITH", "SMITH"              => false
+  "JO ANN", "JOANN"                => false
+  "ANN A.", "ANNA"                 => false
+  "VOICE 1.1", "VOICE 11"          => false
+}
+
 fn heard(speech: Str) -> List<Text> {
   var cast = Cast.new()
   for name in ["WILL", "PIKE", "MRS. PIKE", "A", "ZOË"] { _ = cast.add(name) }
