@@ -2,6 +2,7 @@
 
 ## Open questions
 - **Where does a list that's led by "with" end?** "ANN exits with BOB and CY sits" has the same shape as "ANN enters with BOB and CY laughing". Here CY stays, and the sentence is flagged, if the next word looks like a verb: it ends in "s" (but not "as", "upstairs" and the like), or it's stay, remain, wait, stand or sit. So does a name between a comma and more words, as in "with BOB, CY watching". In "with BOB and CY slowly sits", CY leaves with no flag.
+- **What if a full stop could either be inside a name or end a sentence?** If MARY ANN has a speech, `[Exit MARY. ANN sits.]` is read as her exit, even if MARY and ANN speak too. A semicolon always ends a sentence.
 
 ## Rules that must always hold
 1. The margin lists exactly the people who have entered and not yet left.
@@ -12,6 +13,7 @@
 6. Nobody is shown as talked about while they're on stage.
 7. My script is never changed.
 8. In a sentence such as "ANN exits, BOB stays", nobody is moved just for being named.
+9. Someone who speaks is the same character in a direction as in their speeches, whatever full stops their name has.
 
 ## Other rules
 - The gap is in spoken words alone. An interval, a heading or a dumb show adds nothing to it.
@@ -30,6 +32,8 @@
 - A word is a run of letters and digits. An apostrophe or a hyphen doesn't split it, and a dash does. Text that has no spaces isn't split into words.
 - A line that two people speak together counts for each of them, and once for the play. ALL and BOTH are names like any other, so list the speakers.
 - Case, full stops and a leading "the" or "a" don't make a different character. A full stop separates words as a space does, and initials may be run together, so J. R. EWING, J.R.EWING and JR EWING are one.
+- A full stop at the end of a name, as in `[SAM JR. enters]`, doesn't end the sentence if the next word begins with a small letter, or is &, AND, WITH, ENTERS, RE-ENTERS or EXITS. That's for a name that ends in an initial, JR or SR, or that has that stop in a speech or an `Alias:` line.
+- In a direction, a name that's partly in capitals is read whole if its owner has a speech or an `Alias:` line. It counts as being in capitals if its last word is, so `Col. PICKERING` does and `J. Alfred` doesn't.
 - A spoken name needs its capital, unless it's an alias that's written without one. So "will" doesn't name WILL, though "Will you?" does. A character called A or I is named only by an alias.
 - Someone who is named while absent is shaded for that whole speech, or as far as a direction that interrupts it.
 - A silence is a stretch on stage without saying a word. An exit ends it, and a new scene doesn't.

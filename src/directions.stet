@@ -16,14 +16,18 @@ table verb_of(lowercase: Str) -> Verb? {
   else              => none
 }
 
-// Returns the sentences of a direction, which is given without its brackets.
-pub fn read(text: Str) -> List<Sentence> {
+// Returns the sentences of a direction, which is given without its brackets. `known` has the places
+// where it's known to name someone, in order. No sentence ends inside one.
+pub fn read(text: Str, known: [Span]) -> List<Sentence> {
   var sentences = List<Sentence>(), start = 0
   for at in 0..text.size {
-    if at + 1 == text.size or ends_sentence(text, at) {
-      sentences.push(read_sentence(text, Span { start, end: at + 1 }))
-      start = at + 1
-    }
+    if at + 1 < text.size and not ends_sentence(text, at) { continue }
+    so_far = known[..known.partition_point(name => name.start <= at)]
+    names = so_far[so_far.partition_point(name => name.start < start)..]
+    if at + 1 < text.size and names.last() is some(name) and at < name.end { continue }
+    span = Span { start, end: at + 1 }
+    sentences.push(read_sentence(span, tokens_of(text, span, names)))
+    start = span.end
   }
 
   sentences
@@ -41,14 +45,33 @@ fn is_abbreviation(lowercase: Str) -> Bool {
   lowercase is "mr" | "mrs" | "ms" | "dr" | "st" | "prof" | "rev" | "capt" | "sgt" | "mme" | "mlle"
 }
 
-fn read_sentence(text: Str, span: Span) -> Sentence {
-  spaced = span.of(text)
-    .trim()
+// Returns a sentence's words and commas. A known name such as J. Alfred is one token, or else its
+// capitals would be taken for the whole of it.
+fn tokens_of(text: Str, sentence: Span, known: [Span]) -> List<Text> {
+  var tokens = List<Text>(), start = sentence.start
+  for name in known {
+    parts = unicode.words(name.of(text)).filter(part => is_capitalized(part))
+    if parts.any(part => is_in_capitals(part)) and not parts.all(part => is_in_capitals(part)) {
+      tokens.append(split_words(text[start..name.start]))
+      tokens.push(name.of(text))
+      start = name.end
+    }
+  }
+
+  tokens + split_words(text[start..sentence.end])
+}
+
+fn split_words(text: Str) -> List<Text> {
+  spaced = text.trim()
     .trim_chars(ascii_set(".;!?"))
     .replace(":", ",")
     .replace("—", ",")
     .replace(",", " , ")
-  var tokens = unicode.words(spaced)
+  unicode.words(spaced).map(word => "{word}")
+}
+
+fn read_sentence(span: Span, written: [Text]) -> Sentence {
+  var tokens = written.map(token => token[..])
   verbs = tokens.filter_map(token => verb_of(token.lower_ascii()))
   verb_at = tokens.find_where(token => verb_of(token.lower_ascii()) is not none)
     else return Sentence { span }

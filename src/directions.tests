@@ -1,6 +1,6 @@
 // Describes each sentence in a few characters, with a ? if it's unclear.
 fn moves(text: Str) -> Text {
-  described = read(text).map(sentence => {
+  described = read(text, []).map(sentence => {
     move: Text = match sentence.move {
       some(:enter(names)) => "+{names.join("+")}"
       some(:exit(names)) => "-{names.join("-")}"
@@ -103,5 +103,5 @@ test "what could be read two ways is unclear" {
 }
 
 test "the sentences cover any text" (text: Text) {
-  expect read(text).map(sentence => sentence.span.of(text)).join("") == text
+  expect read(text, []).map(sentence => sentence.span.of(text)).join("") == text
 }

@@ -157,6 +157,15 @@ test "a full stop in a speaker's name doesn't end a sentence" {
   expect outcome("[COL. PICKERING enters.]\nCOL. PICKERING: Good morning.") == "COL. PICKERING"
 }
 
+test "a speaker's name stays whole when only some of it is in capitals" {
+  speaker = each("J. Alfred", "J Alfred", "J. ALFRED")
+  direction = each("Enter Ann and J. Alfred.", "Ann enters with J Alfred", "Ann and J.Alfred enter")
+  source = "[{direction}]\n{speaker}: Hello."
+  expect cast_of(source).size == 2 and outcome(source) == cast_of(source).join(" & ")
+  expect outcome("[Col. PICKERING enters with ANN]\nCOL. PICKERING: Hello.")
+    == "COL. PICKERING & ANN"
+}
+
 // The ways to write the words of one name, as in "J. R. EWING", "J.R.EWING" and "JR EWING".
 data Spelling { breaks: [Break; 3], joins_initials: Bool, ends_in_stop: Bool }
 

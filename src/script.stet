@@ -3,6 +3,7 @@
 import ./blocks { Block }
 import ./cast { Cast, Id, Mention }
 import ./directions { Move, Sentence }
+import ./roster { Roster }
 import ./words { Bracket, Span }
 
 pub data Speech {
@@ -36,13 +37,15 @@ pub data Script { title: Text? = none, cast: Cast = Cast.new(), cues: List<Cue> 
 
 pub fn parse(source: Str) -> Script {
   var script = Script {}
-  for block in blocks.split(source) {
+  written = blocks.split(source)
+  known = Roster.new(written)
+  for block in written {
     match block.kind {
       :title => script.title = block.text
       :alias(name, aliases) => script.cast.add_aliases(name, aliases)
       :heading => script.cues.push(Cue { line: block.line, text: block.text, action: :heading })
-      :speech(names) => script.add_block(block, script.ids(names))
-      :unspoken => script.add_block(block, [])
+      :speech(names) => script.add_block(block, script.ids(names), known)
+      :unspoken => script.add_block(block, [], known)
     }
   }
 
@@ -61,11 +64,13 @@ fn Script.ids(edit self, names: [Text]) -> List<Id> {
 }
 
 // A speech is cut wherever a direction interrupts it, since the stage may be different after that.
-fn Script.add_block(edit self, block: Block, speakers: [Id]) {
+fn Script.add_block(edit self, block: Block, speakers: [Id], known: Roster) {
   text = block.text
   var line = block.line, start = 0, is_offstage = false
   for bracket in words.brackets(text) {
-    is_manner = not speakers.is_empty() and not interrupts(text, bracket)
+    inside = bracket.inside(text)
+    sentences = directions.read(inside, known.names_in(inside))
+    is_manner = not speakers.is_empty() and not interrupts(text, bracket, sentences)
     if is_manner { continue }
 
     before = text[start..bracket.span.start]
@@ -75,7 +80,7 @@ fn Script.add_block(edit self, block: Block, speakers: [Id]) {
     }
 
     line += before.count("\n")
-    @add_direction(line, text, bracket, speakers)
+    @add_direction(line, text, bracket, sentences, speakers)
     line += bracket.span.of(text).count("\n")
     start = bracket.span.end
   }
@@ -89,13 +94,11 @@ fn Script.add_block(edit self, block: Block, speakers: [Id]) {
 
 // A direction stays inside its speech unless it moves someone, has a problem or has lines to
 // itself.
-fn interrupts(text: Str, bracket: Bracket) -> Bool {
+fn interrupts(text: Str, bracket: Bracket, sentences: [Sentence]) -> Bool {
   has_own_lines = text[..bracket.span.start].ends_with("\n")
     and (text.get(bracket.span.end) is none | some('\n'))
     and not is_marked_offstage(bracket.span.of(text))
-  has_own_lines
-    or not bracket.is_closed
-    or directions.read(bracket.inside(text)).any(sentence => matters(sentence))
+  has_own_lines or not bracket.is_closed or sentences.any(sentence => matters(sentence))
 }
 
 fn matters(sentence: Sentence) -> Bool { sentence.move is not none or sentence.is_unclear }
@@ -136,9 +139,15 @@ fn Script.add_text(
   @cues.push(cue)
 }
 
-fn Script.add_direction(edit self, line: Size, text: Str, bracket: Bracket, speakers: [Id]) {
+fn Script.add_direction(
+  edit self,
+  line: Size,
+  text: Str,
+  bracket: Bracket,
+  sentences: [Sentence],
+  speakers: [Id],
+) {
   inside = bracket.inside(text)
-  sentences = directions.read(inside)
   if not bracket.is_closed or not sentences.any(sentence => matters(sentence)) {
     problem: Problem? = if bracket.is_closed { none } else { :open_bracket }
     return @cues.push(Cue { line, text: inside.trim(), action: :business, problem })

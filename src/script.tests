@@ -48,6 +48,11 @@ test "an exit in the middle of a speech cuts it in two" {
   expect outline("TOM: [Exit]") == ["1 exit TOM"]
 }
 
+test "a name's full stop is kept in a direction that's inside a speech" {
+  expect outline("ANN: Go. [J.R. exits] Good.\nJ.R. (off): Bye")
+    == ["1 ANN says 1", "1 exit J.R.", "1 ANN says 1", "2 J.R. calls 1"]
+}
+
 test "the ways to mark a line as offstage" {
   label = each(
     "TOM (offstage):",

@@ -122,7 +122,7 @@ test "someone with a full stop in their name has one band, and comes and goes" {
     == ["On stage words", "HIGGINS 1", "» COL. PICKERING 2"]
   expect typing.margin(screen_after(source, "jjj")) == ["On stage words", "» HIGGINS 1"]
 
-  chart = screen_after(source, "z j ")
+  chart = screen_after(source, "z j ", (100, 24))
   expect row_of(chart, "HIGGINS").starts_with("1 ")
   expect row_of(chart, "COL. PICKERING").starts_with("2 ")
   expect chart.contains("HIGGINS and COL. PICKERING can't double: they share the stage.")
