@@ -150,12 +150,15 @@ fn leaders_in(tokens: [Str], names: [Name]) -> List<Text> {
 // "pursued by".
 fn companions_in(tokens: [Str], names: [Name], verb_at: Size) -> List<Text> {
   var companions = List<Text>(), is_companion = false, link_start = verb_at + 1
-  for name in names {
+  for at, name in names {
     link = tokens[link_start..name.start]
+
+    // A clause is taken to begin with one name or two.
+    rest = tokens[name.end..names.get(at + 2)?.start else tokens.size]
     word = link_word(link)
     goes_on = is_companion
       and (is_plain_link(link) or word is "and" | "&")
-      and not begins_clause(tokens[name.end..], follows_comma: word == ",")
+      and not begins_clause(rest, follows_comma: word == ",")
     is_companion = word is "with" | "by" or goes_on
     if is_companion { companions.push(name.text) }
     link_start = name.end

@@ -72,6 +72,7 @@ test "after the verb, only a list that's led by with, followed by or pursued by 
 test "that list ends where someone does something else" {
   ending = each(", NED watching", " and NED sits", ", NED and PAT remain", ", leaving NED, PAT")
   expect moves("VERA exits with TOM{ending}") == "-VERA-TOM?"
+  expect moves("VERA exits with TOM and JO and NED and PAT stay") == "-VERA-TOM-JO?"
 }
 
 test "those who are left out of all never move in its place" {
