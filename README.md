@@ -86,4 +86,4 @@ These hold for any list of entrances, exits and speeches:
 
 The compiler checks that the program never writes a file. At run time it's allowed to read only the script.
 
-The rest is only tested: reading the text into those moves and speeches, counting its words, recognizing names, listing silences and meetings, and all that's drawn or done by a key. The totals, silences and doubling verdicts are also compared with plain models on generated plays, and the built program is run on a million words.
+The rest is only tested: reading the text into those moves and speeches, counting its words, recognizing names, listing silences and meetings, and all that's drawn or done by a key. The totals, silences and doubling verdicts are also compared with plain models on generated plays. Who a direction moves is tried on generated sentences, and on names with their full stops written in different ways. The built program is run on a million words.
