@@ -51,26 +51,16 @@ test "a part that's never seen needs no change" {
 
 // Follows one actor through the play, who wears one costume at a time.
 fn can_one_actor_play(steps: [Step], gap: Int) -> Bool {
-  var on = Set<Person>(), costume: Person? = none, rested = 0
-  for step in steps {
-    var seen = List<Person>(), voice: Person? = none, length = 0
-    match step {
-      :enter(who) => _ = on.add(who)
-      :exit(who) => _ = on.swap_remove(who)
-      :exeunt => on = Set()
-      :say(who, words) => (seen, length) = ([who], words)
-      :name(who, _) => (seen, length) = ([who], 2)
-      :call(who, words) => (voice, length) = (who, words)
-      :heading => {}
-    }
-
-    worn = [Person.ann, Person.bob].filter(who => on.has(who) or seen.has(who))
-    if [Person.ann, Person.bob].all(who => worn.has(who) or voice == who) { return false }
+  parts = [Person.ann, Person.bob]
+  var costume: Person? = none, rested = 0
+  for event in drafts.events_of(steps) {
+    worn = parts.filter(who => event.shows(who))
+    if parts.all(who => worn.has(who) or event.speakers.has(who)) { return false }
     if worn.first() is some(who) {
       if costume is some(last) and last != who and rested < gap { return false }
       (costume, rested) = (who, 0)
     } else {
-      rested += length
+      rested += event.words.size
     }
   }
 

@@ -1,16 +1,47 @@
-// Scripts for tests, and a plain model of them that's written from the spec.
+// Scripts for tests, and a plain model of them that's written from the spec. The model notes what
+// happens as it writes a script, so it shares nothing with the code that reads one.
 import ./play { Play }
 import ./script
 
 // Their ids are in this order in every play that `play_of` makes.
-pub table Person | written: Str {
-  ann            | "Ann"
-  bob            | "Bob"
-  cy             | "Cy"
+pub table Person | written: Str | in_capitals: Str {
+  ann            | "Ann"        | "ANN"
+  bob            | "Bob"        | "BOB"
+  cy             | "Cy"         | "CY"
 }
 
 pub type Length = Int where 0 <= it <= 6
+pub type Group = List<Person> where 1 <= it.size <= 3
 
+pub type Wording = lower_case | verb_first | verb_last | accompanied
+
+pub type Move =
+  | enter(Group, Wording)
+  | exit(Group, Wording)
+  | all_but(Group, Wording)
+  | exeunt
+  | bare_exit
+
+// Each of the last four ends with a word, at the start of a new line.
+pub type Piece =
+  | words(Length)
+  | name(Person)
+  | aside
+  | move(Move)
+  | next_line
+  | paragraph
+  | note
+  | noise
+
+pub type Pieces = List<Piece> where 1 <= it.size <= 5
+
+pub table Manner | written: Str {
+  plain          | ""
+  low            | " (low)"
+  offstage       | " (offstage)"
+}
+
+// Each of the first seven becomes one beat.
 pub type Step =
   | enter(Person)
   | exit(Person)
@@ -19,45 +50,184 @@ pub type Step =
   | call(Person, Length)
   | name(speaker: Person, named: Person)
   | heading
+  | direction(Move, then: Move?)
+  | speech(Group, Manner, Pieces)
+
+// A heading, a move, or as much of a speech as no direction interrupts. `start` words come before
+// it, and `on_stage` is the stage after it, in order of entrance.
+pub data Event {
+  line: Int,
+  start: Int,
+  on_stage: List<Person>,
+  speakers: List<Person> = [],
+  is_offstage: Bool = false,
+  words: List<Text> = [],
+  named: List<Person> = [],
+  is_unclear: Bool = false,
+}
+
+pub fn Event.end(self) -> Int { @start + @words.size }
+
+pub fn Event.shows(self, who: Person) -> Bool {
+  @on_stage.has(who) or (@speakers.has(who) and not @is_offstage)
+}
+
+// Returns s for speaking, c for calling, l for listening, t for being talked about, or a dot.
+pub fn Event.letter(self, who: Person) -> Str {
+  if @speakers.has(who) {
+    return if @shows(who) { "s" } else { "c" }
+  }
+
+  if @on_stage.has(who) { "l" } else if @named.has(who) { "t" } else { "." }
+}
 
 pub fn play_from(source: Str) -> Play { Play.new(script.parse(source)) }
 
-// Each step becomes one beat.
 pub fn play_of(steps: [Step]) -> Play { play_from(source_of(steps)) }
 
-pub fn source_of(steps: [Step]) -> Text {
-  lines: List<Text> = steps.map(step => match step {
-    :enter(who) => "[Enter {who.written}]"
-    :exit(who) => "[Exit {who.written}]"
-    :exeunt => "[Exeunt]"
-    :say(who, length) => "{who.written}: {"la, ".repeat(length)}(a shrug)"
-    :call(who, length) => "{who.written} (offstage): {"ho! ".repeat(length)}"
-    :name(speaker, named) => "{speaker.written}: Poor {named.written}."
-    :heading => "# Later"
-  })
+pub fn source_of(steps: [Step]) -> Text { draft_of(steps).source }
 
-  "Alias: Ann =\nAlias: Bob =\nAlias: Cy =\n{lines.join("\n")}"
+pub fn events_of(steps: [Step]) -> List<Event> { draft_of(steps).events }
+
+// Returns a letter for each spoken word of the play, for what `who` is doing during it.
+pub fn word_by_word(steps: [Step], who: Person) -> Text {
+  events_of(steps).map(event => event.letter(who).repeat(event.words.size)).join("")
 }
 
-// Returns a letter for each spoken word of the play, for what `who` is doing during it: s for
-// speaking, c for calling, l for listening, t for being talked about, or a dot.
-pub fn word_by_word(steps: [Step], who: Person) -> Text {
-  var letters = "", is_on = false
+type Draft {
+  source: Text = "Alias: Ann =\nAlias: Bob =\nAlias: Cy =",
+  events: List<Event> = [],
+  on_stage: List<Person> = [],
+  last_speakers: List<Person> = [],
+}
+
+fn draft_of(steps: [Step]) -> Draft {
+  var draft = Draft {}
   for step in steps {
+    draft.source.add("\n")
     match step {
-      :enter(other) => if other == who { is_on = true }
-      :exit(other) => if other == who { is_on = false }
-      :exeunt => is_on = false
-      :heading => {}
-      :say(speaker, length) if speaker == who => letters.add("s".repeat(length))
-      :call(speaker, length) if speaker == who =>
-        letters.add((if is_on { "s" } else { "c" }).repeat(length))
-      :say(_, length) | :call(_, length) =>
-        letters.add((if is_on { "l" } else { "." }).repeat(length))
-      :name(speaker, _) if speaker == who => letters.add("ss")
-      :name(_, named) => letters.add(if is_on { "ll" } else if named == who { "tt" } else { ".." })
+      :enter(who) => draft.direct([:enter([who], :lower_case)])
+      :exit(who) => draft.direct([:exit([who], :lower_case)])
+      :exeunt => draft.direct([:exeunt])
+      :direction(move, none) => draft.direct([move])
+      :direction(move, some(then)) => draft.direct([move, then])
+      :say(who, length) => draft.speak([who], :plain, [:words(length), :aside])
+      :call(who, length) => draft.speak([who], :offstage, [:words(length)])
+      :name(speaker, named) => draft.speak([speaker], :plain, [:words(1), :name(named)])
+      :speech(speakers, manner, pieces) => draft.speak(speakers, manner, pieces)
+      :heading => {
+        draft.source.add("# Later")
+        draft.events.push(draft.new_event())
+        draft.last_speakers = []
+      }
     }
   }
 
-  letters
+  draft
+}
+
+fn Draft.spoken(self) -> Int { @events.last()?.end() else 0 }
+
+fn Draft.new_event(self) -> Event {
+  Event { line: @source.count("\n") + 1, start: @spoken(), on_stage: @on_stage }
+}
+
+fn Draft.direct(edit self, moves: [Move]) {
+  @source.add("[{moves.map(move => sentence_for(move)).join(". ")}]")
+  for move in moves {
+    match move {
+      :enter(group, _) => for who in group { _ = @on_stage.push_unique(who) }
+      :exit(group, _) => @on_stage.retain(who => not group.has(who))
+      :all_but(group, _) => @on_stage.retain(who => group.has(who))
+      :exeunt => @on_stage = []
+      :bare_exit => @on_stage = @on_stage.filter(who => not @last_speakers.has(who))
+    }
+
+    is_unclear = move is :bare_exit and @last_speakers.is_empty()
+    @events.push(Event { ..@new_event(), is_unclear })
+  }
+}
+
+fn sentence_for(move: Move) -> Text {
+  match move {
+    :enter(group, wording) => worded("Enter", group, wording)
+    :exit(group, wording) => worded("Exit", group, wording)
+    :all_but(group, :lower_case) => "Exeunt all but {in_lower_case(group)}"
+    :all_but(group, :verb_first) => "Exeunt all except {in_capitals(group)}"
+    :all_but(group, :verb_last) => "All but {in_capitals(group)} exit"
+    :all_but(group, :accompanied) => "All exit but {in_capitals(group)}"
+    :exeunt => "Exeunt"
+    :bare_exit => "Exit"
+  }
+}
+
+fn worded(verb: Str, group: [Person], wording: Wording) -> Text {
+  match wording {
+    :lower_case => "{verb} {in_lower_case(group)}"
+    :verb_first => "{verb} {in_capitals(group)}"
+    :accompanied if group.size > 1 =>
+      "{group[0].in_capitals} {verb.lower_ascii()}s with {in_capitals(group[1..])}"
+    :verb_last | :accompanied => "{in_capitals(group)} {verb.lower_ascii()}"
+  }
+}
+
+fn in_capitals(group: [Person]) -> Text { group.map(who => who.in_capitals).join(" and ") }
+
+fn in_lower_case(group: [Person]) -> Text { group.map(who => who.written).join(", ") }
+
+fn Draft.speak(edit self, group: [Person], manner: Manner, pieces: [Piece]) {
+  label: Text = if group is [only] { only.written } else { in_capitals(group) }
+  @source.add("{label}{manner.written}:")
+  @last_speakers = []
+  for who in group { _ = @last_speakers.push_unique(who) }
+
+  // A speech is a line even with no words, unless it opens with a direction, as "Ann: [Exit]" does.
+  var is_going_on = manner is not :plain or pieces[0] is not :move(_) | :noise
+  is_offstage = manner is :offstage
+  if is_going_on {
+    @events.push(Event { ..@new_event(), speakers: @last_speakers, is_offstage })
+  }
+
+  for piece in pieces {
+    @source.add(space_before(piece))
+    if piece is :move(move) {
+      @direct([move])
+      is_going_on = false
+      continue
+    }
+
+    if piece is :noise {
+      @events.push(@new_event())
+      @source.add("[A bell]\n")
+    }
+
+    if not is_going_on or piece is :noise { @events.push(Event { ..@new_event(), is_offstage }) }
+    is_going_on = true
+    @add_piece(piece)
+  }
+}
+
+fn space_before(piece: Piece) -> Str {
+  match piece {
+    :words(_) | :name(_) | :aside | :move(_) => " "
+    :next_line | :noise => "\n"
+    :paragraph => "\n\n  "
+    :note => "\n// Exit Ann, says Bob.\n"
+  }
+}
+
+// Words are numbered, so that each can be followed.
+fn Draft.add_piece(edit self, piece: Piece) {
+  said: List<Text> = match piece {
+    :words(length) => List.filled_by(length, at => "w{@spoken() + at}")
+    :name(who) => [who.written]
+    :aside | :move(_) => []
+    :next_line | :paragraph | :note | :noise => ["w{@spoken()}"]
+  }
+
+  @source.add(if piece is :aside { "(to Cy)" } else { "{said.join(", ")}!" })
+  edit event = @events[@events.size - 1]
+  event.words.extend(said)
+  if not said.is_empty() { event.speakers = @last_speakers }
+  if piece is :name(who) { event.named.push(who) }
 }

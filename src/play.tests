@@ -1,3 +1,5 @@
+import ./drafts { Person, Step }
+
 fn stages(source: Str) -> List<Text> {
   play = Play.new(script.parse(source))
   play.beats.map(beat => beat.on_stage.map(who => play.name(who)).join(""))
@@ -43,6 +45,26 @@ test "beats are measured in spoken words" {
   play = Play.new(script.parse("[Enter A]\nA: One (slowly) two\n[A long pause]\nB (off): Three"))
   expect play.beats.map(beat => (beat.start, beat.end)) == [(0, 0), (0, 2), (2, 2), (2, 3)]
   expect play.words == 3
+}
+
+test "a drawn play has the stages, speakers and flags that it was written with" (
+  steps: List<Step>,
+) {
+  beats = drafts.play_of(steps).beats
+  events = drafts.events_of(steps)
+  expect beats.size == events.size
+  for at, event in events {
+    beat = beats[at]
+    expect (beat.cue.line, beat.start, beat.end) == (event.line, event.start, event.end())
+    expect beat.on_stage.map(who => Person.all[who]) == event.on_stage
+    expect beat.cue.problem == if event.is_unclear { :unclear_move } else { none }
+    for who in Person.all {
+      speaks = event.speakers.has(who)
+      expect (beat.presence(Int(who)) is :speaking | :calling) == speaks
+      expect beat.flags.has(:speaks_unentered(Int(who)))
+        == (speaks and not event.is_offstage and not event.on_stage.has(who))
+    }
+  }
 }
 
 // Returns who is left on stage at the end, with a ? for each unclear direction and a ! for each
