@@ -1,3 +1,5 @@
+import ./drafts { Step }
+
 fn outline(source: Str) -> List<Text> {
   script = parse(source)
   script.cues.map(cue => {
@@ -96,6 +98,24 @@ test "someone can be named before they appear, or without ever appearing" {
   expect outline("Alias: GODOT") == ["1 business: no_speaker"]
 }
 
+fn words_of(text: Str) -> List<Text> { words.spoken(text).map(word => "{word.of(text)}") }
+
+test "each word of a drawn play is in one cue, and is counted for those who say it" (
+  steps: List<Step>,
+) {
+  cues = parse(drafts.source_of(steps)).cues
+  events = drafts.events_of(steps)
+  expect cues.size == events.size
+  for at, event in events {
+    if cues[at].action is :speech(speech) {
+      expect words_of(cues[at].text) == event.words and speech.words == event.words.size
+      expect speech.speakers.map(who => drafts.Person.all[who]) == event.speakers
+    } else {
+      expect event.words == [] and event.speakers == []
+    }
+  }
+}
+
 table Piece | written: Str {
   speaker   | "\nTOM: "
   word      | "né "
@@ -106,6 +126,10 @@ table Piece | written: Str {
   enter     | "Enter TOM"
   newline   | "\n"
   heading   | "\n# "
+  unround   | ")"
+  indent    | "\n  "
+  colon     | ": "
+  hyphen    | "-"
 }
 
 test "a jumbled script's cues are in order, and count the words in their text" (
@@ -114,4 +138,44 @@ test "a jumbled script's cues are in order, and count the words in their text" (
   cues = parse(pieces.map(piece => piece.written).join("")).cues
   expect cues.map(cue => cue.line).is_sorted()
   expect cues.all(cue => cue.action is not :speech(_) or cue.words() == words.spoken(cue.text).size)
+}
+
+// Each word gets its own number.
+fn jumble(pieces: [Piece]) -> Text {
+  var source = ""
+  for at, piece in pieces {
+    source.add(if piece is :word { "né{at}é" } else { piece.written })
+  }
+
+  source
+}
+
+fn numbers_in(text: Str) -> List<Int> { text.split_text("é").filter_map(part => part.to_int()) }
+
+test "a jumbled script loses no word and repeats none, wherever its speeches are cut" (
+  pieces: List<Piece>,
+) {
+  source = jumble(pieces)
+  cues = parse(source).cues
+  whole = blocks.split(source).filter(block => block.kind is :speech(_))
+
+  // A word before a colon may be part of a speaker's name.
+  labels = whole.flat_map(block => if block.kind is :speech(names) { names } else { [] })
+  expect cues.flat_map(cue => numbers_in(cue.text))
+    == numbers_in(source).filter(number => not numbers_in(labels.join(" ")).has(number))
+
+  said = whole.flat_map(block => words_of(block.text))
+  expect cues.filter(cue => cue.action is :speech(_)).flat_map(cue => words_of(cue.text)) == said
+  expect cues.sum(cue => cue.words()) == said.size
+}
+
+test "in a jumbled script with no directions, each word is spoken, in a heading or flagged" (
+  pieces: List<Piece>,
+) {
+  source = jumble(pieces.filter(piece => piece is not :opener | :round))
+  for cue in parse(source).cues {
+    expect cue.action is :heading | :speech(_)
+      or cue.problem is some(:no_speaker)
+      or words_of(cue.text) == []
+  }
 }
