@@ -47,18 +47,23 @@ fn opening(text: Str, is_indented: Bool) -> (Kind, Text)? {
   if text.strip_prefix("Title:") is some(title) { return (:title, title.trim()) }
   if text.strip_prefix("Alias:") is some(field) { return (alias_in(field) else :unspoken, text) }
 
-  // A manner, as in TOM (offstage), becomes the start of the speech.
-  (label, rest) = text.cut(':')
-  speech = try rest
+  colon = try label_end(text)
+  (label, speech) = (text[..colon], text[colon + 1..])
   is_time = label.bytes.last() is some('0'..='9') and speech.get(0) is some('0'..='9')
-  manners = words.brackets(label)
-  names_end = manners.first()?.span.start else label.size
-  if is_time or manners.any(manner => not manner.is_closed) or has_words(label[names_end..]) {
-    return none
-  }
+  outside = words.outside_brackets(label).map(part => part.of(label))
+  if is_time or not has_words(outside[0]) { return none }
+  names = outside.filter(part => has_words(part))
+  speakers = try speakers_in(names.join(" "), needs_capitals: is_indented or names.size > 1)
 
-  speakers = try speakers_in(label[..names_end], is_indented)
-  (:speech(speakers), "{label[names_end..].trim()} {speech.trim()}".trim())
+  // A manner, as in TOM (offstage), becomes the start of the speech.
+  manners = words.brackets(label).map(manner => manner.span.of(label))
+  (:speech(speakers), "{manners.join(" ")} {speech.trim()}".trim())
+}
+
+// Returns where the first colon is that isn't in brackets.
+fn label_end(text: Str) -> Size? {
+  part = try words.outside_brackets(text).first_where(part => part.of(text).has(':'))
+  part.start + try part.of(text).find(':')
 }
 
 // Reads a field such as "VERA = Miss Lomax, the landlady".
@@ -72,7 +77,7 @@ fn has_words(text: Str) -> Bool { not words.spoken(text).is_empty() }
 
 // A name in capitals is a speaker anywhere. One such as Vera has to be alone and not indented, so
 // that there's a way to continue a speech with a line such as "Listen: I told you".
-fn speakers_in(label: Str, is_indented: Bool) -> List<Text>? {
+fn speakers_in(label: Str, needs_capitals: Bool) -> List<Text>? {
   spaced = label.replace(",", " , ").replace("/", " , ")
   tokens = unicode.words(spaced)
   names = tokens
@@ -80,7 +85,7 @@ fn speakers_in(label: Str, is_indented: Bool) -> List<Text>? {
     .filter(name => has_words(name.join(" ")))
   if names.is_empty() { return none }
 
-  is_plain = names[0].size == tokens.size and is_capitalized_name(tokens) and not is_indented
+  is_plain = names[0].size == tokens.size and is_capitalized_name(tokens) and not needs_capitals
   has_capitals = label.char_list().any(char => unicode.is_upper(char))
     and names.all(name => name.all(word => is_in_capitals(word) or goes_in_name(word)))
   if is_plain or has_capitals { names.map(name => name.join(" ")) } else { none }

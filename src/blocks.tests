@@ -34,6 +34,12 @@ test "a manner goes at the start of the speech" {
   expect outline("TOM (offstage, loudly): Help") == ["1 TOM|(offstage, loudly) Help"]
 }
 
+test "a manner may have a colon in it, and each speaker may have one" {
+  expect outline("A: Hm\nTOM (aside: low): Help") == ["1 A|Hm", "2 TOM|(aside: low) Help"]
+  expect outline("A: Hm\nTOM (off) and NED (off): Help") == ["1 A|Hm", "2 TOM+NED|(off) (off) Help"]
+  expect outline("A: Hm\nTOM [low], NED: Help") == ["1 A|Hm", "2 TOM+NED|[low] Help"]
+}
+
 test "a colon in a speech doesn't make a speaker" {
   line = each(
     "I said: no",
@@ -42,6 +48,8 @@ test "a colon in a speech doesn't make a speaker" {
     "At 9:30",
     "Well (he said: no)",
     "Oh! Tom: no",
+    "Well (a pause) Tom: no",
+    "(A pause) NO: never",
   )
   expect outline("VERA: So\n{line}") == ["1 VERA|So\n{line.trim()}"]
 }

@@ -35,10 +35,13 @@ pub type Piece =
 
 pub type Pieces = List<Piece> where 1 <= it.size <= 5
 
-pub table Manner | written: Str {
-  plain          | ""
-  low            | " (low)"
-  offstage       | " (offstage)"
+// What follows each name in a speech's label but the last, and what follows that one.
+pub table Manner | between: Str | written: Str {
+  plain          | ""           | ""
+  low            | ""           | " (low)"
+  with_colon     | " (shyly)"   | " (aside: low)"
+  offstage       | ""           | " (offstage)"
+  each_offstage  | " (off)"     | " (off)"
 }
 
 // Each of the first seven becomes one beat.
@@ -176,14 +179,15 @@ fn in_capitals(group: [Person]) -> Text { group.map(who => who.in_capitals).join
 fn in_lower_case(group: [Person]) -> Text { group.map(who => who.written).join(", ") }
 
 fn Draft.speak(edit self, group: [Person], manner: Manner, pieces: [Piece]) {
-  label: Text = if group is [only] { only.written } else { in_capitals(group) }
+  names = group.map(who => if group.size == 1 { who.written } else { who.in_capitals })
+  label = names.join("{manner.between} and ")
   @source.add("{label}{manner.written}:")
   @last_speakers = []
   for who in group { _ = @last_speakers.push_unique(who) }
 
   // A speech is a line even with no words, unless it opens with a direction, as "Ann: [Exit]" does.
   var is_going_on = manner is not :plain or pieces[0] is not :move(_) | :noise
-  is_offstage = manner is :offstage
+  is_offstage = manner is :offstage | :each_offstage
   if is_going_on {
     @events.push(Event { ..@new_event(), speakers: @last_speakers, is_offstage })
   }
