@@ -25,7 +25,8 @@ pub fn split(source: Str) -> List<Block> {
 
     is_indented = not written.starts_with(text)
     may_continue = not follows_blank or is_indented or text[0] is '[' | '('
-    if opening(text, is_indented) is some((kind, rest)) {
+    follows_speech = blocks.last()?.kind is some(:speech(_))
+    if opening(text, is_indented, follows_speech) is some((kind, rest)) {
       blocks.push(Block { line, kind, text: rest })
     } else if may_continue
         and edit blocks.last() is some(open)
@@ -42,10 +43,17 @@ pub fn split(source: Str) -> List<Block> {
 }
 
 // Returns the kind of block that this line begins, and the block's text so far.
-fn opening(text: Str, is_indented: Bool) -> (Kind, Text)? {
+fn opening(text: Str, is_indented: Bool, follows_speech: Bool) -> (Kind, Text)? {
   if text.starts_with("#") { return (:heading, text.trim_chars("#").trim()) }
-  if text.strip_prefix("Title:") is some(title) { return (:title, title.trim()) }
-  if text.strip_prefix("Alias:") is some(field) { return (alias_in(field) else :unspoken, text) }
+  if text.strip_prefix("Alias:") is some(field) and alias_in(field) is some(alias) {
+    return (alias, text)
+  }
+
+  // An indent continues a speech, even with a line such as "Title: none".
+  if not (is_indented and follows_speech) {
+    if text.strip_prefix("Title:") is some(title) { return (:title, title.trim()) }
+    if text.starts_with("Alias:") { return (:unspoken, text) }
+  }
 
   colon = try label_end(text)
   (label, speech) = (text[..colon], text[colon + 1..])

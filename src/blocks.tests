@@ -44,6 +44,8 @@ test "a colon in a speech doesn't make a speaker" {
   line = each(
     "I said: no",
     "  Listen: no",
+    "  Title: none",
+    "  Alias: Smith",
     "No, Tom: never",
     "At 9:30",
     "Well (he said: no)",
@@ -57,6 +59,12 @@ test "a colon in a speech doesn't make a speaker" {
 test "after a blank line, a speech only goes on with a bracket or an indent" {
   expect outline("VERA: One\n\n[Sits]\n\n\ttwo\n\nthree")
     == ["1 VERA|One\n\n[Sits]\n\ntwo", "7 unspoken|three"]
+}
+
+test "an indented field is still one if no speech could go on with it" {
+  expect outline("  Title: Rain\n  VERA: So\n  Alias: VERA = Miss")
+    == ["1 title|Rain", "2 VERA|So", "3 VERA=Miss|Alias: VERA = Miss"]
+  expect outline("Alias: = Miss") == ["1 unspoken|Alias: = Miss"]
 }
 
 test "a heading ends a speech" {

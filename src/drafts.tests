@@ -22,7 +22,13 @@ pub type Move =
   | exeunt
   | bare_exit
 
-// Each of the last four ends with a word, at the start of a new line.
+pub table Field | written: Str {
+  title         | "Title"
+  alias         | "Alias"
+  other         | "Listen"
+}
+
+// Each of the last five goes on to a new line, and has a word there.
 pub type Piece =
   | words(Length)
   | name(Person)
@@ -30,6 +36,7 @@ pub type Piece =
   | move(Move)
   | next_line
   | paragraph
+  | like_field(Field)
   | note
   | noise
 
@@ -216,6 +223,7 @@ fn space_before(piece: Piece) -> Str {
     :words(_) | :name(_) | :aside | :move(_) => " "
     :next_line | :noise => "\n"
     :paragraph => "\n\n  "
+    :like_field(_) => "\n  "
     :note => "\n// Exit Ann, says Bob.\n"
   }
 }
@@ -225,11 +233,13 @@ fn Draft.add_piece(edit self, piece: Piece) {
   said: List<Text> = match piece {
     :words(length) => List.filled_by(length, at => "w{@spoken() + at}")
     :name(who) => [who.written]
+    :like_field(field) => [field.written]
     :aside | :move(_) => []
     :next_line | :paragraph | :note | :noise => ["w{@spoken()}"]
   }
 
-  @source.add(if piece is :aside { "(to Cy)" } else { "{said.join(", ")}!" })
+  @source.add(said.join(", "))
+  @source.add(if piece is :aside { "(to Cy)" } else if piece is :like_field(_) { ":" } else { "!" })
   edit event = @events[@events.size - 1]
   event.words.extend(said)
   if not said.is_empty() { event.speakers = @last_speakers }
