@@ -91,6 +91,10 @@ fn read_sentence(span: Span, written: [Text]) -> Sentence {
     none
   }
 
+  if verb_at == 0 and move is some(:enter(_) | :exit(_)) and is_excepted(tokens, listed.names[0]) {
+    return Sentence { span, is_unclear: true }
+  }
+
   if verb_at == 0 or move is not some(:enter(_) | :exit(_)) {
     return Sentence { span, move, is_unclear: move is none or listed.has_stray_name }
   }
@@ -140,10 +144,12 @@ fn leaders_in(tokens: [Str], names: [Name]) -> List<Text> {
   if tokens[last.end..].any(token => token.lower_ascii() != "all") { return [] }
   var first = names.size - 1
   while first > 0 and is_plain_link(tokens[names[first - 1].end..names[first].start]) { first -= 1 }
+  if is_excepted(tokens, names[first]) { [] } else { names[first..].map(name => name.text) }
+}
 
-  // Those in "Slowly, all but VERA exit" are the very ones who don't.
-  is_excepted = link_word(tokens[..names[first].start]) is "but" | "except"
-  if is_excepted { [] } else { names[first..].map(name => name.text) }
+// Those in "Slowly, all but VERA exit" or "Exeunt except VERA" are the very ones who don't.
+fn is_excepted(tokens: [Str], name: Name) -> Bool {
+  link_word(tokens[..name.start]) is "but" | "except"
 }
 
 // Returns those of the names after the verb that are in a list led by "with", "followed by" or

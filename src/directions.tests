@@ -62,6 +62,7 @@ test "after the verb, only a list that's led by with, followed by or pursued by 
       "VERA enters with TOM, NED and PAT to wait",
       "VERA enters with TOM, NED and PAT, VERA leading",
       "VERA ENTERS WITH TOM, FOLLOWED BY NED AND PAT",
+      "VERA ENTERS WITH TOM, PURSUED BY NED AND PAT",
     )
   ) == "+VERA+TOM+NED+PAT"
   expect moves(each("VERA exits, then TOM", "VERA exits, all but TOM follow")) == "-VERA?"
@@ -82,6 +83,11 @@ test "those who are left out of all never move in its place" {
     == "?"
   expect moves(each("TOM sits, all exit", "They all exit, TOM stays", "They all exit, except TOM"))
     == "?"
+}
+
+test "someone who is excepted never moves, even if the verb comes first" {
+  opening = each("Exeunt", "Exeunt omnes", "Enter all")
+  expect moves("{opening} {each("but", "except")} {each("TOM", "the DOCTOR and TOM")}") == "?"
 }
 
 test "a sentence that begins with its verb moves everyone whom it lists" {
