@@ -6,7 +6,7 @@ import ./play { Beat, Play, Presence }
 pub type Scale = Size where it >= 1
 
 // The words of the whole play during which someone is, say, listening.
-spec fn words_while(beats: [Beat], who: Id, presence: Presence) -> Int {
+pub spec fn words_while(beats: [Beat], who: Id, presence: Presence) -> Int {
   beats.sum(beat => if beat.presence(who) == presence { beat.end - beat.start } else { 0 })
 }
 

@@ -128,5 +128,8 @@ spec fn is_no_tighter(beats: [Beat], a: Id, b: Id, j: Int, tightest: Change?) ->
 }
 
 pub fn meetings(play: Play, a: Id, b: Id) -> List<Stretch> {
+  claim part.are_runs(result, play.beats, beat => beat.shows(a) and beat.shows(b))
+  claim result.is_empty() == never_meet(play.beats, a, b)
+
   part.stretches(play, beat => beat.shows(a) and beat.shows(b))
 }

@@ -31,7 +31,8 @@ test "of two changes that tie, the first is shown" {
 test "passing in the doorway is a meeting, though nothing is said" {
   steps: List<Step> = [:enter(:ann), :say(:ann, 2), :enter(:bob), :exit(:ann), :say(:bob, 2)]
   expect judged(steps, 0) == :shares_stage
-  expect meetings(drafts.play_of(steps), ann, bob) == [Stretch { first_beat: 2, start: 2, end: 2 }]
+  expect meetings(drafts.play_of(steps), ann, bob)
+    == [Stretch { first_beat: 2, end_beat: 3, start: 2, end: 2 }]
   expect tightest_change(drafts.play_of(steps), ann, bob) is none
 }
 
@@ -84,4 +85,10 @@ test "it does so for every short play" {
     steps = List.filled_by(5, at => choices[number / choices.size.pow(at) % choices.size])
     expect (judged(steps, 2) is :can_double(_)) == can_one_actor_play(steps, 2)
   }
+}
+
+test "the meetings are where they were written" (steps: List<Step>) {
+  staged = drafts.play_of(steps)
+  expect drafts.as_runs(staged, meetings(staged, ann, bob))
+    == drafts.runs(steps, event => event.shows(:ann) and event.shows(:bob))
 }

@@ -1,5 +1,6 @@
 // Scripts for tests, and a plain model of them that's written from the spec. The model notes what
 // happens as it writes a script, so it shares nothing with the code that reads one.
+import ./part { Stretch }
 import ./play { Play }
 import ./script
 
@@ -102,6 +103,18 @@ pub fn events_of(steps: [Step]) -> List<Event> { draft_of(steps).events }
 // Returns a letter for each spoken word of the play, for what `who` is doing during it.
 pub fn word_by_word(steps: [Step], who: Person) -> Text {
   events_of(steps).map(event => event.letter(who).repeat(event.words.size)).join("")
+}
+
+// Returns the first line of each run of events that pass a test, and where its words start and end.
+pub fn runs(steps: [Step], passes: fn(Event) -> Bool) -> List<(Int, Int, Int)> {
+  events = events_of(steps)
+  groups = events.split_where(event => not passes(event)).filter(run => not run.is_empty())
+  groups.map(run => (run[0].line, run[0].start, run[run.size - 1].end()))
+}
+
+// Returns the program's stretches in that form.
+pub fn as_runs(play: Play, found: [Stretch]) -> List<(Int, Int, Int)> {
+  found.map(run => (Int(play.line_of(run.first_beat)), Int(run.start), Int(run.end)))
 }
 
 type Draft {

@@ -39,7 +39,11 @@ pub fn Beat.presence(self, who: Id) -> Presence {
 }
 
 // Whether the audience can see this character.
-pub fn Beat.shows(self, who: Id) -> Bool { @presence(who) is :speaking | :listening }
+pub fn Beat.shows(self, who: Id) -> Bool {
+  claim result == (@on_stage.has(who) or speaks_unmarked(@cue, who))
+
+  @presence(who) is :speaking | :listening
+}
 
 pub type Play {
   pub readonly title: Text?,
