@@ -45,17 +45,37 @@ spec fn swaps(earlier: Beat, later: Beat, a: Id, b: Id) -> Bool {
   (earlier.shows(a) and later.shows(b)) or (earlier.shows(b) and later.shows(a))
 }
 
+// The parts don't meet at either of these beats, or at any between them.
+spec fn never_meet_in(beats: [Beat], a: Id, b: Id, first: Int, last: Int) -> Bool {
+  0 <= first
+    and last < beats.size
+    and every at in first..last + 1 { not (beats[at].shows(a) and beats[at].shows(b)) }
+}
+
 spec fn is_change(beats: [Beat], a: Id, b: Id, change: Change) -> Bool {
   change.last_seen < change.next_seen < beats.size
     and ((change.from == a and change.to == b) or (change.from == b and change.to == a))
     and beats[change.last_seen].shows(change.from)
     and beats[change.next_seen].shows(change.to)
+    and never_meet_in(beats, a, b, change.last_seen, change.next_seen)
+    and (every at in change.last_seen + 1..change.next_seen {
+      not beats[at].shows(a) and not beats[at].shows(b)
+    })
     and change.words == beats[change.next_seen].start - beats[change.last_seen].end
 }
 
 pub fn verdict(play: Play, a: Id, b: Id, gap: Size) -> Verdict {
   claim (result is :can_double(_)) == is_playable(play.beats, a, b, gap)
   claim (result is :shares_stage) == not never_meet(play.beats, a, b)
+
+  // The reason that's given is true.
+  claim match result {
+    :shares_stage => true
+    :heard_offstage(at) =>
+      at < play.beats.size and needs(play.beats[at], a) and needs(play.beats[at], b)
+    :too_tight(change) => change.words < gap and is_tightest(play.beats, a, b, change)
+    :can_double(tightest) => is_tightest(play.beats, a, b, tightest)
+  }
 
   // The harm, in terms of the margin alone: the actor is never on stage twice over, and is never
   // rushed from one costume to the other.
@@ -86,7 +106,7 @@ pub fn is_needed(beat: Beat, who: Id) -> Bool { beat.presence(who) is not :absen
 // Returns the change with the fewest words to make it in, or the first of those that tie. For parts
 // that meet, it's the tightest that would be left if the meetings were written out.
 pub fn tightest_change(play: Play, a: Id, b: Id) -> Change? {
-  claim if result is some(change) { is_change(play.beats, a, b, change) }
+  claim is_tightest(play.beats, a, b, result)
   claim if never_meet(play.beats, a, b) {
     every j in 0..play.beats.size { is_no_tighter(play.beats, a, b, j, result) }
   }
@@ -94,6 +114,11 @@ pub fn tightest_change(play: Play, a: Id, b: Id) -> Change? {
   // `last_seen` is the latest beat that showed either part.
   var tightest: Change? = none, last_seen: Size? = none
   for at, beat in play.beats {
+    invariant if tightest is some(change) {
+      is_change(play.beats, a, b, change) and change.next_seen < at
+    }
+
+    invariant every j in 0..at { is_no_better(play.beats, a, b, j, tightest) }
     invariant if last_seen is some(last) {
       last < at and (play.beats[last].shows(a) or play.beats[last].shows(b))
     }
@@ -123,6 +148,24 @@ spec fn is_no_tighter(beats: [Beat], a: Id, b: Id, j: Int, tightest: Change?) ->
   j < beats.size and every i in 0..j {
     if swaps(beats[i], beats[j], a, b) {
       tightest is some(change) and change.words <= beats[j].start - beats[i].end
+    }
+  }
+}
+
+// The change is a real one, and it beats every other that has no meeting in it. If it's none, there
+// are no such changes.
+pub spec fn is_tightest(beats: [Beat], a: Id, b: Id, tightest: Change?) -> Bool {
+  (if tightest is some(change) { is_change(beats, a, b, change) })
+    and every j in 0..beats.size { is_no_better(beats, a, b, j, tightest) }
+}
+
+// No change that ends at beat `j`, and has no meeting in it, is tighter, or as tight and earlier.
+spec fn is_no_better(beats: [Beat], a: Id, b: Id, j: Int, tightest: Change?) -> Bool {
+  j < beats.size and every i in 0..j {
+    if swaps(beats[i], beats[j], a, b) and never_meet_in(beats, a, b, i, j) {
+      words = beats[j].start - beats[i].end
+      tightest is some(change)
+        and (change.words < words or (change.words == words and change.next_seen <= j))
     }
   }
 }

@@ -36,6 +36,21 @@ test "passing in the doorway is a meeting, though nothing is said" {
   expect tightest_change(drafts.play_of(steps), ann, bob) is none
 }
 
+test "parts that meet have a change only between their appearances apart" {
+  steps: List<Step> = [
+    :enter(:ann),
+    :exit(:ann),
+    :call(:cy, 5),
+    :enter(:bob),
+    :enter(:ann),
+    :exeunt,
+    :call(:cy, 1),
+    :enter(:bob),
+  ]
+  expect tightest_change(drafts.play_of(steps), ann, bob)
+    == Change { from: ann, to: bob, last_seen: 0, next_seen: 3, words: 5 }
+}
+
 test "a forgotten entrance doesn't hide a meeting" {
   expect judged([:enter(:ann), :say(:bob, 1)], 0) == :shares_stage
 }
@@ -50,26 +65,8 @@ test "a part that's never seen needs no change" {
   expect judged([], 1000) == :can_double(none)
 }
 
-// Follows one actor through the play, who wears one costume at a time.
-fn can_one_actor_play(steps: [Step], gap: Int) -> Bool {
-  parts = [Person.ann, Person.bob]
-  var costume: Person? = none, rested = 0
-  for event in drafts.events_of(steps) {
-    worn = parts.filter(who => event.shows(who))
-    if parts.all(who => worn.has(who) or event.speakers.has(who)) { return false }
-    if worn.first() is some(who) {
-      if costume is some(last) and last != who and rested < gap { return false }
-      (costume, rested) = (who, 0)
-    } else {
-      rested += event.words.size
-    }
-  }
-
-  true
-}
-
 test "the verdict agrees with following the actor" (steps: List<Step>, gap: Length) {
-  expect (judged(steps, gap) is :can_double(_)) == can_one_actor_play(steps, gap)
+  expect (judged(steps, gap) is :can_double(_)) == drafts.can_one_actor_play(steps, :ann, :bob, gap)
 }
 
 test "it does so for every short play" {
@@ -83,7 +80,7 @@ test "it does so for every short play" {
   ]
   for number in 0..choices.size.pow(5) {
     steps = List.filled_by(5, at => choices[number / choices.size.pow(at) % choices.size])
-    expect (judged(steps, 2) is :can_double(_)) == can_one_actor_play(steps, 2)
+    expect (judged(steps, 2) is :can_double(_)) == drafts.can_one_actor_play(steps, :ann, :bob, 2)
   }
 }
 
@@ -91,4 +88,34 @@ test "the meetings are where they were written" (steps: List<Step>) {
   staged = drafts.play_of(steps)
   expect drafts.as_runs(staged, meetings(staged, ann, bob))
     == drafts.runs(steps, event => event.shows(:ann) and event.shows(:bob))
+}
+
+// Returns whom the actor leaves as, the lines where they leave and come back, and the words
+// between.
+fn found_change(steps: [Step]) -> (Person, Int, Int, Int)? {
+  staged = drafts.play_of(steps)
+  change = try tightest_change(staged, ann, bob)
+  left_at = staged.line_of(change.departure(staged))
+  (Person.all[change.from], left_at, staged.line_of(change.next_seen), change.words)
+}
+
+test "the tightest change is the least of all the changes, even for parts that meet" (
+  steps: List<Step>,
+) {
+  expect found_change(steps) == drafts.tightest_change(steps, :ann, :bob)
+}
+
+test "so it is in every short play" {
+  choices: List<Step> = [
+    :enter(:ann),
+    :enter(:bob),
+    :exit(:ann),
+    :exeunt,
+    :say(:bob, 1),
+    :say(:cy, 2),
+  ]
+  for number in 0..choices.size.pow(5) {
+    steps = List.filled_by(5, at => choices[number / choices.size.pow(at) % choices.size])
+    expect found_change(steps) == drafts.tightest_change(steps, :ann, :bob)
+  }
 }

@@ -117,6 +117,42 @@ pub fn as_runs(play: Play, found: [Stretch]) -> List<(Int, Int, Int)> {
   found.map(run => (Int(play.line_of(run.first_beat)), Int(run.start), Int(run.end)))
 }
 
+// Follows one actor through the play, who wears one costume at a time.
+pub fn can_one_actor_play(steps: [Step], a: Person, b: Person, gap: Int) -> Bool {
+  var costume: Person? = none, rested = 0
+  for event in events_of(steps) {
+    worn = [a, b].filter(who => event.shows(who))
+    if [a, b].all(who => worn.has(who) or event.speakers.has(who)) { return false }
+    if worn.first() is some(who) {
+      if costume is some(last) and last != who and rested < gap { return false }
+      (costume, rested) = (who, 0)
+    } else {
+      rested += event.words.size
+    }
+  }
+
+  true
+}
+
+// Lists every change between appearances apart, and returns the first of the tightest: whom the
+// actor leaves as, the lines where they leave and come back, and the words in between.
+pub fn tightest_change(steps: [Step], a: Person, b: Person) -> (Person, Int, Int, Int)? {
+  events = events_of(steps)
+  seen = events.map(event => [a, b].filter(who => event.shows(who)))
+  var changes = List<(Person, Int, Int, Int)>()
+  for back in 0..events.size {
+    last = seen[..back].find_last_where(parts => not parts.is_empty()) else continue
+    if seen[last] is [from] and seen[back] is [to] and from != to {
+      // Someone who only spoke a flagged line has no exit.
+      left = if events[last].on_stage.has(from) { events[last + 1] } else { events[last] }
+      words = events[last + 1..back].sum(event => event.words.size)
+      changes.push((from, left.line, events[back].line, words))
+    }
+  }
+
+  changes.min_by(change => change.3)
+}
+
 type Draft {
   source: Text = "Alias: Ann =\nAlias: Bob =\nAlias: Cy =",
   events: List<Event> = [],
