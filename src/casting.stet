@@ -2,7 +2,7 @@
 import ./cast { Id }
 import ./doubling { Change, Verdict }
 import ./part { Stretch }
-import ./play { Play }
+import ./play { Beat, Play }
 
 // About a minute of speech.
 pub const default_gap = 150
@@ -10,6 +10,10 @@ pub const default_gap = 150
 pub data Pair { a: Id, b: Id, verdict: Verdict, meetings: List<Stretch>, tightest: Change? }
 
 pub fn Pair.new(play: Play, a: Id, b: Id, gap: Size) -> Pair {
+  claim result.a == a and result.b == b and result.verdict == doubling.verdict(play, a, b, gap)
+  claim result.meetings == doubling.meetings(play, a, b)
+  claim doubling.is_tightest(play.beats, a, b, result.tightest)
+
   Pair {
     a,
     b,
@@ -22,6 +26,27 @@ pub fn Pair.new(play: Play, a: Id, b: Id, gap: Size) -> Pair {
 // Everyone whom one part could be doubled with. Someone who is only talked about needs no actor, so
 // they neither have partners nor are one.
 pub fn partners(play: Play, who: Id, gap: Size) -> List<Id> {
+  claim every other: Id {
+    result.has(other)
+      == (other < play.cast.names.size
+        and other != who
+        and is_acted(play.beats, who)
+        and is_acted(play.beats, other)
+        and doubling.is_playable(play.beats, who, other, gap))
+  }
+
+  // The harm, in terms of the margin alone: a ticked part is never on stage with this one, or
+  // within the gap of it.
+  claim every other in result {
+    every i, one in play.beats {
+      every j, another in play.beats {
+        if one.on_stage.has(who) and another.on_stage.has(other) {
+          i != j and max(another.start - one.end, one.start - another.end) >= gap
+        }
+      }
+    }
+  }
+
   if not needs_actor(play, who) { return [] }
   everyone = List.filled_by(play.cast.names.size, other => Id(other))
   everyone.filter(
@@ -29,6 +54,10 @@ pub fn partners(play: Play, who: Id, gap: Size) -> List<Id> {
       and needs_actor(play, other)
       and doubling.verdict(play, who, other, gap) is :can_double(_)
   )
+}
+
+spec fn is_acted(beats: [Beat], who: Id) -> Bool {
+  any beat in beats { doubling.needs(beat, who) }
 }
 
 fn needs_actor(play: Play, who: Id) -> Bool {

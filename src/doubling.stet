@@ -21,11 +21,11 @@ pub type Verdict =
 
 // The rule. The parts are never needed at once, and wherever one is seen after the other, at least
 // `gap` words are spoken in between.
-spec fn is_playable(beats: [Beat], a: Id, b: Id, gap: Int) -> Bool {
+pub spec fn is_playable(beats: [Beat], a: Id, b: Id, gap: Int) -> Bool {
   (every beat in beats { not (needs(beat, a) and needs(beat, b)) }) and leaves_gap(beats, a, b, gap)
 }
 
-spec fn needs(beat: Beat, who: Id) -> Bool {
+pub spec fn needs(beat: Beat, who: Id) -> Bool {
   beat.presence(who) is :speaking | :listening | :calling
 }
 

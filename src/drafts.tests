@@ -134,6 +134,15 @@ pub fn can_one_actor_play(steps: [Step], a: Person, b: Person, gap: Int) -> Bool
   true
 }
 
+pub fn partners(steps: [Step], who: Person, gap: Int) -> List<Person> {
+  events = events_of(steps)
+  acted =
+    Person.all.filter(part => events.any(event => event.shows(part) or event.speakers.has(part)))
+  acted.filter(
+    other => other != who and acted.has(who) and can_one_actor_play(steps, who, other, gap)
+  )
+}
+
 // Lists every change between appearances apart, and returns the first of the tightest: whom the
 // actor leaves as, the lines where they leave and come back, and the words in between.
 pub fn tightest_change(steps: [Step], a: Person, b: Person) -> (Person, Int, Int, Int)? {
