@@ -12,41 +12,50 @@ pub type EmptyScript {}
 const choose_first = "First choose two parts in the chart, with Space."
 
 // The state is copied at each key, so what's large is frozen.
-pub data App {
-  play: Frozen<Play>,
-  parts: Frozen<List<Part>>,  // In the order of the cast.
-  place: Place = Place { beat: 0 },
-  zoom: Zoom = :dialogue,
-  highlighted: Id = 0,    // A row of the chart, unless the cast is empty.
-  gap: Size,              // The fewest spoken words that a costume change needs.
-  chosen: List<Id> = [],  // Up to two parts.
-  // These two follow from the three fields above, and `update_casting` keeps them in step.
-  partners: List<Id> = [],
-  pair: Frozen<Pair>? = none,
-  typed_gap: Text? = none,  // This is none unless the user is being asked for a gap.
-  is_showing_help: Bool = false,
-  notice: Text = "",  // This is shown until the next key.
+pub type App {
+  pub readonly play: Frozen<Play>,
+  pub readonly parts: Frozen<List<Part>>,  // In the order of the cast.
+  pub place: Place = Place { beat: 0 },
+  pub zoom: Zoom = :dialogue,
+  pub readonly highlighted: Id = 0,    // A row of the chart, unless the cast is empty.
+  pub readonly gap: Size,              // The fewest spoken words that a costume change needs.
+  pub readonly chosen: List<Id> = [],  // Up to two parts.
+  pub readonly partners: List<Id>,
+  pub readonly pair: Frozen<Pair>? = none,
+  pub typed_gap: Text? = none,  // This is none unless the user is being asked for a gap.
+  pub is_showing_help: Bool = false,
+  pub notice: Text = "",  // This is shown until the next key.
 }
+  // What's shown is never stale.
+  claim @parts.size == @play.cast.names.size
+  claim every who in 0..@parts.size { @parts[who] == Part.new(@play.value, who) }
+  claim @partners == casting.partners(@play.value, @chosen.first() else @highlighted, @gap)
+  claim (@pair is not none) == (@chosen.size == 2)
+  claim if @pair is some(pair) and @chosen is [a, b] {
+    pair.value == Pair.new(@play.value, a, b, @gap)
+  }
+
+  // A part is never judged against itself.
+  claim @chosen.size < 2 or @chosen is [a, b] and a != b
 
 pub fn App.open(source: Str, gap: Size = casting.default_gap) -> App {
   staged = Play.new(script.parse(source))
   if staged.beats.is_empty() { fail EmptyScript {} }
   parts = List.filled_by(staged.cast.names.size, who => Part.new(staged, who))
-  var app = App { play: Frozen.of(staged), parts: Frozen.of(parts), gap }
-  app.update_casting()
-  app
+  partners = casting.partners(staged, 0, gap)
+  App { play: Frozen.of(staged), parts: Frozen.of(parts), gap, partners }
 }
 
 // Carries the user's place and choices over from an earlier draft. Characters are matched by name,
 // since an edit can change their order.
 pub fn App.resume_from(edit self, earlier: App) {
   @zoom = earlier.zoom
-  @chosen = earlier.chosen.filter_map(who => @play.cast.find(earlier.play.name(who)))
-  if earlier.play.cast.names.get(earlier.highlighted) is some(name) {
-    @highlighted = @play.cast.find(name) else 0
-  }
+  var chosen = earlier.chosen.filter_map(who => @play.cast.find(earlier.play.name(who)))
+  if chosen is [a, b] and a == b { chosen.truncate(1) }  // The edit has made them one character.
 
-  @set_gap(earlier.gap)
+  name = earlier.play.cast.names.get(earlier.highlighted)
+  highlighted = if name is some(known) { @play.cast.find(known) else 0 } else { @highlighted }
+  @recast(highlighted, chosen, earlier.gap)
 
   line = earlier.beat().cue.line
   @go_to(@play.beats.find_where(beat => beat.cue.line >= line) else @play.beats.size - 1)
@@ -59,8 +68,9 @@ pub fn App.go_to(edit self, beat: Size) { @place = Place { beat } }
 pub fn App.go_to_word(edit self, word: Size) { @place = Place.of_word(@play.value, word) }
 
 pub fn App.highlight_by(edit self, rows: Int) {
-  if 0 <= @highlighted + rows < @parts.size { @highlighted += rows }
-  if @chosen.is_empty() { @update_casting() }
+  row = @highlighted + rows
+  if not 0 <= row < @parts.size { return }
+  if @chosen.is_empty() { @recast(row, [], @gap) } else { @highlighted = row }
 }
 
 // The part whose partners are shown.
@@ -69,25 +79,18 @@ pub fn App.subject(self) -> Id { @chosen.first() else @highlighted }
 // Chooses the highlighted part, or lets it go if it's chosen. A third choice replaces the second.
 pub fn App.toggle_choice(edit self) {
   if @parts.is_empty() { return }
-  if @chosen.find(@highlighted) is some(at) {
-    _ = @chosen.remove(at)
+  chosen = if @chosen.has(@highlighted) {
+    @chosen.filter(who => who != @highlighted)
   } else {
-    @chosen.truncate(1)
-    @chosen.push(@highlighted)
+    @chosen.first_items(1) + [@highlighted]
   }
 
-  @update_casting()
+  @recast(@highlighted, chosen, @gap)
 }
 
-pub fn App.clear_choice(edit self) {
-  @chosen.clear()
-  @update_casting()
-}
+pub fn App.clear_choice(edit self) { @recast(@highlighted, [], @gap) }
 
-fn App.set_gap(edit self, gap: Size) {
-  @gap = gap
-  @update_casting()
-}
+fn App.set_gap(edit self, gap: Size) { @recast(@highlighted, @chosen, gap) }
 
 pub fn App.adjust_gap(edit self, words: Int) {
   @set_gap((@gap + words).clamp(0, Size.largest()))
@@ -106,8 +109,12 @@ pub fn App.accept_typed_gap(edit self) {
   @typed_gap = none
 }
 
-fn App.update_casting(edit self) {
-  @partners = casting.partners(@play.value, @subject(), @gap)
+// Sets the user's choices, along with what follows from them.
+fn App.recast(edit self, highlighted: Id, take chosen: List<Id>, gap: Size) {
+  proved require chosen.size < 2 or chosen is [a, b] and a != b
+
+  (@highlighted, @chosen, @gap) = (highlighted, chosen, gap)
+  @partners = casting.partners(@play.value, @chosen.first() else @highlighted, @gap)
   @pair = if @chosen is [a, b] { Frozen.of(Pair.new(@play.value, a, b, @gap)) } else { none }
 }
 

@@ -22,3 +22,15 @@ test "a new draft may have lost the place and the chosen parts" {
   later.resume_from(earlier)
   expect later.chosen == [] and later.place.beat == 0 and later.partners == []
 }
+
+test "two chosen parts that a new draft makes into one are one choice" {
+  var earlier = App.open("[Enter A. SMITH and SMITH]\nA. SMITH: One\nSMITH: Two")
+  earlier.toggle_choice()
+  earlier.highlight_by(1)
+  earlier.toggle_choice()
+  expect earlier.chosen == [0, 1]
+
+  var later = App.open("[Enter A SMITH]\nA SMITH: One")
+  later.resume_from(earlier)
+  expect later.chosen == [0] and later.pair is none
+}
