@@ -1,6 +1,6 @@
 import ./casting
 import ./doubling
-import ./drafts { Step }
+import ./drafts { Person, Step }
 import ./typing { cursor_row, down, end, margin, sample, screen_after, up }
 import ./zoom { Zoom }
 
@@ -9,6 +9,39 @@ test "the margin follows the cursor" {
   expect margin(screen_after(source, "j"))
     == ["On stage words", "» ANN 3", "BOB 0", "Talked about", "CY 1"]
   expect margin(screen_after(source, end)) == ["On stage words", "ANN 3", "Offstage", "» CY 1"]
+}
+
+test "the margin lists who is on stage in a drawn play, and who else is heard or named" (
+  steps: List<Step>,
+  choice: u8,
+) {
+  events = drafts.events_of(steps + [:heading])
+  event = events[choice % events.size]
+  away = event.speakers.filter(who => not event.on_stage.has(who))
+  var named = List<Person>(), expected: List<Text> = ["On stage words"]
+  for who in event.named {
+    if event.letter(who) == "t" { _ = named.push_unique(who) }
+  }
+
+  if event.on_stage == [] { expected.push("nobody") }
+  groups = [
+    ("", event.on_stage),
+    (if event.is_offstage { "Offstage" } else { "Not entered" }, away),
+    ("Talked about", named),
+  ]
+  for (title, people) in groups {
+    if title != "" and people != [] { expected.push(title) }
+    for who in people {
+      total = events.filter(other => other.speakers.has(who)).sum(other => other.words.size)
+      expected.push(
+        "{if event.speakers.has(who) { "» " } else { "" }}{who.in_capitals} {total.with_commas()}"
+      )
+    }
+  }
+
+  var state = App.open(drafts.source_of(steps + [:heading]))
+  state.go_to(choice % events.size)
+  expect margin(typing.type_into(edit state, "")) == expected
 }
 
 test "f goes to a flagged line, which says what's wrong" {
