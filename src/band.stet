@@ -11,7 +11,7 @@ pub spec fn words_while(beats: [Beat], who: Id, presence: Presence) -> Int {
 }
 
 // The same, for just the words in `from..to`.
-spec fn words_within(beats: [Beat], who: Id, presence: Presence, from: Int, to: Int) -> Int {
+pub spec fn words_within(beats: [Beat], who: Id, presence: Presence, from: Int, to: Int) -> Int {
   beats.sum(beat => share(beat, who, presence, from, to))
 }
 
@@ -44,6 +44,7 @@ pub fn count(play: Play, who: Id, presence: Presence, from: Size, to: Size) -> S
 // The last column may be only partly filled. A play with no words still gets one.
 pub fn column_count(play: Play, scale: Scale) -> Size {
   claim result >= 1 and result * scale >= play.words
+  claim result == 1 or (result - 1) * scale < play.words
 
   max(play.words.ceil_div(scale), 1)
 }

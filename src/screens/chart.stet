@@ -3,9 +3,9 @@ import unicode
 import extra/term_ui as ui
 import extra/tui { Frame, Key, Run, Style }
 import /src/app { App }
-import /src/band
+import /src/band { words_within }
 import /src/cast { Id }
-import /src/play { Presence }
+import /src/play { Beat, Play, Presence }
 import ./details
 import ./grid { Grid, mark_width, number_width }
 import ./lane
@@ -142,14 +142,41 @@ fn draw_part(edit frame: Frame, app: App, grid: Grid, who: Id, y: Int) {
     }
   }
 
-  counts = Presence.all.map(
-    presence => band.columns(app.play.value, who, presence, grid.scale, grid.first, grid.end)
-  )
-  for at in 0..grid.end - grid.first {
-    if shade_of(presence => counts[Int(presence)][at]) is some(shade) {
-      frame.put(grid.left + at, y, shade.glyph, styles.of(who))
-    }
+  for at, found in shades(app.play.value, who, grid) {
+    if found is some(shade) { frame.put(grid.left + at, y, shade.glyph, styles.of(who)) }
   }
+}
+
+// Returns a shade for each column on the screen, or none where the part is absent.
+fn shades(play: Play, who: Id, grid: Grid) -> List<Shade?> {
+  claim result.size == grid.end - grid.first
+  claim every at, shade in result {
+    is_shaded(
+      shade,
+      play.beats,
+      who,
+      (grid.first + at) * grid.scale,
+      (grid.first + at + 1) * grid.scale,
+    )
+  }
+
+  counts = Presence.all.map(
+    presence => band.columns(play, who, presence, grid.scale, grid.first, grid.end)
+  )
+  List.filled_by(grid.end - grid.first, at => shade_of(presence => counts[Int(presence)][at]))
+}
+
+// A column with any speech in it shows speech. One shows talk only if the part is neither on stage
+// nor heard for any of its words.
+spec fn is_shaded(shade: Shade?, beats: [Beat], who: Id, from: Int, to: Int) -> Bool {
+  speaks = words_within(beats, who, :speaking, from, to) > 0
+  is_there = speaks
+    or words_within(beats, who, :calling, from, to) > 0
+    or words_within(beats, who, :listening, from, to) > 0
+  is_named = words_within(beats, who, :talked_about, from, to) > 0
+  (shade is some(:speaking | :interjecting)) == speaks
+    and (shade is some(:talked_about)) == (is_named and not is_there)
+    and (shade is none) == not (is_named or is_there)
 }
 
 // Speech comes first, so that even a line of one word is never lost by zooming out.

@@ -21,6 +21,14 @@ pub data Grid {
 }
 
 pub fn Grid.new(app: App, screen_width: Size) -> Grid {
+  // The cursor is on the screen, and no band runs into the numbers beside it.
+  claim result.first <= result.cursor < result.end <= result.first + result.width
+
+  // Zoomed right out, every word is on the screen.
+  claim if app.zoom is :whole_play {
+    result.first == 0 and result.end * result.scale >= app.play.words
+  }
+
   name_width = min(max_name_width, screen_width / 7)
   left = mark_width + name_width + number_width
   width = max(screen_width - left - number_width, 1)
