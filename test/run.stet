@@ -69,4 +69,8 @@ fn main() {
     ("z", "GUARD 0 says 10,000 words"),
     (" jj ", "Tightest change: 1,000 words, from GUARD 0 (line 53) to GUARD 2 (line 108)."),
   ])
+
+  // A total and a silence that have seven digits are shown whole.
+  monologue = "[Enter ANN and BOB]\n{"ANN: {"On! ".repeat(1000)}\n".repeat(1000)}"
+  converse(monologue, [("z", "1,000,000 █"), ("", "░ 1,000,000")])
 }

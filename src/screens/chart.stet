@@ -1,5 +1,4 @@
 // The zoomed-out view: a band for each character, measured in spoken words.
-import unicode
 import extra/term_ui as ui
 import extra/tui { Frame, Key, Run, Style }
 import /src/app { App }
@@ -7,7 +6,7 @@ import /src/band { words_within }
 import /src/cast { Id }
 import /src/play { Beat, Play, Presence }
 import ./details
-import ./grid { Grid, mark_width, number_width }
+import ./grid { Grid, mark_width }
 import ./lane
 import ./styles
 
@@ -110,9 +109,9 @@ fn draw_top(edit frame: Frame, app: App, grid: Grid) {
     "▼",
     if app.beat().flags.is_empty() { styles.strong } else { styles.warning },
   )
-  frame.put(grid.left - number_width, 1, right_aligned("words"), styles.muted)
-  frame.put(grid.right(), 0, right_aligned("longest"), styles.muted)
-  frame.put(grid.right(), 1, right_aligned("silence"), styles.muted)
+  frame.put(grid.left - grid.number_width, 1, grid.right_aligned("words"), styles.muted)
+  frame.put(grid.right(), 0, grid.right_aligned("longest"), styles.muted)
+  frame.put(grid.right(), 1, grid.right_aligned("silence"), styles.muted)
 }
 
 fn draw_axis(edit frame: Frame, grid: Grid, y: Int) {
@@ -121,17 +120,20 @@ fn draw_axis(edit frame: Frame, grid: Grid, y: Int) {
   }
 }
 
-fn right_aligned(text: Str) -> Text { unicode.pad_start(text, number_width - 1) }
-
 fn draw_part(edit frame: Frame, app: App, grid: Grid, who: Id, y: Int) {
   part = app.parts[who]
   if app.chosen.has(who) { frame.put(0, y, "●", styles.strong) }
   if app.partners.has(who) and not app.chosen.has(who) { frame.put(0, y, "✓", styles.good) }
   name_style = Style { ..styles.name_of(who), reverse: who == app.highlighted }
   frame.put(mark_width, y, tui.truncate(app.play.name(who), grid.name_width), name_style)
-  frame.put(grid.left - number_width, y, right_aligned(part.spoken.with_commas()), styles.plain)
+  frame.put(
+    grid.left - grid.number_width,
+    y,
+    grid.right_aligned(part.spoken.with_commas()),
+    styles.plain,
+  )
   if part.silences.first() is some(longest) {
-    frame.put(grid.right(), y, right_aligned(longest.words().with_commas()), styles.muted)
+    frame.put(grid.right(), y, grid.right_aligned(longest.words().with_commas()), styles.muted)
   }
 
   // An appearance during which nothing is said has no width, so it needs a mark of its own.

@@ -1,15 +1,17 @@
 // Where the chart's columns are on the screen, and which words each one stands for.
+import unicode
 import /src/app { App }
 import /src/band { Scale }
 
 // Each row has a mark, a name and a word total to the left of its band, and the longest
 // silence to the right.
 pub const mark_width = 2
-pub const number_width = 8
+const min_number_width = 8
 const max_name_width = 14
 
 pub data Grid {
   name_width: Size,
+  number_width: Size,
   left: Size,  // The screen column at which the bands begin.
   width: Size,
   fit: Scale,  // The smallest scale at which the whole play fits in `width`.
@@ -30,12 +32,14 @@ pub fn Grid.new(app: App, screen_width: Size) -> Grid {
   }
 
   name_width = min(max_name_width, screen_width / 7)
+  number_width = max(app.play.words.with_commas().size + 1, min_number_width)
   left = mark_width + name_width + number_width
   width = max(screen_width - left - number_width, 1)
   fit = max(app.play.words.ceil_div(width), 1)
   scale = app.zoom.scale(fit)
   var grid = Grid {
     name_width,
+    number_width,
     left,
     width,
     fit,
@@ -58,6 +62,8 @@ pub fn Grid.x(self, column: Size) -> Int { @left + column - @first }
 
 // Returns the screen column at which the numbers to the right of the bands begin.
 pub fn Grid.right(self) -> Int { @left + @width + 1 }
+
+pub fn Grid.right_aligned(self, text: Str) -> Text { unicode.pad_start(text, @number_width - 1) }
 
 // Returns the first and last columns that hold these words. Even no words get one.
 pub fn Grid.columns_of(self, start: Size, end: Size) -> (Size, Size) {
