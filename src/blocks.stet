@@ -58,20 +58,35 @@ fn opening(text: Str, is_indented: Bool, follows_speech: Bool) -> (Kind, Text)? 
   colon = try label_end(text)
   (label, speech) = (text[..colon], text[colon + 1..])
   is_time = label.bytes.last() is some('0'..='9') and speech.get(0) is some('0'..='9')
-  outside = words.outside_brackets(label).map(part => part.of(label))
-  if is_time or not has_words(outside[0]) { return none }
-  names = outside.filter(part => has_words(part))
-  speakers = try speakers_in(names.join(" "), needs_capitals: is_indented or names.size > 1)
+  if is_time { return none }
 
   // A manner, as in TOM (offstage), becomes the start of the speech.
-  manners = words.brackets(label).map(manner => manner.span.of(label))
-  (:speech(speakers), "{manners.join(" ")} {speech.trim()}".trim())
+  manners = words.brackets(label)
+  var names: Text = label[..manners.first()?.span.start else label.size]
+  var said = "", needs_capitals = is_indented
+  for at, manner in manners {
+    said.add("{manner.span.of(label)} ")
+    more = label[manner.span.end..manners.get(at + 1)?.span.start else label.size]
+    if not has_words(more) { continue }
+    if not has_words(names) { return none }
+    names.add(" {more}")
+    needs_capitals = true
+  }
+
+  said.add(speech.trim())
+  (:speech(try speakers_in(names, needs_capitals)), said.trim())
 }
 
 // Returns where the first colon is that isn't in brackets.
 fn label_end(text: Str) -> Size? {
-  part = try words.outside_brackets(text).first_where(part => part.of(text).has(':'))
-  part.start + try part.of(text).find(':')
+  var colon = try text.find(':')
+  for bracket in words.brackets(text) {
+    if bracket.span.start < colon < bracket.span.end {
+      colon = bracket.span.end + try text[bracket.span.end..].find(':')
+    }
+  }
+
+  colon
 }
 
 // Reads a field such as "VERA = Miss Lomax, the landlady".

@@ -55,22 +55,15 @@ fn bracket_at(text: Str, start: Size) -> Bracket {
   Bracket { span: Span { start, end: text.size }, is_closed: false }
 }
 
-// Returns what's before, between and after the brackets. Any of those may be empty.
-pub fn outside_brackets(text: Str) -> List<Span> {
+// Returns the words outside brackets, without the punctuation around them.
+pub fn spoken(text: Str) -> List<Span> {
   var found = List<Span>(), start = 0
   for bracket in brackets(text) {
-    found.push(Span { start, end: bracket.span.start })
+    add_words(edit found, text, Span { start, end: bracket.span.start })
     start = bracket.span.end
   }
 
-  found.push(Span { start, end: text.size })
-  found
-}
-
-// Returns the words outside brackets, without the punctuation around them.
-pub fn spoken(text: Str) -> List<Span> {
-  var found = List<Span>()
-  for part in outside_brackets(text) { add_words(edit found, text, part) }
+  add_words(edit found, text, Span { start, end: text.size })
   found
 }
 
