@@ -72,5 +72,5 @@ fn main() {
 
   // A total and a silence that have seven digits are shown whole.
   monologue = "[Enter ANN and BOB]\n{"ANN: {"On! ".repeat(1000)}\n".repeat(1000)}"
-  converse(monologue, [("z", "1,000,000 █"), ("", "░ 1,000,000")])
+  converse(monologue, [("", "On stage"), ("z", "1,000,000 █"), ("", "░ 1,000,000")])
 }
