@@ -1,4 +1,4 @@
-import ./drafts { Length, Person, Step }
+import ./drafts { Length, Person, Step, Swap }
 
 const ann = 0
 const bob = 1
@@ -90,13 +90,17 @@ test "the meetings are where they were written" (steps: List<Step>) {
     == drafts.runs(steps, event => event.shows(:ann) and event.shows(:bob))
 }
 
-// Returns whom the actor leaves as, the lines where they leave and come back, and the words
-// between.
-fn found_change(steps: [Step]) -> (Person, Int, Int, Int)? {
+fn found_change(steps: [Step]) -> Swap? {
   staged = drafts.play_of(steps)
   change = try tightest_change(staged, ann, bob)
-  left_at = staged.line_of(change.departure(staged))
-  (Person.all[change.from], left_at, staged.line_of(change.next_seen), change.words)
+  start = staged.beats[change.last_seen].end
+  Swap {
+    from: Person.all[change.from],
+    left: staged.line_of(change.departure(staged)),
+    back: staged.line_of(change.next_seen),
+    start,
+    end: start + change.words,
+  }
 }
 
 test "the tightest change is the least of all the changes, even for parts that meet" (

@@ -75,12 +75,21 @@ pub data Event {
   words: List<Text> = [],
   named: List<Person> = [],
   is_unclear: Bool = false,
+  misplaced: List<Person> = [],  // Those who aren't where a move takes them to be.
 }
 
 pub fn Event.end(self) -> Int { @start + @words.size }
 
 pub fn Event.shows(self, who: Person) -> Bool {
   @on_stage.has(who) or (@speakers.has(who) and not @is_offstage)
+}
+
+pub fn Event.unentered(self) -> List<Person> {
+  @speakers.filter(who => not @is_offstage and not @on_stage.has(who))
+}
+
+pub fn Event.flag_count(self) -> Int {
+  @unentered().size + @misplaced.size + if @is_unclear { 1 } else { 0 }
 }
 
 // Returns s for speaking, c for calling, l for listening, t for being talked about, or a dot.
@@ -110,6 +119,13 @@ pub fn runs(steps: [Step], passes: fn(Event) -> Bool) -> List<(Int, Int, Int)> {
   events = events_of(steps)
   groups = events.split_where(event => not passes(event)).filter(run => not run.is_empty())
   groups.map(run => (run[0].line, run[0].start, run[run.size - 1].end()))
+}
+
+// The longest comes first, and of those that tie, the earliest.
+pub fn silences(steps: [Step], who: Person) -> List<(Int, Int, Int)> {
+  runs(steps, event => event.shows(who) and (event.words == [] or not event.speakers.has(who)))
+    .filter(((_, start, end)) => start < end)
+    .sorted_by(((_, start, end)) => (start - end, start))
 }
 
 // Returns the program's stretches in that form.
@@ -143,23 +159,25 @@ pub fn partners(steps: [Step], who: Person, gap: Int) -> List<Person> {
   )
 }
 
-// Lists every change between appearances apart, and returns the first of the tightest: whom the
-// actor leaves as, the lines where they leave and come back, and the words in between.
-pub fn tightest_change(steps: [Step], a: Person, b: Person) -> (Person, Int, Int, Int)? {
+// The actor leaves as `from` at one line and is back at another, after the words in `start..end`.
+pub data Swap { from: Person, left: Int, back: Int, start: Int, end: Int }
+
+// Lists every change between appearances apart, and returns the first of the tightest.
+pub fn tightest_change(steps: [Step], a: Person, b: Person) -> Swap? {
   events = events_of(steps)
   seen = events.map(event => [a, b].filter(who => event.shows(who)))
-  var changes = List<(Person, Int, Int, Int)>()
+  var changes = List<Swap>()
   for back in 0..events.size {
     last = seen[..back].find_last_where(parts => not parts.is_empty()) else continue
     if seen[last] is [from] and seen[back] is [to] and from != to {
       // Someone who only spoke a flagged line has no exit.
       left = if events[last].on_stage.has(from) { events[last + 1] } else { events[last] }
-      words = events[last + 1..back].sum(event => event.words.size)
-      changes.push((from, left.line, events[back].line, words))
+      (start, end) = (events[last].end(), events[back].start)
+      changes.push(Swap { from, left: left.line, back: events[back].line, start, end })
     }
   }
 
-  changes.min_by(change => change.3)
+  changes.min_by(change => change.end - change.start)
 }
 
 type Draft {
@@ -203,6 +221,13 @@ fn Draft.new_event(self) -> Event {
 fn Draft.direct(edit self, moves: [Move]) {
   @source.add("[{moves.map(move => sentence_for(move)).join(". ")}]")
   for move in moves {
+    misplaced = Person.all.filter(who => match move {
+      :enter(group, _) => group.has(who) and @on_stage.has(who)
+      :exit(group, _) | :all_but(group, _) => group.has(who) and not @on_stage.has(who)
+      :exeunt => false
+      :bare_exit => @last_speakers.has(who) and not @on_stage.has(who)
+    })
+
     match move {
       :enter(group, _) => for who in group { _ = @on_stage.push_unique(who) }
       :exit(group, _) => @on_stage.retain(who => not group.has(who))
@@ -212,7 +237,7 @@ fn Draft.direct(edit self, moves: [Move]) {
     }
 
     is_unclear = move is :bare_exit and @last_speakers.is_empty()
-    @events.push(Event { ..@new_event(), is_unclear })
+    @events.push(Event { ..@new_event(), is_unclear, misplaced })
   }
 }
 

@@ -55,11 +55,7 @@ test "silences and gossip are where they were written, with the longest silence 
 ) {
   staged = drafts.play_of(steps)
   part = Part.new(staged, Int(who))
-  silences = drafts
-    .runs(steps, event => event.shows(who) and (event.words == [] or not event.speakers.has(who)))
-    .filter(((_, start, end)) => start < end)
-    .sorted_by(((_, start, end)) => (start - end, start))
-  expect drafts.as_runs(staged, part.silences) == silences
+  expect drafts.as_runs(staged, part.silences) == drafts.silences(steps, who)
   expect drafts.as_runs(staged, part.gossip)
     == drafts.runs(steps, event => event.letter(who) == "t")
 }

@@ -58,6 +58,7 @@ test "a drawn play has the stages, speakers and flags that it was written with" 
     expect (beat.cue.line, beat.start, beat.end) == (event.line, event.start, event.end())
     expect beat.on_stage.map(who => Person.all[who]) == event.on_stage
     expect beat.cue.problem == if event.is_unclear { :unclear_move } else { none }
+    expect beat.flags.size == event.flag_count()
     for who in Person.all {
       speaks = event.speakers.has(who)
       expect (beat.presence(Int(who)) is :speaking | :calling) == speaks

@@ -1,4 +1,4 @@
-import /src/drafts { Length, Person, Step }
+import /src/drafts { Length, Person, Step, Swap }
 import /src/typing { band_of, row_of, sample, screen_after }
 
 const scene = """
@@ -219,11 +219,49 @@ test "two chosen parts' verdict, meetings and change are the ones that were writ
     expect text.contains("They never meet.")
   }
 
-  if drafts.tightest_change(steps, :ann, :bob) is some((from, left, back, words)) {
+  if drafts.tightest_change(steps, :ann, :bob) is some(Swap { from, left, back, start, end }) {
     to = if from is :ann { "BOB" } else { "ANN" }
     ends = "from {from.in_capitals} (line {left}) to {to} (line {back})"
-    expect text.contains("Tightest change: {words.with_noun("word", "words")}, {ends}.")
+    expect text.contains("Tightest change: {(end - start).with_noun("word", "words")}, {ends}.")
   } else {
     expect text.contains("No change from one to the other.")
+  }
+}
+
+// Whether a measure has its ends at these words, as far as they're on the screen.
+fn Reading.measures(self, row: Str, start: Int, end: Int) -> Bool {
+  (first, last) = (@column_of(start), @column_of(max(end - 1, start)))
+  ends = if first == last { [(first, "↔"), (last, "↔")] } else { [(first, "├"), (last, "┤")] }
+  cells = @cells(row)
+  ends.all(
+    ((column, glyph)) => not 0 <= column - @first < @width or cells[column - @first] == glyph
+  )
+}
+
+test "the longest silence and the tightest change are measured under their own words" (
+  passage: List<Step>,
+  outlook: Outlook,
+) {
+  (steps, alone) = outlook.show(passage, "")
+  longest = drafts.silences(steps, :ann).first()
+  if longest is some((_, start, end)) { expect alone.measures(alone.row("silent"), start, end) }
+
+  // With no entrances or shared lines, there's no meeting to be drawn over the change.
+  (apart, paired) = outlook.show(passage.filter(step => step is :say(_, _) | :call(_, _)), " j ")
+  if drafts.tightest_change(apart, :ann, :bob) is some(change) {
+    expect paired.measures(paired.row("tightest change"), change.start, change.end)
+  }
+}
+
+test "each flag is counted, and marked above its column" (passage: List<Step>, outlook: Outlook) {
+  (steps, chart) = outlook.show(passage, "")
+  events = drafts.events_of(steps)
+  count = events.sum(event => event.flag_count())
+  expect chart.rows[0].contains("! {count.with_noun("flag", "flags")}") == (count > 0)
+
+  flagged =
+    events.filter(event => event.flag_count() > 0).map(event => chart.column_of(event.start))
+  for at, cell in chart.cells(chart.rows[2]) {
+    expect cell == "▼" or (cell == "!") == flagged.has(chart.first + at)
   }
 }

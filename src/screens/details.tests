@@ -55,6 +55,11 @@ test "two parts that can double, and their tightest change" {
   expect row_of(screen, "tightest change") == "├─┤"
 }
 
+test "a part that's only a voice needs no change" {
+  expect relay_after("j jj ", gap: 9).contains("CY and DI can double: no change is needed.")
+  expect relay_after("j jj c", gap: 9).contains("There's no change between these parts.")
+}
+
 test "each reason that two parts can't double" {
   expect relay_after(" jj ", gap: 4)
     .contains("ANN and BOB can't double: a change is under the gap of 4 words.")
