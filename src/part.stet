@@ -88,7 +88,7 @@ pub fn Part.new(play: Play, who: Id) -> Part {
   }
 
   claim every j, later in result.silences {
-    every i in 0..j { result.silences[i].words() >= later.words() }
+    every earlier in result.silences[..j] { earlier.end - earlier.start >= later.end - later.start }
   }
 
   silences = stretches(
