@@ -3,6 +3,9 @@
 ## Open questions
 - **Where does a list that's led by "with" end?** "ANN exits with BOB and CY sits" has the same shape as "ANN enters with BOB and CY laughing". Here CY stays, and the sentence is flagged, if the next word looks like a verb: it ends in "s" (but not "as", "upstairs" and the like), or it's stay, remain, wait, stand or sit. So does a name between a comma and more words, as in "with BOB, CY watching". In "with BOB and CY slowly sits", CY leaves with no flag.
 - **What if a full stop could either be inside a name or end a sentence?** If MARY ANN has a speech, `[Exit MARY. ANN sits.]` is read as her exit, even if MARY and ANN speak too. A semicolon always ends a sentence.
+- **Should `[Exeunt except ANN]` clear the stage?** The owner ruled that a sentence that begins with its verb moves everyone whom it lists, but here that took off the one person who stays. So if such a sentence's first name follows "but" or "except", and it isn't an exit of "all", nobody moves and it's flagged as unclear. That includes `[Exeunt omnes but ANN]` and `[Enter all but ANN]`. `[Exit ANN but BOB stays]` still takes both off, with no flag.
+- **Whose is the mark in `BOB (off) and CY: Help`?** It's taken as the whole line's, so CY isn't flagged if she hasn't entered.
+- **Should a label that isn't recognized be flagged?** A label has to begin its line, and several speakers have to be in capitals. So `Bob and Cy: Hello` and `[Enter BOB] BOB: Hello` go on with the speech above, names and all, with no flag. The first can't be told from a speech's next line.
 
 ## Rules that must always hold
 1. The margin lists exactly the people who have entered and not yet left.
@@ -27,9 +30,9 @@
 - Two people share the stage if both are on it at once, even if nothing is said. `[Exit A. Enter B]` isn't a meeting, and is a change of 0 words.
 - A change of exactly the gap is enough. Of changes that tie, the first is shown.
 - A line from offstage needs no costume, so it neither begins nor ends a change.
-- For parts that meet, the tightest change is the tightest between their appearances apart.
+- For parts that meet, the tightest change is the tightest between their appearances apart. Leaving together, as in `[Exeunt]`, begins no change.
 - Someone who is only talked about isn't offered as a partner for doubling.
-- A word is a run of letters and digits. An apostrophe or a hyphen doesn't split it, and a dash does. Text that has no spaces isn't split into words.
+- A word is a run of letters and digits. An apostrophe or a hyphen doesn't split it, and a dash does. Nor does a full stop, comma or colon with no space after it, as in 1,000. Text that has no spaces isn't split into words.
 - A line that two people speak together counts for each of them, and once for the play. ALL and BOTH are names like any other, so list the speakers.
 - Case, full stops and a leading "the" or "a" don't make a different character. A full stop separates words as a space does, and initials may be run together, so J. R. EWING, J.R.EWING and JR EWING are one.
 - A full stop at the end of a name, as in `[SAM JR. enters]`, doesn't end the sentence if the next word begins with a small letter, or is &, AND, WITH, ENTERS, RE-ENTERS or EXITS. That's for a name that ends in an initial, JR or SR, or that has that stop in a speech or an `Alias:` line.
@@ -38,4 +41,8 @@
 - Someone who is named while absent is shaded for that whole speech, or as far as a direction that interrupts it.
 - A silence is a stretch on stage without saying a word. An exit ends it, and a new scene doesn't.
 - A column that holds several things shows the first of speaking, calling from offstage, listening and being talked about. It's `▓` if the character speaks less than half of it.
+- `[Exit]` by itself takes off all who spoke the last line. After a heading, a `Title:` or `Alias:` line or text that nobody says, it moves nobody and is flagged as unclear.
+- Under a speech, an indented line that begins with `Title:` is spoken, as is an indented `Alias:` that has no name and `=`. An indented `#` is still a heading.
+- If more people are on stage than the margin has rows for, it lists the first to enter and ends with `…`.
+- If an edit makes the two chosen parts one character, a reload keeps one choice.
 - A script with no speeches, directions or headings is refused.

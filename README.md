@@ -67,8 +67,9 @@ MRS PIKE: Is it? [Exit]
 - Only `enter`, `re-enter`, `exit` and `exeunt` move people. `[Exit]` by itself is the last speaker, and `[Exeunt]` is everyone. Put the names of those who move in capitals.
 - Where names come before that word, those who move are the ones listed directly before it, and any listed after it by `with`, `followed by` or `pursued by`. Anyone else who is named in capitals doesn't move, and the sentence is flagged as unclear, as `[ANN exits, BOB stays]` is. `[All but BOB exit]` leaves BOB.
 - A sentence that begins with that word moves everyone whom it lists. So `[Exit ANN and BOB sits]` takes BOB off too, with no flag, since it can't be told from `[Enter ANN and BOB laughing]`. To be safe, give anyone who doesn't move a sentence of their own: `[Exit ANN. BOB sits.]` Do the same after a list that's led by `with`, where a new clause isn't always noticed.
+- To leave someone behind, write `all but` or `all except`. `[Exeunt except ANN]` moves nobody, and is flagged as unclear.
 - A full stop doesn't end a direction's sentence if it's inside the name of someone who has a speech or an `Alias:` line anywhere in the script, as in `[Enter COL. PICKERING]`. So a silent part with such a name needs an `Alias:` line, which can be as short as `Alias: LT. COLE =`.
-- `offstage`, `off`, `within`, `O.S.` or `V.O.` before a speech's first word marks it as offstage.
+- `offstage`, `off`, `within`, `O.S.` or `V.O.` before a speech's first word marks it as offstage, for everyone who speaks it.
 - Indent a line to continue a speech after a blank line, or if it begins like "Listen: I told you".
 - `Alias:` lists what else someone is called aloud. It also gives a band to someone who never appears.
 
@@ -81,9 +82,21 @@ These hold for any list of entrances, exits and speeches:
 - Someone is on stage exactly when their last move was an entrance.
 - A speaker is flagged exactly when they aren't on stage and their line isn't marked offstage.
 - Someone counts as talked about exactly when a speech names them and they're neither on stage nor speaking.
-- Each column of a band counts exactly its own words, and at every scale the columns add up to the same totals.
-- Two parts can be doubled exactly when they never share the stage, neither is heard offstage while the other is seen or heard, and every change leaves the gap. For parts that never meet, the change that's found is a real one, and none is tighter.
+- Each column of a band counts exactly its own words, and at every scale the columns add up to the part's totals. Zoomed right out, the columns that there's room for cover the whole play.
+- A column is shaded as speech exactly when the part speaks on stage in it. It's shaded as talked about exactly when it has such words, and none for which the part is on stage or heard.
+- Each silence that's listed is a whole one, none is left out, and the longest comes first. The stretches where a part is talked about, and two parts' meetings, are listed whole, in order and once each.
+- Two parts can be doubled exactly when they never share the stage, neither is heard offstage while the other is seen or heard, and every change leaves the gap. If they can't, the reason that's found is true.
+- The change that's found is a real one, none is tighter, and it's the first of any that tie. For parts that meet, that's among the changes that have no meeting in them.
+- The parts that get a ✓ are exactly those that can be doubled with the chosen part, or else the highlighted one, where both are seen or heard at some point.
+- After any key or reload, the totals, the ✓ list and the two parts' verdict are those of the current draft, choices and gap.
 
 The compiler checks that the program never writes a file. At run time it's allowed to read only the script.
 
-The rest is only tested: reading the text into those moves and speeches, counting its words, recognizing names, listing silences and meetings, and all that's drawn or done by a key. The totals, silences and doubling verdicts are also compared with plain models on generated plays. Who a direction moves is tried on generated sentences, and on names with their full stops written in different ways. The built program is run on a million words.
+The proofs begin once the text has been read, and stop before anything is put on the screen. They say nothing of a call that crashes or never ends.
+
+## What's only tested
+
+- **Reading the text** into moves and speeches, counting its words and recognizing names. Generated plays have lists of names, "all but", `[Exit]` by itself, lines spoken together and directions inside speeches. Each is compared with a plain model that notes what happens as it writes the script. Their words are numbered, as are those of jumbled scripts, to check that each is counted once. Who a direction moves is also tried on generated sentences, and on names with their full stops written in different ways.
+- **What's drawn.** On those plays, the margin, each cell of a band, the totals, the axis, the ✓ and ! marks, the measures and the sentences about two parts are read off the screen and compared with the model. So are the dialogue's underlined names. The choice among `█`, `▓`, `~`, `░` and `¦` is only checked there, beyond what's said above.
+- **The other flags,** for a move that can't happen or a direction that isn't clear, and the line at which a change is said to begin.
+- **What each key does,** and the built program on a million words.

@@ -44,6 +44,12 @@ test "the margin lists who is on stage in a drawn play, and who else is heard or
   expect margin(typing.type_into(edit state, "")) == expected
 }
 
+test "a margin that has no room for everyone says so" {
+  crowd = "[Enter {List.filled_by(30, number => "GUARD {number}").join(", ")}]"
+  rows = margin(screen_after(crowd, ""))
+  expect rows[1] == "GUARD 0 0" and rows[rows.size - 1].ends_with("…")
+}
+
 test "f goes to a flagged line, which says what's wrong" {
   screen = screen_after(sample, "f")
   expect cursor_row(screen) == "▶ TOM Very far abroad."
