@@ -174,6 +174,25 @@ test "only those who are said to enter or exit move, and naming anyone else is f
 
 fn cast_of(source: Str) -> List<Text> { script.parse(source).cast.names }
 
+test "punctuation doesn't hide an exit" {
+  direction = each(
+    "[ANN exits…]",
+    "[ANN exits--slamming the door]",
+    "[_Exit._]",
+    "[*Exit ANN.* BOB sits.]",
+    "([Exit])",
+  )
+  expect outcome("[Enter ANN and BOB]\nANN: Bye.\n{direction}") == "BOB"
+  expect outcome("[Enter ANN and BOB]\n[A door slams (exit ANN)]") == "ANN & BOB?"
+}
+
+test "punctuation isn't part of a name" {
+  expect outcome(each("[Enter ANN/BOB]", "[Enter ANN&BOB]", "[Enter ANN (a maid) and BOB]"))
+    == "ANN & BOB"
+  expect outcome("[Enter ANN (BOB follows)]") == "ANN?"
+  expect outcome("[ANN enters with JAMES{each("'", "’")} hat]") == "ANN"
+}
+
 test "a full stop in a speaker's name doesn't end a sentence" {
   source = "[J. ALFRED enters.]\nJ ALFRED: Hello.\n[Exit J. ALFRED. Enter ANN.]"
   expect cast_of(source) == ["J. ALFRED", "ANN"] and outcome(source) == "ANN"
