@@ -1,4 +1,5 @@
 import ./drafts { Person, Step }
+import ./words
 
 fn stages(source: Str) -> List<Text> {
   play = Play.new(script.parse(source))
@@ -191,6 +192,40 @@ test "punctuation isn't part of a name" {
     == "ANN & BOB"
   expect outcome("[Enter ANN (BOB follows)]") == "ANN?"
   expect outcome("[ANN enters with JAMES{each("'", "’")} hat]") == "ANN"
+}
+
+// Every mark in ASCII, and the dashes, bullets and dots of Unicode. Quoted words aren't moves.
+fn marks() -> List<Text> {
+  codes = List.filled_by(94, at => u32(0x21 + at)) + List.filled_by(24, at => u32(0x2010 + at))
+  signs = codes.filter_map(code => Char.of(code)).filter(char => not words.is_word_char(char))
+  unquoted = signs.filter(char => char is not '"' | '\'' | '‘'..='\u{201f}')
+  unquoted.map(char => "{char}") + ["--", "..."]
+}
+
+// Puts a sentence in brackets that none of its marks can close.
+fn bracketed(sentence: Str) -> Text {
+  if sentence.has('[') or sentence.has(']') { "({sentence})" } else { "[{sentence}]" }
+}
+
+test "whatever mark touches its verb, a move is made or flagged" {
+  mark = each(marks())
+  sentence = each(
+    "ANN exits{mark}",
+    "ANN exits{mark}slowly",
+    "{mark}Exit ANN{mark}",
+    "Exit{mark}ANN",
+    "A pause{mark}exit ANN",
+  )
+  source = "[Enter ANN and BOB]\n{bracketed(sentence)}"
+  expect cast_of(source) == ["ANN", "BOB"]
+  expect outcome(source) == "BOB" or outcome(source).ends_with("?")
+}
+
+test "whatever mark is between two names, both move or the second is flagged" {
+  // A semicolon ends the sentence, and the rest of these can be inside one name.
+  mark = each(marks().filter(mark => not ";.-#_*".contains(mark)))
+  source = bracketed("Enter ANN{mark}BOB{each("", " laughing")}")
+  expect outcome(source) == "ANN & BOB" or outcome(source) == "ANN?"
 }
 
 test "a full stop in a speaker's name doesn't end a sentence" {
