@@ -7,6 +7,10 @@ pub type Move = enter(List<Text>) | exit(List<Text>) | exit_all_but(List<Text>) 
 
 pub data Sentence { span: Span, move: Move? = none, is_unclear: Bool = false }
 
+// Plain text has these for italics, as in _Exit._
+const emphasis = ascii_set("_*")
+const inner_marks = ascii_set(".-#_*")
+
 type Verb = enter | exit | exeunt
 
 table verb_of(lowercase: Str) -> Verb? {
@@ -35,18 +39,21 @@ pub fn read(text: Str, known: [Span]) -> List<Sentence> {
 
 fn ends_sentence(text: Str, at: Size) -> Bool {
   if text[at] == ';' { return true }
-  if text[at] is not '.' | '!' | '?' or not text[at + 1].is_space() { return false }
-  var word_start = at
+  if not text[at + 1].is_space() { return false }
+  var stop = at
+  while stop > 0 and emphasis.has(text[stop]) { stop -= 1 }
+  if text[stop] is not '.' | '!' | '?' { return false }
+  var word_start = stop
   while word_start > 0 and text[word_start - 1].is_letter() { word_start -= 1 }
-  not is_abbreviation(text[word_start..at].lower_ascii())
+  not is_abbreviation(text[word_start..stop].lower_ascii())
 }
 
 fn is_abbreviation(lowercase: Str) -> Bool {
   lowercase is "mr" | "mrs" | "ms" | "dr" | "st" | "prof" | "rev" | "capt" | "sgt" | "mme" | "mlle"
 }
 
-// Returns a sentence's words and commas. A known name such as J. Alfred is one token, or else its
-// capitals would be taken for the whole of it.
+// Returns a sentence's words and the marks between them. A known name such as J. Alfred is one
+// token, or else its capitals would be taken for the whole of it.
 fn tokens_of(text: Str, sentence: Span, known: [Span]) -> List<Text> {
   var tokens = List<Text>(), start = sentence.start
   for name in known {
@@ -58,23 +65,55 @@ fn tokens_of(text: Str, sentence: Span, known: [Span]) -> List<Text> {
     }
   }
 
-  tokens + split_words(text[start..sentence.end])
+  tokens.append(split_words(text[start..sentence.end]))
+
+  // Marks around the whole sentence say nothing about it.
+  first = tokens.find_where(token => has_letters(token)) else return []
+  last = tokens.find_last_where(token => has_letters(token)) else panic("there's a first")
+  tokens[first..last] + ["{tokens[last].trim_suffix(".")}"]
 }
 
+// A mark that can't be inside a name is a token of its own. Those that make a list become commas.
 fn split_words(text: Str) -> List<Text> {
-  spaced = text.trim()
-    .trim_chars(ascii_set(".;!?"))
-    .replace(":", ",")
-    .replace("—", ",")
-    .replace(",", " , ")
-  unicode.words(spaced).map(word => "{word}")
+  trimmed = text.trim().trim_chars(ascii_set(".;!?_*"))
+  var spaced = ""
+  for char in trimmed.replace("--", "–").replace("...", "…").chars {
+    if char is ',' | ':' | '—' | '/' {
+      spaced.add(" , ")
+    } else if may_be_in_name(char) {
+      spaced.push_char(char)
+    } else {
+      spaced.add(" {char} ")
+    }
+  }
+
+  unicode.words(spaced).flat_map(word => with_verb_apart(word.trim_chars(emphasis)))
 }
+
+// Quotation marks stay on their words, so that the "Exit" on a sign isn't a verb.
+fn may_be_in_name(char: Char) -> Bool {
+  words.is_word_char(char)
+    or (u8.of(Int(char)) is some(byte) and inner_marks.has(byte))
+    or char is '\u{ad}' | '"' | '\'' | '‘'..='\u{201f}'
+}
+
+// Splits a word such as exits.Slowly at its marks, which would hide the verb.
+fn with_verb_apart(word: Str) -> List<Text> {
+  if word.is_empty() { return [] }
+  if is_verb(word.trim_chars(inner_marks)) { return [word.trim_chars(inner_marks)] }
+  parts = word.split_in(inner_marks).list()
+  if not parts.any(part => is_verb(part)) { return [word] }
+  unicode.words(parts.join(" - ")).map(part => "{part}")
+}
+
+fn is_verb(token: Str) -> Bool { verb_of(token.lower_ascii()) is not none }
+
+fn has_letters(token: Str) -> Bool { token.char_list().any(char => words.is_word_char(char)) }
 
 fn read_sentence(span: Span, written: [Text]) -> Sentence {
   var tokens = written.map(token => token[..])
   verbs = tokens.filter_map(token => verb_of(token.lower_ascii()))
-  verb_at = tokens.find_where(token => verb_of(token.lower_ascii()) is not none)
-    else return Sentence { span }
+  verb_at = tokens.find_where(token => is_verb(token)) else return Sentence { span }
 
   if verb_at > 0 and tokens[verb_at - 1] is "the" | "an" | "to" and verbs.size == 1 {
     return Sentence { span }  // As in "looks for the exit" or "is about to exit".
@@ -216,10 +255,10 @@ type NameList {
 }
 
 // A name is listed if it's at the start, or after a comma or a listed name, with nothing but
-// connecting words in between.
+// connecting words in between. A list also goes on after brackets, as in "VERA (wet) and TOM".
 fn list_names(tokens: [Str]) -> NameList {
   uses_capitals = tokens.any(token => is_name_word(token, uses_capitals: true))
-  var listed = NameList {}, is_in_description = false, at = 0
+  var listed = NameList {}, is_in_description = false, is_list_paused = false, at = 0
   while at < tokens.size {
     size = name_size(tokens[at..], uses_capitals)
     if size == 0 {
@@ -227,14 +266,17 @@ fn list_names(tokens: [Str]) -> NameList {
         or (tokens[at] == "by" and at > 0 and tokens[at - 1] is "followed" | "pursued")
       may_be_name = at > 0 and tokens[at - 1] is "and" | "&" and is_capitalized(tokens[at])
       if may_be_name and not is_listing and not is_in_description { listed.has_stray_name = true }
-      is_in_description = tokens[at] != "," and (is_in_description or not is_listing)
+      if tokens[at] is "(" | "[" { is_list_paused = not is_in_description }
+      resumes_list =
+        tokens[at] == "," or (is_list_paused and tokens[at..] is [")" | "]", "and" | "&", ..])
+      is_in_description = not resumes_list and (is_in_description or not is_listing)
       at += 1
       continue
     }
 
     name = tokens[at..at + size].join(" ")
     at += size
-    if name.lower_ascii().ends_with("'s") or name.lower_ascii().ends_with("’s") {
+    if is_possessive(name) {
       is_in_description = true
     } else if is_in_description {
       if uses_capitals { listed.has_stray_name = true }
@@ -244,6 +286,12 @@ fn list_names(tokens: [Str]) -> NameList {
   }
 
   listed
+}
+
+// As in TOM'S or JAMES', though not 'JAMES' in quotes.
+fn is_possessive(name: Str) -> Bool {
+  plain = name.lower_ascii().replace("’", "'").replace("‘", "'")
+  plain.ends_with("'s") or (plain.ends_with("s'") and not plain.starts_with("'"))
 }
 
 // Returns how many of the tokens make up the name that they start with, which may be 0.

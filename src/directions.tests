@@ -35,6 +35,7 @@ test "a description isn't a name" {
   expect moves("Enter VERA with TOM'S hat, looking for Ned") == "+VERA"
   expect moves(each("Enter GUARD #2—wet", "Enter GUARD #2: he is wet")) == "+GUARD #2"
   expect moves("Enter Vera, looking for Ned") == "+Vera"
+  expect moves("Exit VERA, leaving NED (asleep) and TOM") == "-VERA?"
 }
 
 test "an exit needn't name anyone" {
