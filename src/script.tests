@@ -67,6 +67,11 @@ test "the ways to mark a line as offstage" {
   expect outline("{label} Help") == ["1 TOM calls 1"]
 }
 
+test "punctuation doesn't hide that mark" {
+  manner = each("offstage; loudly", "Offstage. Loudly.", "off: loudly", "O. S.", "_within_", "off!")
+  expect outline("TOM ({manner}): Help") == ["1 TOM calls 1"]
+}
+
 test "the mark lasts for the rest of its speech, and no longer" {
   expect outline("TOM (off): Help\n[Thunder]\nme\nTOM: Hello")
     == ["1 TOM calls 1", "2 business", "3 TOM calls 1", "4 TOM says 1"]
