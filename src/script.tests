@@ -72,6 +72,19 @@ test "punctuation doesn't hide that mark" {
   expect outline("TOM ({manner}): Help") == ["1 TOM calls 1"]
 }
 
+test "a mark counts exactly when it's a phrase of its own, however that's set off" {
+  mark = each("offstage", "Off stage", "off-stage", "off", "within", "O.S.", "V. O.", "VO")
+  written = each("{mark}", "_{mark}_")
+  link = each(", ", "; ", ": ", ". ", "! ", "—", " - ", "--", "…", "/", " ")
+  manner = each("{written}{link}loudly", "looking{link}{written}")
+
+  // In "O.S. loudly", the last stop may end the phrase.
+  is_phrase =
+    link != " " or (written.trim_suffix("_").ends_with(".") and manner.ends_with("loudly"))
+  expect outline("TOM ({manner}): Help")
+    == [if is_phrase { "1 TOM calls 1" } else { "1 TOM says 1" }]
+}
+
 test "the mark lasts for the rest of its speech, and no longer" {
   expect outline("TOM (off): Help\n[Thunder]\nme\nTOM: Hello")
     == ["1 TOM calls 1", "2 business", "3 TOM calls 1", "4 TOM says 1"]
