@@ -70,7 +70,7 @@ MRS PIKE: Is it? [Exit]
 - A sentence that begins with that word moves everyone whom it lists. So `[Exit ANN and BOB sits]` takes BOB off too, with no flag, since it can't be told from `[Enter ANN and BOB laughing]`. To be safe, give anyone who doesn't move a sentence of their own: `[Exit ANN. BOB sits.]` Do the same after a list that's led by `with`, where a new clause isn't always noticed.
 - To leave someone behind, write `all but` or `all except`. `[Exeunt except ANN]` moves nobody, and is flagged as unclear.
 - A full stop doesn't end a direction's sentence if it's inside the name of someone who has a speech or an `Alias:` line anywhere in the script, as in `[Enter COL. PICKERING]`. So a silent part with such a name needs an `Alias:` line, which can be as short as `Alias: LT. COLE =`.
-- `offstage`, `off`, `within`, `O.S.` or `V.O.` before a speech's first word marks it as offstage, for everyone who speaks it.
+- `offstage`, `off`, `within`, `O.S.` or `V.O.` before a speech's first word marks it as offstage, for everyone who speaks it. It has to be a phrase of its own, so `(off; loudly)` is a mark and `(looking off)` isn't.
 - Indent a line to continue a speech after a blank line, or if it begins like "Listen: I told you".
 - `Alias:` lists what else someone is called aloud. It also gives a band to someone who never appears.
 

@@ -111,11 +111,19 @@ fn is_marked_offstage(text: Str) -> Bool {
 
 // It has to be a whole phrase, so "looking offstage" isn't one.
 fn says_offstage(direction: Str) -> Bool {
-  manner = direction.lower_ascii().replace(".", "")
-  manner.split(',').any(phrase => {
-    phrase.trim() is "offstage" | "off stage" | "off-stage" | "off" | "within" | "os" | "vo"
-      or phrase.trim().ends_with("from offstage")
-  })
+  var manner = direction.lower_ascii()
+  for mark in ["—", "–", "…", "--", " - "] { manner = manner.replace(mark, ",") }
+  phrases =
+    manner.split_in(ascii_set(",;:.!?/")).map(phrase => phrase.trim_chars(ascii_set(" \n_*")))
+  for at, phrase in phrases {
+    if phrase is "offstage" | "off stage" | "off-stage" | "off" | "within" | "os" | "vo"
+        or phrase.ends_with("from offstage")
+        or phrases[at..] is ["o", "s", ..] | ["v", "o", ..] {
+      return true
+    }
+  }
+
+  false
 }
 
 fn Script.add_text(
