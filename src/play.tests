@@ -96,6 +96,11 @@ test "those who are listed move together, with no flag" {
   expect outcome("{both}[{three}]") == "ANN & BOB & CY & DI & EVE"
 }
 
+test "someone who is named after all but isn't kept on stage" {
+  ending = each(", ANN weeping", " with ANN", ", followed by ANN")
+  expect outcome("[Enter ANN, BOB and CY]\n[All but BOB exit{ending}]") == "BOB?"
+}
+
 // The pieces of a sentence such as "GUS stands, ANN and BOB exit with DI, HAL stays".
 type Few = Int where 1 <= it <= 3
 data Bystanders { count: Few, link: Link, business: Business }
