@@ -178,6 +178,28 @@ test "only those who are said to enter or exit move, and naming anyone else is f
   }
 }
 
+test "only those who are left out of all stay, and naming anyone else is flagged" (
+  count: Few,
+  says_except: Bool,
+  company: Company?,
+  behind: Bystanders?,
+) {
+  everyone: List<Str> = ["ANN", "BOB", "CY", "DI", "EVE", "MRS PIKE", "JO", "KIT", "LEN"]
+  var sentence =
+    "All {if says_except { "except" } else { "but" }} {in_prose(everyone[..count])} exit"
+  if company is some(others) {
+    sentence.add("{others.lead.written}{in_prose(everyone[3..3 + others.count])}")
+  }
+
+  if behind is some(others) {
+    sentence.add("{others.link.written}{others.clause(everyone[6..])}")
+  }
+
+  flag = if company is none and behind is none { "" } else { "?" }
+  expect outcome("[Enter {everyone.join(", ")}]\n[{sentence}.]")
+    == "{everyone[..count].join(" & ")}{flag}"
+}
+
 fn cast_of(source: Str) -> List<Text> { script.parse(source).cast.names }
 
 test "punctuation doesn't hide an exit" {
