@@ -134,19 +134,24 @@ fn read_sentence(span: Span, written: [Text]) -> Sentence {
     return Sentence { span, is_unclear: true }
   }
 
+  // A sentence that doesn't begin with its verb may have other clauses, about other people.
+  before = listed.names.partition_point(name => name.start < verb_at)
+  if move is some(:exit_all_but(_)) and before > 0 {
+    kept = listed.names[..before].map(name => name.text)
+    return Sentence { span, move: :exit_all_but(kept), is_unclear: listed.names_others(kept) }
+  }
+
   if verb_at == 0 or move is not some(:enter(_) | :exit(_)) {
     return Sentence { span, move, is_unclear: move is none or listed.has_stray_name }
   }
 
-  // A sentence that doesn't begin with its verb may have other clauses, about other people.
-  before = listed.names.partition_point(name => name.start < verb_at)
   leaders = leaders_in(tokens[..verb_at], listed.names[..before])
   if leaders.is_empty() { return Sentence { span, is_unclear: true } }
   movers = leaders + companions_in(tokens, listed.names[before..], verb_at)
   Sentence {
     span,
     move: if verbs[0] is :enter { :enter(movers) } else { :exit(movers) },
-    is_unclear: listed.has_stray_name or listed.names.any(name => not movers.has(name.text)),
+    is_unclear: listed.names_others(movers),
   }
 }
 
@@ -252,6 +257,10 @@ type NameList {
   // Whether someone was left out who may have been meant, as in "VERA, looking for TOM" or "VERA
   // and Tom".
   has_stray_name: Bool = false,
+}
+
+fn NameList.names_others(self, people: [Text]) -> Bool {
+  @has_stray_name or @names.any(name => not people.has(name.text))
 }
 
 // A name is listed if it's at the start, or after a comma or a listed name, with nothing but
