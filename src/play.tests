@@ -101,6 +101,14 @@ test "someone who is named after all but isn't kept on stage" {
   expect outcome("[Enter ANN, BOB and CY]\n[All but BOB exit{ending}]") == "BOB?"
 }
 
+test "an exit that may be someone else's is flagged" {
+  scene = "[Enter ANN and BOB]\nANN: Go.\n"
+  expect outcome("{scene}[BOB picks up his hat{each(".", ";")} Exits.]") == "BOB?"
+  expect outcome("{scene}[Enter CY. Looks round. Exits.]") == "BOB & CY?"
+  expect outcome("{scene}[{each("ANN picks up her hat", "Kisses BOB", "A pause")}. Exits.]")
+    == "BOB"
+}
+
 // The pieces of a sentence such as "GUS stands, ANN and BOB exit with DI, HAL stays".
 type Few = Int where 1 <= it <= 3
 data Bystanders { count: Few, link: Link, business: Business }
