@@ -62,6 +62,7 @@ pub type Step =
   | name(speaker: Person, named: Person)
   | heading
   | direction(Move, then: Move?)
+  | business(Person, then: Move)
   | speech(Group, Manner, Pieces)
 
 // A heading, a move, or as much of a speech as no direction interrupts. `start` words come before
@@ -197,6 +198,7 @@ fn draft_of(steps: [Step]) -> Draft {
       :exeunt => draft.direct([:exeunt])
       :direction(move, none) => draft.direct([move])
       :direction(move, some(then)) => draft.direct([move, then])
+      :business(who, then) => draft.direct([then], sitter: who)
       :say(who, length) => draft.speak([who], :plain, [:words(length), :aside])
       :call(who, length) => draft.speak([who], :offstage, [:words(length)])
       :name(speaker, named) => draft.speak([speaker], :plain, [:words(1), :name(named)])
@@ -218,8 +220,17 @@ fn Draft.new_event(self) -> Event {
   Event { line: @source.count("\n") + 1, start: @spoken(), on_stage: @on_stage }
 }
 
-fn Draft.direct(edit self, moves: [Move]) {
-  @source.add("[{moves.map(move => sentence_for(move)).join(". ")}]")
+fn Draft.direct(edit self, moves: [Move], sitter: Person? = none) {
+  // Those whom a reader would take the next sentence to be about.
+  var in_mind = List<Person>()
+  @source.add("[")
+  if sitter is some(who) {
+    @source.add("{who.in_capitals} sits. ")
+    @events.push(@new_event())
+    in_mind = [who]
+  }
+
+  @source.add("{moves.map(move => sentence_for(move)).join(". ")}]")
   for move in moves {
     misplaced = Person.all.filter(who => match move {
       :enter(group, _) => group.has(who) and @on_stage.has(who)
@@ -236,7 +247,9 @@ fn Draft.direct(edit self, moves: [Move]) {
       :bare_exit => @on_stage = @on_stage.filter(who => not @last_speakers.has(who))
     }
 
-    is_unclear = move is :bare_exit and @last_speakers.is_empty()
+    is_unclear = move is :bare_exit
+      and (@last_speakers.is_empty() or in_mind.any(who => not @last_speakers.has(who)))
+    in_mind = if move is :enter(group, _) { group } else { [] }
     @events.push(Event { ..@new_event(), is_unclear, misplaced })
   }
 }
