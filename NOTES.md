@@ -41,7 +41,7 @@
 - Someone who is named while absent is shaded for that whole speech, or as far as a direction that interrupts it.
 - A silence is a stretch on stage without saying a word. An exit ends it, and a new scene doesn't.
 - A column that holds several things shows the first of speaking, calling from offstage, listening and being talked about. It's `▓` if the character speaks less than half of it.
-- `[Exit]` by itself takes off all who spoke the last line. After a heading, a `Title:` or `Alias:` line or text that nobody says, it moves nobody and is flagged as unclear.
+- `[Exit]` by itself takes off all who spoke the last line. After a heading, a `Title:` or `Alias:` line or text that nobody says, it moves nobody and is flagged as unclear. It's flagged too, though the speaker still leaves, if its direction has just brought on someone else or begun a sentence with their name, as in `[BOB picks up his hat. Exits.]`
 - Under a speech, an indented line that begins with `Title:` is spoken, as is an indented `Alias:` that has no name and `=`. An indented `#` is still a heading.
 - If more people are on stage than the margin has rows for, it lists the first to enter and ends with `…`.
 - If an edit makes the two chosen parts one character, a reload keeps one choice.

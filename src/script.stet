@@ -161,11 +161,21 @@ fn Script.add_direction(
     return @cues.push(Cue { line, text: inside.trim(), action: :business, problem })
   }
 
+  // In "BOB picks up his hat. Exits", the one who leaves may not be the last speaker.
+  var in_mind = List<Id>()
   for sentence in sentences {
     written = sentence.span.of(inside)
     if written.is_blank() { continue }
     action = if sentence.move is some(move) { @action_of(move, speakers) } else { none }
-    is_unclear = sentence.is_unclear or (sentence.move is not none and action is none)
+    is_unclear = sentence.is_unclear
+      or (sentence.move is not none and action is none)
+      or (sentence.move is some(:exit_last_speaker) and in_mind.any(who => not speakers.has(who)))
+    match action {
+      some(:enter(ids)) => in_mind = ids
+      some(_) => in_mind = []
+      none => if @subject_of(written) is some(who) { in_mind = [who] }
+    }
+
     @cues.push(Cue {
       line: line + inside[..sentence.span.end - written.trim_start().size].count("\n"),
       text: written.trim(),
@@ -173,6 +183,13 @@ fn Script.add_direction(
       problem: if is_unclear { :unclear_move } else { none },
     })
   }
+}
+
+// Returns the character whose name begins a sentence, with or without "the".
+fn Script.subject_of(self, sentence: Str) -> Id? {
+  mention = try @cast.mentions(sentence).first()
+  lead = cast.key_of(sentence[..mention.span.start])
+  if lead == "" or lead == "the" { mention.who } else { none }
 }
 
 // Returns none for a bare exit that doesn't follow a speech.
