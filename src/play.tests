@@ -109,6 +109,13 @@ test "an exit that may be someone else's is flagged" {
     == "BOB"
 }
 
+test "an exit is flagged if its own words show that its list isn't who leaves" {
+  scene = "[Enter ANN, BOB and CY]\nANN: Go.\n"
+  expect outcome("{scene}[Exit {each("pursued by BOB", "and BOB follows")}]") == "ANN & CY?"
+  expect outcome("{scene}[Exit ANN but BOB stays]") == "CY?"
+  expect outcome("{scene}[Exeunt{each("", " all")}, except the maid]") == "?"
+}
+
 // The pieces of a sentence such as "GUS stands, ANN and BOB exit with DI, HAL stays".
 type Few = Int where 1 <= it <= 3
 data Bystanders { count: Few, link: Link, business: Business }
