@@ -95,6 +95,20 @@ test "a sentence that begins with its verb moves everyone whom it lists" {
   expect moves(each("Exit VERA and TOM sits", "Exit VERA, TOM stays")) == "-VERA-TOM"
 }
 
+test "after a leading verb, a list is clear only if no one is missing from it or excepted" {
+  verb = each("Enter", "Exit", "Exeunt")
+  first = each("", " VERA", " VERA and NED")
+  link = each("and", "with", "followed by", "pursued by", "but", "except")
+  last = each("TOM", "the DOCTOR", "TOM and PAT")
+  described = moves("{verb}{first}{each("", ",")} {link} {last}")
+  expect described.ends_with("?") == (first == "" or link == "but" or link == "except")
+}
+
+test "a stage isn't cleared without a flag if someone is excepted" {
+  opening = each("Exeunt", "Exeunt all", "Exeunt omnes", "All exit", "Exeunt, singing")
+  expect moves("{opening}{each("", ",")} {each("but", "except")} the maid").ends_with("?")
+}
+
 test "each sentence is read by itself" {
   expect moves("Exit TOM. A pause; enter DR. LOW!") == "-TOM||+DR. LOW"
   expect moves("") == ""
