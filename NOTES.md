@@ -3,7 +3,7 @@
 ## Open questions
 - **Where does a list that's led by "with" end?** "ANN exits with BOB and CY sits" has the same shape as "ANN enters with BOB and CY laughing". Here CY stays, and the sentence is flagged, if the next word looks like a verb: it ends in "s" (but not "as", "upstairs" and the like), or it's stay, remain, wait, stand or sit. So does a name between a comma and more words, as in "with BOB, CY watching". In "with BOB and CY slowly sits", CY leaves with no flag.
 - **What if a full stop could either be inside a name or end a sentence?** If MARY ANN has a speech, `[Exit MARY. ANN sits.]` is read as her exit, even if MARY and ANN speak too. A semicolon always ends a sentence.
-- **Should `[Exeunt except ANN]` clear the stage?** The owner ruled that a sentence that begins with its verb moves everyone whom it lists, but here that took off the one person who stays. So if such a sentence's first name follows "but" or "except", and it isn't an exit of "all", nobody moves and it's flagged as unclear. That includes `[Exeunt omnes but ANN]` and `[Enter all but ANN]`. `[Exit ANN but BOB stays]` still takes both off, with no flag.
+- **Should `[Exeunt except ANN]` clear the stage?** The owner ruled that a sentence that begins with its verb moves everyone whom it lists, but here that took off the one person who stays. So if such a sentence's first name follows "but" or "except", and it isn't an exit of "all", nobody moves and it's flagged as unclear. That includes `[Exeunt omnes but ANN]` and `[Enter all but ANN]`. `[Exit ANN but BOB stays]` still takes both off, and is flagged.
 - **Whose is the mark in `BOB (off) and CY: Help`?** It's taken as the whole line's, so CY isn't flagged if she hasn't entered.
 - **Should a label that isn't recognized be flagged?** A label has to begin its line, and several speakers have to be in capitals. So `Bob and Cy: Hello` and `[Enter BOB] BOB: Hello` go on with the speech above, names and all, with no flag. The first can't be told from a speech's next line.
 

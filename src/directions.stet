@@ -142,7 +142,8 @@ fn read_sentence(span: Span, written: [Text]) -> Sentence {
   }
 
   if verb_at == 0 or move is not some(:enter(_) | :exit(_)) {
-    return Sentence { span, move, is_unclear: move is none or listed.has_stray_name }
+    is_clear = move is some(made) and not is_doubtful(made, tokens, listed.names)
+    return Sentence { span, move, is_unclear: not is_clear or listed.has_stray_name }
   }
 
   leaders = leaders_in(tokens[..verb_at], listed.names[..before])
@@ -152,6 +153,19 @@ fn read_sentence(span: Span, written: [Text]) -> Sentence {
     span,
     move: if verbs[0] is :enter { :enter(movers) } else { :exit(movers) },
     is_unclear: listed.names_others(movers),
+  }
+}
+
+// Whether a sentence's own words show that its move isn't just what was meant. The speaker leaves
+// too in "Exit pursued by TOM", and someone stays in "Exit VERA but TOM stays" or "Exeunt, except
+// the maid".
+fn is_doubtful(move: Move, tokens: [Str], names: [Name]) -> Bool {
+  match move {
+    :enter(_) | :exit(_) => link_word(tokens[..names[0].start]) is "and" | "&" | "with" | "by"
+      or names.any(name => is_excepted(tokens, name))
+    :exit_all_but(kept) =>
+      kept.is_empty() and tokens.any(token => token.lower_ascii() is "but" | "except")
+    :exit_last_speaker => false
   }
 }
 
