@@ -51,3 +51,9 @@ test "an alias that two people share names both" {
 }
 
 test "a name in a direction isn't spoken" { expect heard("(to Pike) No") == [] }
+
+test "full stops don't hide a spoken name" {
+  var cast = Cast.new()
+  _ = cast.add("J. R. EWING")
+  expect cast.mentions("Who shot {each("J.R. Ewing", "JR Ewing", "J.R.Ewing's horse")}?").size == 1
+}
