@@ -342,3 +342,18 @@ test "someone is the same character in a direction, whatever full stops their na
   departure = "{arrival}[Exit {leaving.of(name).trim_suffix(".")}. ANN sits.]"
   expect cast_of(departure).size == 2 and outcome(departure) == "ANN"
 }
+
+test "someone is named in a speech, whatever full stops their name has" (
+  name: FullName,
+  labeled: Spelling,
+  spoken: Spelling,
+  is_possessive: Bool,
+) {
+  written = spoken.of(name).trim_suffix(".")
+  speech = "Ask {written}{if is_possessive { "'s" } else { "" }} now."
+  play = Play.new(script.parse("Alias: {labeled.of(name)} =\nANN (off): {speech}"))
+  :speech(said) = play.beats[0].cue.action else panic("the first cue is a speech")
+  expect said.mentions.map(mention => mention.who) == [0]
+  expect said.mentions[0].span.of(play.beats[0].cue.text).trim_suffix("'s") == written
+  expect play.beats[0].presence(0) is :talked_about
+}
