@@ -10,12 +10,13 @@ pub type Id = Size
 pub data Mention { who: Id, span: Span }
 
 // Something that a character is called aloud.
-type SpokenName { who: Id, words: List<Text>, needs_capital: Bool }
+type SpokenName { who: Id, needs_capital: Bool }
 
 pub type Cast {
   pub readonly names: List<Text> = [],
   by_key: Map<Text, Id> = Map(),
-  by_first_word: Map<Text, List<SpokenName>> = Map(),
+  by_spoken_key: Map<Text, List<SpokenName>> = Map(),
+  beginnings: Set<Text> = Set(),  // Each way that one of those keys begins.
 }
 
 pub fn Cast.new() -> Cast { Cast {} }
@@ -31,6 +32,12 @@ pub fn Cast.add(edit self, name: Str) -> Id {
   @names.push(unicode.upper(without_article(name)))
   for key in keys_of(name) { @by_key[key] = id }
   @add_spoken_name(id, @names[id])
+
+  // The A of A J COOK isn't an article.
+  if unicode.words(name) is ["A", next, ..] and is_initial(next.cut('.').0) {
+    @add_spoken_name(id, name)
+  }
+
   id
 }
 
@@ -40,44 +47,68 @@ pub fn Cast.add_aliases(edit self, name: Str, aliases: [Text]) {
 }
 
 fn Cast.add_spoken_name(edit self, who: Id, name: Str) {
-  keys = word_keys(name)
+  key = key_of(name)
 
   // A character called A or I would otherwise be named in most sentences.
-  if keys.is_empty() or keys == ["a"] or keys == ["i"] { return }
-  @by_first_word.get_or_insert(keys[0], [])
-    .push(SpokenName { who, words: keys, needs_capital: is_capitalized(name) })
+  if key is "" | "a" | "i" { return }
+  for (end, _) in unicode.char_indices(key) { _ = @beginnings.add(key[..end]) }
+  @by_spoken_key.get_or_insert(key, [])
+    .push(SpokenName { who, needs_capital: is_capitalized(name) })
 }
 
 // Returns the names that are spoken in a speech. Where names overlap, the longest wins, so that
 // "Mrs Pike" doesn't also name PIKE.
 pub fn Cast.mentions(self, speech: Str) -> List<Mention> {
   spans = words.spoken(speech)
-  keys = word_keys(speech)
   var found = List<Mention>(), at = 0
-  while at < keys.size {
-    has_capital = is_capitalized(spans[at].of(speech))
-    heard = @names_starting(keys[at..]).filter(name => has_capital or not name.needs_capital)
-    size = heard.map(name => name.words.size).max() else 1
+  while at < spans.size {
+    (named, size) = @longest_name(speech, spans[at..])
     span = Span { start: spans[at].start, end: spans[at + size - 1].end }
-    for name in heard {
-      if name.words.size == size { _ = found.push_unique(Mention { who: name.who, span }) }
-    }
-
+    for who in named { found.push(Mention { who, span }) }
     at += size
   }
 
   found
 }
 
-fn Cast.names_starting(self, keys: [Text]) -> List<SpokenName> {
-  candidates = @by_first_word.get(keys[0]) else return []
-  candidates.filter(name => keys.first_items(name.words.size) == name.words[..])
+// Returns whom these words begin by naming, and how many words that takes. If nobody, it's one.
+fn Cast.longest_name(self, speech: Str, spans: [Span]) -> (List<Id>, Size) {
+  var named = List<Id>(), size: Size = 1
+  for at, last in spans {
+    written = speech[spans[0].start..last.end]
+    key = key_of(written)
+    bare = without_contraction(written)
+    var heard = @called(key, written)
+    if heard.is_empty() and bare.size < written.size { heard = @called(key_of(bare), written) }
+    if not heard.is_empty() { (named, size) = (heard, at + 1) }
+    if not @beginnings.has(key) { break }
+  }
+
+  (named, size)
+}
+
+fn Cast.called(self, key: Str, written: Str) -> List<Id> {
+  names = @by_spoken_key.get(key) else return []
+  has_capital = is_capitalized(written)
+  var people = List<Id>()
+  for name in names {
+    if has_capital or not name.needs_capital { _ = people.push_unique(name.who) }
+  }
+
+  people
 }
 
 // "Tom's" and "Tom'll" name TOM as well as "Tom" does.
-fn word_keys(text: Str) -> List<Text> {
-  words.spoken(text)
-    .map(word => "{word_key(word.of(text)).trim_suffix("'s").trim_suffix("'ll").trim_suffix("'d")}")
+fn without_contraction(written: Str) -> Str {
+  from written
+
+  for apostrophe in ["'", "’"] {
+    for ending in ["s", "ll", "d", "S", "LL", "D"] {
+      if written.strip_suffix(ending)?.strip_suffix(apostrophe) is some(bare) { return bare }
+    }
+  }
+
+  written
 }
 
 // A leading article doesn't make a different character. But it may be an initial without its full
