@@ -285,6 +285,12 @@ test "a speaker's name stays whole when only some of it is in capitals" {
     == "COL. PICKERING & ANN"
 }
 
+test "a speaker's name may begin with a number, or have with in it" {
+  name = each("1st GUARD", "2 WITCH", "WOMAN WITH DOG")
+  expect outcome("[Enter ANN]\nANN: Who's there?\n[Enter {name}]\n{name}: Me.")
+    == "ANN & {name.upper_ascii()}"
+}
+
 // The ways to write the words of one name, as in "J. R. EWING", "J.R.EWING" and "JR EWING".
 data Spelling { breaks: [Break; 3], joins_initials: Bool, ends_in_stop: Bool }
 
