@@ -363,3 +363,23 @@ test "someone is named in a speech, whatever full stops their name has" (
   expect said.mentions[0].span.of(play.beats[0].cue.text).trim_suffix("'s") == written
   expect play.beats[0].presence(0) is :talked_about
 }
+
+table NamePiece | written: Str {
+  word          | "GUARD"
+  other_word    | "DOG"
+  number        | "2"
+  ordinal       | "3rd"
+  linking       | "WITH"
+  article       | "THE"
+  everyone      | "ALL"
+  particle      | "of"
+}
+
+test "whatever words a speaker's name is made of, it's the same in a direction" {
+  (one, other) = (each(NamePiece.all).written, each(NamePiece.all).written)
+  name = each("{one} {other} MAN", "OLD {one} {other} MAN")
+  wording = each(Wording.all)
+  arrival = "[{wording.before}{name}{wording.after}]\nANN: Hello.\n{name}: Hello.\n"
+  expect cast_of(arrival).size == 2 and outcome(arrival) == cast_of(arrival).join(" & ")
+  expect outcome("{arrival}[Exit {name}]") == "ANN"
+}
