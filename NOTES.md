@@ -36,7 +36,7 @@
 - A line that two people speak together counts for each of them, and once for the play. ALL and BOTH are names like any other, so list the speakers.
 - Case, full stops and a leading "the" or "a" don't make a different character. A full stop separates words as a space does, and initials may be run together, so J. R. EWING, J.R.EWING and JR EWING are one.
 - A full stop at the end of a name, as in `[SAM JR. enters]`, doesn't end the sentence if the next word begins with a small letter, or is &, AND, WITH, ENTERS, RE-ENTERS or EXITS. That's for a name that ends in an initial, JR or SR, or that has that stop in a speech or an `Alias:` line.
-- In a direction, a name that's partly in capitals is read whole if its owner has a speech or an `Alias:` line. It counts as being in capitals if its last word is, so `Col. PICKERING` does and `J. Alfred` doesn't.
+- In a direction, a name that's partly in capitals, begins with a number or has WITH in it is read whole if its owner has a speech or an `Alias:` line. It counts as being in capitals if its last word is, so `Col. PICKERING` does and `J. Alfred` doesn't.
 - A spoken name needs its capital, unless it's an alias that's written without one. So "will" doesn't name WILL, though "Will you?" does. A character called A or I is named only by an alias.
 - Someone who is named while absent is shaded for that whole speech, or as far as a direction that interrupts it.
 - A silence is a stretch on stage without saying a word. An exit ends it, and a new scene doesn't.

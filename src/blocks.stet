@@ -1,6 +1,6 @@
 // Splits a script's lines into blocks. A heading, a field or a speaker's name begins one.
 import unicode
-import ./directions { is_capitalized, is_in_capitals, is_number, is_particle }
+import ./directions { is_capitalized, is_in_capitals, is_number, is_ordinal, is_particle }
 import ./words
 
 pub type Kind =
@@ -110,7 +110,9 @@ fn speakers_in(label: Str, needs_capitals: Bool) -> List<Text>? {
 
   is_plain = names[0].size == tokens.size and is_capitalized_name(tokens) and not needs_capitals
   has_capitals = label.char_list().any(char => unicode.is_upper(char))
-    and names.all(name => name.all(word => is_in_capitals(word) or goes_in_name(word)))
+    and names.all(
+      name => name.all(word => is_in_capitals(word) or goes_in_name(word) or is_ordinal(word))
+    )
   if is_plain or has_capitals { names.map(name => name.join(" ")) } else { none }
 }
 

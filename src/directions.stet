@@ -52,13 +52,11 @@ fn is_abbreviation(lowercase: Str) -> Bool {
   lowercase is "mr" | "mrs" | "ms" | "dr" | "st" | "prof" | "rev" | "capt" | "sgt" | "mme" | "mlle"
 }
 
-// Returns a sentence's words and the marks between them. A known name such as J. Alfred is one
-// token, or else its capitals would be taken for the whole of it.
+// Returns a sentence's words and the marks between them.
 fn tokens_of(text: Str, sentence: Span, known: [Span]) -> List<Text> {
   var tokens = List<Text>(), start = sentence.start
   for name in known {
-    parts = unicode.words(name.of(text)).filter(part => is_capitalized(part))
-    if parts.any(part => is_in_capitals(part)) and not parts.all(part => is_in_capitals(part)) {
+    if is_one_token(name.of(text)) {
       tokens.append(split_words(text[start..name.start]))
       tokens.push(name.of(text))
       start = name.end
@@ -71,6 +69,15 @@ fn tokens_of(text: Str, sentence: Span, known: [Span]) -> List<Text> {
   first = tokens.find_where(token => has_letters(token)) else return []
   last = tokens.find_last_where(token => has_letters(token)) else panic("there's a first")
   tokens[first..last] + ["{tokens[last].trim_suffix(".")}"]
+}
+
+// A known name is one token if only a piece of it would be taken for a name, as with J. Alfred, 1st
+// GUARD or WOMAN WITH DOG.
+fn is_one_token(name: Str) -> Bool {
+  parts = unicode.words(name)
+  if parts.size < 2 or parts.any(part => is_verb(part)) { return false }
+  parts.any(part => is_connector(part) or not is_in_capitals(part))
+    and parts.any(part => is_connector(part) or is_in_capitals(part))
 }
 
 // A mark that can't be inside a name is a token of its own. Those that make a list become commas.
@@ -364,3 +371,8 @@ pub fn is_particle(word: Str) -> Bool { word is "of" | "de" | "van" | "von" }
 
 // As in GUARD 2 or GUARD #2.
 pub fn is_number(word: Str) -> Bool { word.trim_prefix("#").to_u64() is not none }
+
+// As in 1st GUARD.
+pub fn is_ordinal(word: Str) -> Bool {
+  ["st", "nd", "rd", "th"].any(ending => word.strip_suffix(ending)?.to_u64() is not none)
+}

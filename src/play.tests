@@ -234,6 +234,8 @@ test "punctuation isn't part of a name" {
     == "ANN & BOB"
   expect outcome("[Enter ANN (BOB follows)]") == "ANN?"
   expect outcome("[ANN enters with JAMES{each("'", "’")} hat]") == "ANN"
+  owner = each("Col. JONES", "THE JONES")
+  expect outcome("[ANN enters with {owner}' hat]\n{owner} (off): Stop!") == "ANN"
 }
 
 // Every mark in ASCII, and the dashes, bullets and dots of Unicode. Quoted words aren't moves.

@@ -3,7 +3,7 @@
 import unicode
 import ./blocks { Block }
 import ./cast
-import ./directions { is_capitalized, is_number, is_particle }
+import ./directions { is_capitalized, is_number, is_ordinal, is_particle }
 import ./words { Span }
 
 pub type Roster {
@@ -49,9 +49,15 @@ pub fn Roster.names_in(self, direction: Str) -> List<Span> {
 }
 
 // The stop in "SAM JR. enters" is only the name's, but in "Exit SAM JR. Enter ANN" it's the
-// sentence's.
+// sentence's. The apostrophe in "Col. JONES' hat" goes with the name.
 fn Roster.span_of(self, direction: Str, first: Span, last: Span) -> Span {
   bare = Span { start: first.start, end: last.end }
+  for apostrophe in ["'", "’"] {
+    if direction[bare.end..].starts_with(apostrophe) {
+      return Span { ..bare, end: bare.end + apostrophe.size }
+    }
+  }
+
   rest = direction[bare.end..].strip_prefix(".") else return bare
   is_abbreviated =
     is_abbreviation(last.of(direction)) or @ending_in_stop.has(cast.key_of(bare.of(direction)))
@@ -72,7 +78,8 @@ fn Roster.name_size(self, direction: Str, pieces: [Span]) -> Size {
     word = piece.of(direction)
     written = direction[pieces[0].start..piece.end]
     is_broken = written.bytes.find_in(ascii_set(",:;!?&()[]")) is not none or written.contains("—")
-    if is_broken or not (is_capitalized(word) or is_particle(word) or is_number(word)) { break }
+    is_name_word = is_capitalized(word) or is_particle(word) or is_number(word) or is_ordinal(word)
+    if is_broken or not is_name_word { break }
 
     key = cast.key_of(written)
     if @has(key) or @has(key.trim_suffix("'s")) { size = at + 1 }
