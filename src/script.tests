@@ -109,6 +109,11 @@ test "what can't be understood is kept, with its problem" {
     == ["1 TOM says 1", "1 business: open_bracket", "4 TOM says 2"]
 }
 
+test "a note doesn't end a direction" {
+  expect outline("[Enter TOM\n// or Ned?\nand VERA]") == ["1 enter TOM+VERA"]
+  expect outline("TOM: Yes (he\n// cut?\nlies) I did") == ["1 TOM says 3"]
+}
+
 test "someone can be named before they appear, or without ever appearing" {
   script = parse("TOM: Vera is waiting for the boss.\n[Enter VERA]\nAlias: GODOT = the boss")
   :speech(speech) = script.cues[0].action else panic("the first cue is a speech")
