@@ -202,3 +202,11 @@ test "in a jumbled script with no directions, each word is spoken, in a heading 
       or words_of(cue.text) == []
   }
 }
+
+// What happens, apart from the lines that it happens on.
+fn gist(source: Str) -> List<Text> { outline(source).map(cue => "{cue.cut(' ').1 else ""}") }
+
+test "a note between any two lines of a jumbled script changes nothing" (pieces: List<Piece>) {
+  source = jumble(pieces)
+  expect gist(source.replace("\n", "\n// TOM: (Exit\n")) == gist(source)
+}
