@@ -31,7 +31,9 @@ pub fn split(source: Str) -> List<Block> {
     } else if may_continue
         and edit blocks.last() is some(open)
         and open.kind is :speech(_) | :unspoken {
-      open.text.add("\n".repeat(line - last_line) + text)
+      // Notes leave a space on their lines, since an empty line would end a direction.
+      skipped = (if follows_blank { "\n" } else { " \n" }).repeat(line - last_line - 1)
+      open.text.add("\n{skipped}{text}")
     } else {
       blocks.push(Block { line, kind: :unspoken, text })
     }
