@@ -114,6 +114,12 @@ test "a note doesn't end a direction" {
   expect outline("TOM: Yes (he\n// cut?\nlies) I did") == ["1 TOM says 3"]
 }
 
+test "a label that can't be read is flagged, in the speech that it falls into" {
+  label = each("BOB, offstage", "BOB to ANN", "Bob and Cy", "(A pause) BOB")
+  expect outline("[Enter ANN, BOB and CY]\nANN: Well?\n{label}: Hello")[1]
+    .ends_with(": unread_label")
+}
+
 test "someone can be named before they appear, or without ever appearing" {
   script = parse("TOM: Vera is waiting for the boss.\n[Enter VERA]\nAlias: GODOT = the boss")
   :speech(speech) = script.cues[0].action else panic("the first cue is a speech")
