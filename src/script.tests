@@ -216,3 +216,38 @@ test "a note between any two lines of a jumbled script changes nothing" (pieces:
   source = jumble(pieces)
   expect gist(source.replace("\n", "\n// TOM: (Exit\n")) == gist(source)
 }
+
+table Extra | written: Str {
+  nothing   | ""
+  manner    | " (low)"
+  comma     | ", laughing"
+  hearer    | " to ANN"
+  bare      | " offstage"
+  dash      | " — sadly"
+  joined    | " and Cy"
+}
+
+test "a line that begins with a name in capitals and has a colon is theirs, or is flagged" (
+  extras: [Extra; 2],
+  has_direction: Bool,
+  is_interrupted: Bool,
+) {
+  label =
+    "{if has_direction { "[Enter CY] " } else { "" }}BOB{extras[0].written}{extras[1].written}"
+  above = "[Enter ANN and BOB]\nANN: Well?{if is_interrupted { "\n[A bell]\nWell?" } else { "" }}"
+  cues = parse("{above}\n{label}: Hello\n[Exeunt]").cues
+  cue = cues.first_where(cue => cue.text.ends_with("Hello")) else panic("the word was lost")
+  is_his = cue.action is :speech(speech) and speech.speakers.has(1)
+  expect is_his == (cue.problem is none)
+  expect cues.count(other => other.problem is not none) <= 1
+}
+
+test "a speech's own colon isn't flagged, nor is any that's indented" {
+  line = each(
+    "Bob, I told you: no",
+    "I work for the BBC: no",
+    "Ask BOB (he said: no)",
+    "  Bob and Ann: no",
+  )
+  expect parse("[Enter ANN and BOB]\nANN: Well?\n{line}").cues.all(cue => cue.problem is none)
+}
