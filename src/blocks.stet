@@ -10,8 +10,12 @@ pub type Kind =
   | speech(speakers: List<Text>)
   | unspoken  // Directions, and any text that has no speaker.
 
+// What comes before the colon on a line that goes on with a speech, and isn't indented. It may have
+// been meant as a label.
+pub data Lead { line: Size, text: Text }
+
 // `text` has a line break for each in the file, so that a place in it gives a line number.
-pub data Block { line: Size, kind: Kind, text: Text }
+pub data Block { line: Size, kind: Kind, text: Text, leads: List<Lead> = [] }
 
 pub fn split(source: Str) -> List<Block> {
   var blocks = List<Block>(), last_line = 0, follows_blank = false
@@ -34,6 +38,9 @@ pub fn split(source: Str) -> List<Block> {
       // Notes leave a space on their lines, since an empty line would end a direction.
       skipped = (if follows_blank { "\n" } else { " \n" }).repeat(line - last_line - 1)
       open.text.add("\n{skipped}{text}")
+      if follows_speech and not is_indented and label_end(text) is some(colon) {
+        open.leads.push(Lead { line, text: text[..colon] })
+      }
     } else {
       blocks.push(Block { line, kind: :unspoken, text })
     }

@@ -1,6 +1,6 @@
 // Reads a script into cues: the things that happen, in order. Nothing is dropped. What can't be
 // understood becomes a cue with a problem.
-import ./blocks { Block }
+import ./blocks { Block, Lead }
 import ./cast { Cast, Id, Mention }
 import ./directions { Move, Sentence }
 import ./roster { Roster }
@@ -24,6 +24,7 @@ pub type Action =
 pub table Problem | message: Str {
   no_speaker      | "nobody says this. Indent it to continue a speech"
   open_bracket    | "a bracket isn't closed"
+  unread_label    | "a line of this seems to have its own speaker. Mend its label, or indent it"
   unclear_move    | "it isn't clear who enters or exits"
 }
 
@@ -54,7 +55,31 @@ pub fn parse(source: Str) -> Script {
     if edit cue.action is :speech(speech) { speech.mentions = script.cast.mentions(cue.text) }
   }
 
+  for block in written {
+    for lead in block.leads { script.check_lead(lead) }
+  }
+
   script
+}
+
+// Flags the speech that has a line such as "BOB, laughing: No" or "Bob and Cy: No" in it.
+fn Script.check_lead(edit self, lead: Lead) {
+  if not is_like_label(@cast, lead.text) { return }
+  so_far = @cues.partition_point(cue => cue.line <= lead.line)
+  if @cues[..so_far].find_last_where(cue => cue.action is :speech(_)) is some(at) {
+    @cues[at].problem = :unread_label
+  }
+}
+
+// It begins with a character's name in capitals, or has nothing but their names.
+fn is_like_label(known: Cast, text: Str) -> Bool {
+  said = words.spoken(text)
+  names = known.mentions(text).map(mention => mention.span)
+  first = names.first() else return false
+  (first.start == said[0].start and directions.is_in_capitals(first.of(text)))
+    or said.all(
+      word => word.of(text) == "and" or names.any(name => name.start <= word.start < name.end)
+    )
 }
 
 fn Script.ids(edit self, names: [Text]) -> List<Id> {
