@@ -34,3 +34,10 @@ test "two chosen parts that a new draft makes into one are one choice" {
   later.resume_from(earlier)
   expect later.chosen == [0] and later.pair is none
 }
+
+test "the first silence is the longest, even if the cursor is at the start of another" {
+  var app =
+    App.open("[Enter ANN and BOB]\nBOB: One two\nANN: Oh\nBOB: One two three\nANN: Oh\nBOB: One")
+  app.next_silence()
+  expect app.notice == "Silence 1 of 3: 3 words."
+}
