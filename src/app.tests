@@ -1,3 +1,5 @@
+import ./drafts { Person, Step }
+
 test "a new draft keeps the place, the gap and the chosen parts, and judges them again" {
   var earlier = App.open("[Enter ANN and BOB]\nANN: One\nBOB: Two", gap: 1)
   earlier.toggle_choice()
@@ -40,4 +42,24 @@ test "the first silence is the longest, even if the cursor is at the start of an
     App.open("[Enter ANN and BOB]\nBOB: One two\nANN: Oh\nBOB: One two three\nANN: Oh\nBOB: One")
   app.next_silence()
   expect app.notice == "Silence 1 of 3: 3 words."
+}
+
+test "from anywhere, s goes through each part's silences in turn, from the longest" (
+  passage: List<Step>,
+  start: u8,
+) {
+  // With everyone on stage from the top, there are silences that begin together.
+  opening = Step.direction(:enter([:ann, :bob, :cy], :verb_first), none)
+  steps = [opening] + passage + [opening, :say(:ann, 1), :say(:bob, 2), :say(:cy, 3), :say(:ann, 4)]
+  var app = App.open(drafts.source_of(steps))
+  app.go_to(start % app.play.beats.size)
+  for who in Person.all {
+    expected = drafts.silences(steps, who)
+    for press in 0..=expected.size {
+      app.next_silence()
+      expect app.beat().cue.line == expected[press % expected.size].0
+    }
+
+    app.highlight_by(1)
+  }
 }
