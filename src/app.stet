@@ -24,7 +24,8 @@ pub type App {
   pub readonly pair: Frozen<Pair>? = none,
   pub typed_gap: Text? = none,  // This is none unless the user is being asked for a gap.
   pub is_showing_help: Bool = false,
-  pub notice: Text = "",  // This is shown until the next key.
+  pub notice: Text = "",             // This is shown until the next key.
+  last_silence: (Id, Size)? = none,  // Whose silence the user last went to, and its first beat.
 }
   // What's shown is never stale.
   claim @parts.size == @play.cast.names.size
@@ -148,11 +149,13 @@ pub fn App.next_silence(edit self) {
   }
 
   current = part.silences.find_where(silence => silence.first_beat == @place.beat)
-  rank = if current is some(last) { (last + 1) % part.silences.size } else { 0 }
+  is_stepping = @last_silence == (@highlighted, @place.beat)
+  rank = if is_stepping and current is some(last) { (last + 1) % part.silences.size } else { 0 }
   silence = part.silences[rank]
   @notice =
     "Silence {rank + 1} of {part.silences.size}: {silence.words().with_noun("word", "words")}."
   @go_to(silence.first_beat)
+  @last_silence = (@highlighted, silence.first_beat)
 }
 
 pub fn App.next_meeting(edit self) {
