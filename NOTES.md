@@ -1,11 +1,16 @@
 # Notes
 
 ## Open questions
-- **Where does a list that's led by "with" end?** "ANN exits with BOB and CY sits" has the same shape as "ANN enters with BOB and CY laughing". Here CY stays, and the sentence is flagged, if the next word looks like a verb: it ends in "s" (but not "as", "upstairs" and the like), or it's stay, remain, wait, stand or sit. So does a name between a comma and more words, as in "with BOB, CY watching". In "with BOB and CY slowly sits", CY leaves with no flag.
-- **What if a full stop could either be inside a name or end a sentence?** If MARY ANN has a speech, `[Exit MARY. ANN sits.]` is read as her exit, even if MARY and ANN speak too. A semicolon always ends a sentence.
-- **Should `[Exeunt except ANN]` clear the stage?** The owner ruled that a sentence that begins with its verb moves everyone whom it lists, but here that took off the one person who stays. So if such a sentence's first name follows "but" or "except", and it isn't an exit of "all", nobody moves and it's flagged as unclear. That includes `[Exeunt omnes but ANN]` and `[Enter all but ANN]`. `[Exit ANN but BOB stays]` still takes both off, and is flagged.
-- **Whose is the mark in `BOB (off) and CY: Help`?** It's taken as the whole line's, so CY isn't flagged if she hasn't entered.
-- **Should a label that isn't recognized be flagged?** A label has to begin its line, and several speakers have to be in capitals. So `Bob and Cy: Hello` and `[Enter BOB] BOB: Hello` go on with the speech above, names and all, with no flag. The first can't be told from a speech's next line.
+- **May a sentence that begins with its verb be flagged?** The owner ruled that it's read as before, moving everyone whom it lists. That's kept, but it's flagged as unclear where its own words show that this is wrong: `[Exit ANN but BOB stays]`, `[Exit pursued by BOB]`, `[Exeunt, except the maid]` and the "Exits" of `[BOB picks up his hat. Exits.]`. The one exception is a first name that follows "but" or "except", as in `[Exeunt except ANN]`, `[Exeunt omnes but ANN]` and `[Enter all but ANN]`, where nobody moves. Nobody could move in the other cases too.
+- **Should a verdict say that it rests on a flagged direction?** An unclear entrance may leave someone off stage, and two parts who meet then get a green "can double". Only the count of flags and the `!` marks warn of it.
+- **Should a name that isn't in capitals be flagged when it's passed over?** `[Enter Ann in a hat and Bob]`, `[ANN exits, followed by Bob]` and `[Exeunt, leaving Bob]` all ignore Bob, with no flag. Flagging every character's name would also flag `[Enter Ann, looking for Bob]`.
+- **Should other ways to write a move be read, or flagged?** `[ANN reenters]`, `[ANN leaves]`, `ANN (exiting):`, `[Exeunt. Manet BOB]` and a direction in a heading move nobody, or keep nobody, with no flag. Directly under a speech, `Exit BOB.` and `Exit BOB]` are spoken.
+- **Where does a list that's led by "with" end?** "ANN exits with BOB and CY sits" has the same shape as "ANN enters with BOB and CY laughing". Here CY stays, and the sentence is flagged, if the next word looks like a verb: it ends in "s" (but not "as", "upstairs" and the like), or it's stay, remain, wait, stand or sit. So does a name between a comma and more words, as in "with BOB, CY watching". In "with BOB and CY slowly sits", CY leaves with no flag, as BOB does in "ANN exits, with BOB watching".
+- **What if a full stop could either be inside a name or end a sentence?** If MARY ANN has a speech, `[Exit MARY. ANN sits.]` is read as her exit, even if MARY and ANN speak too. A semicolon always ends a direction's sentence. In a speech, "Hello, Mary. Ann is here" names MARY ANN, whatever mark is between the words.
+- **Whose is an offstage mark?** In `BOB (off) and CY: Help` it's taken as the whole line's, so CY isn't flagged if she hasn't entered. Nor is BOB in `BOB: (Music from offstage) Help`. It lasts to the end of its speech, even past an entrance and an exit. On someone who is on stage, it isn't flagged as a forgotten exit.
+- **Should more labels be flagged?** One that isn't read is flagged only if it has a colon, and begins with a character's name in capitals or has nothing but names. So `Man in Black: Hello`, `2nd Guard: Hello` and `BOB. Hello` go on with the speech above, names and all, with no flag.
+- **Should an indent keep a `#` line in its speech?** It's a heading, so the words of "#1 in town" aren't counted, with no flag.
+- **Should a crowded margin scroll?** With 24 rows it has room for about 20 people. The rest, and anyone who is offstage or talked about, are cut off by a `…`, even if one of them is speaking.
 
 ## Rules that must always hold
 1. The margin lists exactly the people who have entered and not yet left.
@@ -26,6 +31,7 @@
 - In a direction with no capitals, "Ann exits, Bob stays" is read and flagged as it would be with them.
 - "ANN exits quickly with BOB" moves only ANN, and "BOB stands and ANN exits" moves nobody. Both are flagged as unclear. A comma before "with" or "and" makes the list count.
 - "All" and "all but" clear the stage only at the start of a sentence about an exit. "BOB sits, all exit", "Slowly, all but BOB exit" and "All but BOB enter" move nobody, and are flagged as unclear.
+- In a direction, a slash lists names as a comma does. Inner brackets begin a description, so BOB stays where he is in `[Enter ANN (BOB follows)]` and `[A door slams (exit BOB)]`, and both are flagged.
 - A flagged speaker counts as on stage for that one line, in the chart and for doubling. Speaking doesn't bring them on.
 - Two people share the stage if both are on it at once, even if nothing is said. `[Exit A. Enter B]` isn't a meeting, and is a change of 0 words.
 - A change of exactly the gap is enough. Of changes that tie, the first is shown.
@@ -44,5 +50,6 @@
 - `[Exit]` by itself takes off all who spoke the last line. After a heading, a `Title:` or `Alias:` line or text that nobody says, it moves nobody and is flagged as unclear. It's flagged too, though the speaker still leaves, if its direction has just brought on someone else or begun a sentence with their name, as in `[BOB picks up his hat. Exits.]`
 - Under a speech, an indented line that begins with `Title:` is spoken, as is an indented `Alias:` that has no name and `=`. An indented `#` is still a heading.
 - If more people are on stage than the margin has rows for, it lists the first to enter and ends with `…`.
+- A reload goes to the start of the first speech or direction on or after the line where the cursor's began.
 - If an edit makes the two chosen parts one character, a reload keeps one choice.
 - A script with no speeches, directions or headings is refused.

@@ -97,7 +97,7 @@ The proofs begin once the text has been read, and stop before anything is put on
 
 ## What's only tested
 
-- **Reading the text** into moves and speeches, counting its words and recognizing names. Generated plays have lists of names, "all but", `[Exit]` by itself, lines spoken together and directions inside speeches. Each is compared with a plain model that notes what happens as it writes the script. Their words are numbered, as are those of jumbled scripts, to check that each is counted once. Who a direction moves is also tried on generated sentences, and on names with their full stops written in different ways.
+- **Reading the text** into moves and speeches, counting its words and recognizing names. Generated plays have lists of names, "all but", `[Exit]` by itself, lines spoken together and directions inside speeches. Each is compared with a plain model that notes what happens as it writes the script. Their words are numbered, as are those of jumbled scripts, to check that each is counted once. Who a direction moves is also tried on generated sentences, with every mark of punctuation beside a verb or a name. Names are tried in directions and in speeches, with their full stops written in different ways.
 - **What's drawn.** On those plays, the margin, each cell of a band, the totals, the axis, the ✓ and ! marks, the measures and the sentences about two parts are read off the screen and compared with the model. So are the dialogue's underlined names. The choice among `█`, `▓`, `~`, `░` and `¦` is only checked there, beyond what's said above.
-- **The other flags,** for a move that can't happen or a direction that isn't clear, and the line at which a change is said to begin.
+- **The other flags,** for a move that can't happen, a direction that isn't clear or a label that can't be read, and the line at which a change is said to begin.
 - **What each key does,** and the built program on a million words.
