@@ -142,3 +142,43 @@ test "an alias line, even a later one, keeps a silent part's name whole" {
   chart = screen_after(source, "zj")
   expect chart.contains("LT. COLE says 0 words") and chart.contains("Longest silence: 2 words")
 }
+
+// BOB walks in on ANN, unless `entrance` is flagged or left out. The rows are ANN, CY and BOB.
+fn intrusion_after(entrance: Str, keys: Str) -> Text {
+  source = """
+    [Enter ANN]
+    ANN: One two.
+    {entrance}ANN: Three.
+    [Exeunt]
+    [Enter CY]
+    CY: Four five six.
+    [Exit]
+    [Enter BOB]
+    BOB: Seven.
+    """
+  var app = App.open(source, gap: 3)
+  typing.type_into(edit app, keys).words().list().join(" ")
+}
+
+test "a sentence that says parts can double is followed by a warning, while there's a flag" {
+  unclear = "[BOB slowly enters.]\n"
+  expect intrusion_after(unclear, "f").contains("! 1 flag line 3 ")
+
+  alone = intrusion_after(unclear, "z")
+  expect alone.contains("✓ BOB")
+  expect alone.contains("ANN could double with BOB. Check the 1 flag first.")
+
+  paired = intrusion_after(unclear, "z jj ")
+  expect paired.contains(
+    "can double: every change leaves the gap of 3 words. Check the 1 flag first."
+  )
+  expect paired.contains("Tightest change: 3 words")
+  expect intrusion_after(unclear.repeat(3), "z").contains("BOB. Check the 3 flags first.")
+}
+
+test "the warning goes once the flag is mended" {
+  expect intrusion_after("", "z jj ").contains("gap of 3 words. They never meet.")
+  expect intrusion_after("", "z").contains("ANN could double with BOB. ←→")
+  expect intrusion_after("[BOB enters.]\n", "z j ")
+    .contains("ANN and BOB can't double: they share the stage. 1 meeting")
+}
