@@ -1,5 +1,6 @@
 // Types into the view with no terminal, and reads the screen.
 import extra/term_ui as ui
+import extra/tui { Frame }
 import ./app { App }
 import ./view
 
@@ -9,10 +10,14 @@ pub const up = "\x1b[A"
 pub const down = "\x1b[B"
 pub const end = "\x1b[F"
 
-pub fn type_into(edit app: App, keys: Str, size: (Int, Int) = (80, 24)) -> Text {
+pub fn frame_after(edit app: App, keys: Str, size: (Int, Int) = (80, 24)) -> Frame {
   var session = ui.Session.new(size)
   session.send_keys(keys)
-  session.render((edit provider) => with ui.View = edit provider { view.show(edit app) }).text()
+  session.render((edit provider) => with ui.View = edit provider { view.show(edit app) })
+}
+
+pub fn type_into(edit app: App, keys: Str, size: (Int, Int) = (80, 24)) -> Text {
+  frame_after(edit app, keys, size).text()
 }
 
 // Returns the text on the screen after these keys are typed.

@@ -1,3 +1,4 @@
+import /src/drafts { Length, Step }
 import /src/typing { cursor_row, row_of, sample, screen_after }
 
 test "the highlighted part is summed up, with its longest silence" {
@@ -181,4 +182,46 @@ test "the warning goes once the flag is mended" {
   expect intrusion_after("", "z").contains("ANN could double with BOB. ←→")
   expect intrusion_after("[BOB enters.]\n", "z j ")
     .contains("ANN and BOB can't double: they share the stage. 1 meeting")
+}
+
+// Parts that are only heard, so that they can double with anyone who is offstage.
+data Voices { count: VoiceCount, name_length: NameLength }
+type VoiceCount = Int where 0 <= it <= 30
+type NameLength = Int where 1 <= it <= 200
+
+fn Voices.lines(self) -> Text {
+  List.filled_by(@count, at => "\n{"O".repeat(@name_length)} {at} (off): Oh").join("")
+}
+
+table Choice | keys: Str {
+  next       | "j"
+  previous   | "k"
+  choose     | " "
+  next_too   | "j "
+}
+
+test "whatever says that parts can double has a warning exactly when the script has a flag" (
+  passage: List<Step>,
+  voices: Voices,
+  gap: Length,
+  choices: List<Choice>,
+) {
+  steps = passage + [:exeunt]
+  flags = drafts.events_of(steps).sum(event => event.flag_count())
+  var app = App.open(drafts.source_of(steps) + voices.lines(), gap)
+  for keys in ["z"] + choices.first_items(8).map(choice => choice.keys) {
+    frame = typing.frame_after(edit app, keys)
+    screen = frame.text().words().list().join(" ")
+    has_sentence = if app.pair is none { app.partners != [] } else { screen.contains("can double") }
+    warning = "Check the {flags.with_noun("flag", "flags")} first."
+    expect screen.contains(warning) == (has_sentence and flags > 0)
+
+    // The ticks stay while two parts are chosen who can't double.
+    is_bare_tick = screen.contains("✓") and not has_sentence
+    if is_bare_tick or flags == 0 { expect screen.contains("A ✓ may be wrong") == (flags > 0) }
+
+    green = frame.runs().join([]).filter(run => run.style.color == styles.good.color)
+    expect green.any(run => run.text.contains("double"))
+      == (screen.contains("can double") and flags == 0)
+  }
 }
