@@ -2,7 +2,6 @@
 
 ## Open questions
 - **May a sentence that begins with its verb be flagged?** The owner ruled that it's read as before, moving everyone whom it lists. That's kept, but it's flagged as unclear where its own words show that this is wrong: `[Exit ANN but BOB stays]`, `[Exit pursued by BOB]`, `[Exeunt, except the maid]` and the "Exits" of `[BOB picks up his hat. Exits.]`. The one exception is a first name that follows "but" or "except", as in `[Exeunt except ANN]`, `[Exeunt omnes but ANN]` and `[Enter all but ANN]`, where nobody moves. Nobody could move in the other cases too.
-- **Should a verdict say that it rests on a flagged direction?** An unclear entrance may leave someone off stage, and two parts who meet then get a green "can double". Only the count of flags and the `!` marks warn of it.
 - **Should a name that isn't in capitals be flagged when it's passed over?** `[Enter Ann in a hat and Bob]`, `[ANN exits, followed by Bob]` and `[Exeunt, leaving Bob]` all ignore Bob, with no flag. Flagging every character's name would also flag `[Enter Ann, looking for Bob]`.
 - **Should other ways to write a move be read, or flagged?** `[ANN reenters]`, `[ANN leaves]`, `ANN (exiting):`, `[Exeunt. Manet BOB]` and a direction in a heading move nobody, or keep nobody, with no flag. Directly under a speech, `Exit BOB.` and `Exit BOB]` are spoken.
 - **Where does a list that's led by "with" end?** "ANN exits with BOB and CY sits" has the same shape as "ANN enters with BOB and CY laughing". Here CY stays, and the sentence is flagged, if the next word looks like a verb: it ends in "s" (but not "as", "upstairs" and the like), or it's stay, remain, wait, stand or sit. So does a name between a comma and more words, as in "with BOB, CY watching". In "with BOB and CY slowly sits", CY leaves with no flag, as BOB does in "ANN exits, with BOB watching".
@@ -22,6 +21,7 @@
 7. My script is never changed.
 8. In a sentence such as "ANN exits, BOB stays", nobody is moved just for being named.
 9. Someone who speaks is the same character in a direction as in their speeches, whatever full stops their name has.
+10. I'm never told that parts can double without a warning, while the script has a flag.
 
 ## Other rules
 - The gap is in spoken words alone. An interval, a heading or a dumb show adds nothing to it.
@@ -32,6 +32,7 @@
 - "ANN exits quickly with BOB" moves only ANN, and "BOB stands and ANN exits" moves nobody. Both are flagged as unclear. A comma before "with" or "and" makes the list count.
 - "All" and "all but" clear the stage only at the start of a sentence about an exit. "BOB sits, all exit", "Slowly, all but BOB exit" and "All but BOB enter" move nobody, and are flagged as unclear.
 - In a direction, a slash lists names as a comma does. Inner brackets begin a description, so BOB stays where he is in `[Enter ANN (BOB follows)]` and `[A door slams (exit BOB)]`, and both are flagged.
+- The warning about flags is on the row below its sentence. "Could double with nobody" and "can't double" have none, but if a ✓ is still showing while two chosen parts can't double, a row says that it may be wrong.
 - A flagged speaker counts as on stage for that one line, in the chart and for doubling. Speaking doesn't bring them on.
 - Two people share the stage if both are on it at once, even if nothing is said. `[Exit A. Enter B]` isn't a meeting, and is a change of 0 words.
 - A change of exactly the gap is enough. Of changes that tie, the first is shown.

@@ -25,6 +25,8 @@ A play script that zooms out, in your terminal. Up close it's dialogue, with the
 
 The gap is how many words must be spoken while an actor changes costume. It starts at 150, which is about a minute.
 
+A flagged line may hide a meeting. So while the script has any flag, a sentence that says parts can double isn't green, and is followed by a warning such as "Check the 3 flags first."
+
 | Keys | |
 |-|-|
 | `-` `+` `z` | Zoom out, zoom in, or switch between the dialogue and the whole play |

@@ -151,6 +151,8 @@ pub fn Play.names(self, people: [Id]) -> Text { people.map(who => @name(who)).jo
 
 pub fn Play.line_of(self, beat: Size) -> Size { @beats[beat].cue.line }
 
+pub fn Play.flag_count(self) -> Int { @beats.sum(beat => beat.flags.size) }
+
 pub fn Play.describe(self, flag: Flag) -> Text {
   match flag {
     :speaks_unentered(who) => "{@name(who)} speaks but isn't on stage"

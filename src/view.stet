@@ -56,7 +56,7 @@ fn press(edit app: App, key: Key, grid: Grid) -> Bool {
 }
 
 fn show_header(app: App, grid: Grid) {
-  flags = app.play.beats.sum(beat => beat.flags.size)
+  flags = app.play.flag_count()
   word = app.place.word(app.play.value)
   ui.row(gap: 2, padding: (1, 0), style: Style { reverse: true }, () => {
     ui.label(app.play.title else "Untitled", style: styles.strong, width: :fill)

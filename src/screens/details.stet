@@ -18,6 +18,7 @@ pub fn show(app: App) {
       show_verdict(app, pair.value)
       show_meetings(app, pair.value)
       show_change(app, pair.value)
+      if pair.verdict is not :can_double(_) { warn_of_ticks(app) }
     } else if not app.parts.is_empty() {
       show_part(app, app.highlighted)
       show_partners(app)
@@ -66,6 +67,7 @@ fn show_partners(app: App) {
     name(app, app.subject()),
     plain(" could double with {partners}."),
   ])
+  if not app.partners.is_empty() { warn_of_flags(app) }
 }
 
 fn show_verdict(app: App, pair: Pair) {
@@ -79,7 +81,10 @@ fn show_verdict(app: App, pair: Pair) {
   }
 
   answer = if pair.verdict is :can_double(_) {
-    Run { text: " can double", style: styles.good }
+    Run {
+      text: " can double",
+      style: if app.play.flag_count() == 0 { styles.good } else { styles.plain },
+    }
   } else {
     Run { text: " can't double", style: styles.warning }
   }
@@ -91,6 +96,22 @@ fn show_verdict(app: App, pair: Pair) {
     answer,
     plain(": {reason}."),
   ])
+  if pair.verdict is :can_double(_) { warn_of_flags(app) }
+}
+
+// Any flag may hide a meeting. This has a row to itself, so that a long sentence can't cut it off.
+fn warn_of_flags(app: App) {
+  flags = app.play.flag_count()
+  if flags > 0 {
+    ui.label("Check the {flags.with_noun("flag", "flags")} first.", style: styles.warning)
+  }
+}
+
+// The first choice's partners stay ticked, even while the two that are chosen can't double.
+fn warn_of_ticks(app: App) {
+  if not app.partners.is_empty() and app.play.flag_count() > 0 {
+    ui.label("A ✓ may be wrong while the script has a flag.", style: styles.warning)
+  }
 }
 
 fn show_meetings(app: App, pair: Pair) {
