@@ -50,6 +50,21 @@ test "a margin that has no room for everyone says so" {
   expect rows[1] == "GUARD 0 0" and rows[rows.size - 1].ends_with("…")
 }
 
+test "a crowded margin shows the speaker first, counts the rest and pages through them" {
+  names = List.filled_by(26, at => "P{"{Char(u8(65 + at))}".repeat(2)}")
+  source = "[Enter {names.join(", ")}]\nPZZ: Where is Zed?\nAlias: ZED ="
+  rows = names.map(name => "{name} 0")
+  first = screen_after(source, end)
+  expect margin(first) == ["On stage words", "» PZZ 3"] + rows[..19] + ["+7 more"]
+
+  second = screen_after(source, "{end}p")
+  expect margin(second) == ["On stage words"] + rows[19..25] + ["Talked about", "ZED 0", "+20 more"]
+  expect cursor_row(second) == "▶ PZZ Where is Zed?"
+  expect screen_after(source, "{end}pp") == first
+  expect screen_after(source, "{end}pk") == screen_after(source, "{end}k")
+  expect screen_after(source, "?").contains("page through a crowded margin")
+}
+
 test "f goes to a flagged line, which says what's wrong" {
   screen = screen_after(sample, "f")
   expect cursor_row(screen) == "▶ TOM Very far abroad."
