@@ -65,6 +65,83 @@ test "a crowded margin shows the speaker first, counts the rest and pages throug
   expect screen_after(source, "?").contains("page through a crowded margin")
 }
 
+// What someone in a crowd is doing at one speech, and where the margin should list them.
+table Role     | title: Str     | speaks: Bool {
+  listening    | "On stage"     | false
+  speaking     | "On stage"     | true
+  away         | "Not entered"  | true
+  talked_about | "Talked about" | false
+}
+
+// So many people in a row who have one role.
+data Troupe { role: Role, count: TroupeSize }
+type TroupeSize = Int where 1 <= it <= 15
+type Crowd = List<Troupe> where it.size <= 6
+type ScreenHeight = Int where 5 <= it <= 40
+
+// Returns a script that ends at that speech.
+fn crowd_scene(roles: [Role]) -> Text {
+  var source = "", speakers = List<Text>(), speech = ""
+  for at, role in roles {
+    if role.title == "On stage" { source.add("[Enter P{at}]\n") }
+    if role.speaks { speakers.push("P{at}") }
+    if role is :talked_about {
+      source.add("Alias: P{at} =\n")
+      speech.add(" P{at}!")
+    }
+  }
+
+  "{source}{speakers.join(" and ")}:{speech}"
+}
+
+// Returns each person in the margin as its title, any speaker's mark and their name.
+fn listed(rows: [Text]) -> List<Text> {
+  var people = List<Text>(), title = ""
+  for row in rows {
+    if row.starts_with("P") or row.starts_with("»") {
+      people.push("{title}: {row.cut_last(' ').0}")
+    } else {
+      title = row.trim_suffix(" words")
+    }
+  }
+
+  people
+}
+
+test "paging shows everyone in any crowd once, the speakers first, and counts who is left out" (
+  crowd: Crowd,
+  is_speaker_on: Bool,
+  height: ScreenHeight,
+) {
+  roles = crowd.flat_map(troupe => List.filled(troupe.count, troupe.role))
+    + [if is_speaker_on { Role.speaking } else { Role.away }]
+  everyone = List.filled_by(
+    roles.size,
+    at => "{roles[at].title}: {if roles[at].speaks { "» " } else { "" }}P{at}",
+  )
+
+  var state = App.open(crowd_scene(roles)), seen = List<Text>()
+  opening = typing.type_into(edit state, end, (80, height))
+  place = state.place
+  var screen = copy opening
+  for _ in everyone {
+    rows = margin(screen)
+    left_out = everyone.size - listed(rows).size
+    expect rows.filter(row => row.starts_with("+"))
+      == if left_out == 0 { [] } else { ["+{left_out} more"] }
+    expect left_out == 0 or rows[rows.size - 1].starts_with("+")
+    seen += listed(rows)
+    screen = typing.type_into(edit state, "p", (80, height))
+    expect state.place == place
+    if screen == opening { break }
+  }
+
+  expect seen.sorted() == everyone.sorted()
+  if listed(margin(opening)).size < everyone.size {
+    expect seen.map(person => not person.contains("»")).is_sorted()
+  }
+}
+
 test "f goes to a flagged line, which says what's wrong" {
   screen = screen_after(sample, "f")
   expect cursor_row(screen) == "▶ TOM Very far abroad."
@@ -105,6 +182,7 @@ const all_keys: List<Str> = [
   "t",
   "m",
   "c",
+  "p",
   "<",
   ">",
   "[",
