@@ -9,7 +9,6 @@
 - **Whose is an offstage mark?** In `BOB (off) and CY: Help` it's taken as the whole line's, so CY isn't flagged if she hasn't entered. Nor is BOB in `BOB: (Music from offstage) Help`. It lasts to the end of its speech, even past an entrance and an exit. On someone who is on stage, it isn't flagged as a forgotten exit.
 - **Should more labels be flagged?** One that isn't read is flagged only if it has a colon, and begins with a character's name in capitals or has nothing but names. So `Man in Black: Hello`, `2nd Guard: Hello` and `BOB. Hello` go on with the speech above, names and all, with no flag.
 - **Should an indent keep a `#` line in its speech?** It's a heading, so the words of "#1 in town" aren't counted, with no flag.
-- **Should a crowded margin scroll?** With 24 rows it has room for about 20 people. The rest, and anyone who is offstage or talked about, are cut off by a `…`, even if one of them is speaking.
 
 ## Rules that must always hold
 1. The margin lists exactly the people who have entered and not yet left.
@@ -22,6 +21,7 @@
 8. In a sentence such as "ANN exits, BOB stays", nobody is moved just for being named.
 9. Someone who speaks is the same character in a direction as in their speeches, whatever full stops their name has.
 10. I'm never told that parts can double without a warning, while the script has a flag.
+11. However crowded the stage is, I can see everyone who is on it.
 
 ## Other rules
 - The gap is in spoken words alone. An interval, a heading or a dumb show adds nothing to it.
@@ -50,7 +50,7 @@
 - A column that holds several things shows the first of speaking, calling from offstage, listening and being talked about. It's `▓` if the character speaks less than half of it.
 - `[Exit]` by itself takes off all who spoke the last line. After a heading, a `Title:` or `Alias:` line or text that nobody says, it moves nobody and is flagged as unclear. It's flagged too, though the speaker still leaves, if its direction has just brought on someone else or begun a sentence with their name, as in `[BOB picks up his hat. Exits.]`
 - Under a speech, an indented line that begins with `Title:` is spoken, as is an indented `Alias:` that has no name and `=`. An indented `#` is still a heading.
-- If more people are on stage than the margin has rows for, it lists the first to enter and ends with `…`.
+- A crowded margin lists the speakers who aren't on stage, then those who are, then the rest of the stage in order of entrance, and then anyone who is talked about. Each page counts everyone who isn't on it. After the last page `p` goes back to the first, as any other key does. A page needs a screen of 5 rows.
 - A reload goes to the start of the first speech or direction on or after the line where the cursor's began.
 - If an edit makes the two chosen parts one character, a reload keeps one choice.
 - A script with no speeches, directions or headings is refused.

@@ -31,6 +31,7 @@ A flagged line may hide a meeting. So while the script has any flag, a sentence 
 |-|-|
 | `-` `+` `z` | Zoom out, zoom in, or switch between the dialogue and the whole play |
 | Arrows, `[` `]` | Move, or go to the previous or next scene |
+| `p` | Page through a crowded margin, which shows the speakers first and ends with a count such as "+5 more" |
 | `f` | Go to the next flagged line |
 | `s` `t` | Step through the highlighted part's silences, or the times they're talked about while absent |
 | Space | In the chart, choose a part (●). A ✓ marks each part that it could double with |

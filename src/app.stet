@@ -24,7 +24,8 @@ pub type App {
   pub readonly pair: Frozen<Pair>? = none,
   pub typed_gap: Text? = none,  // This is none unless the user is being asked for a gap.
   pub is_showing_help: Bool = false,
-  pub notice: Text = "",             // This is shown until the next key.
+  pub margin_turns: Size = 0,  // The margin's pages that have been turned since any other key.
+  pub notice: Text = "",  // This is shown until the next key.
   last_silence: (Id, Size)? = none,  // Whose silence the user last went to, and its first beat.
 }
   // What's shown is never stale.

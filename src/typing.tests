@@ -28,7 +28,7 @@ pub fn screen_after(source: Str, keys: Str, size: (Int, Int) = (80, 24)) -> Text
 
 // Returns the margin's rows, with single spaces.
 pub fn margin(screen: Str) -> List<Text> {
-  rows = screen.lines().filter_map(line => line.cut_text(" │").1)
+  rows = screen.lines().filter_map(line => line.trim_prefix("│").cut_text("│").1)
   rows.map(row => row.words().list().join(" ")).filter(row => not row.is_empty())
 }
 

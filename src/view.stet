@@ -12,8 +12,9 @@ import ./screens/styles
 const gap_step = 10
 
 pub fn show(edit app: App) {
-  ui.intercept_keys(_ => {
+  ui.intercept_keys(event => {
     app.notice.clear()
+    if event is not :key(:char('p'), :plain) { app.margin_turns = 0 }
     false
   })
 

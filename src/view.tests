@@ -47,7 +47,14 @@ test "the margin lists who is on stage in a drawn play, and who else is heard or
 test "a margin that has no room for everyone says so" {
   crowd = "[Enter {List.filled_by(30, number => "GUARD {number}").join(", ")}]"
   rows = margin(screen_after(crowd, ""))
-  expect rows[1] == "GUARD 0 0" and rows[rows.size - 1].ends_with("…")
+  expect rows[1] == "GUARD 0 0" and rows[rows.size - 1] == "+10 more"
+}
+
+test "a margin that just fits is in order of entrance, and has one page" {
+  names = List.filled_by(21, number => "GUARD {number}")
+  source = "[Enter {names.join(", ")}]\nGUARD 20: Halt"
+  expect margin(screen_after(source, "{end}{each("", "p")}"))
+    == ["On stage words"] + names[..20].map(name => "{name} 0") + ["» GUARD 20 1"]
 }
 
 test "a crowded margin shows the speaker first, counts the rest and pages through them" {
@@ -124,7 +131,7 @@ test "paging shows everyone in any crowd once, the speakers first, and counts wh
   opening = typing.type_into(edit state, end, (80, height))
   place = state.place
   var screen = copy opening
-  for _ in everyone {
+  for _ in 0..=everyone.size {  // An empty stage may have a page to itself.
     rows = margin(screen)
     left_out = everyone.size - listed(rows).size
     expect rows.filter(row => row.starts_with("+"))

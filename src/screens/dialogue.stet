@@ -1,12 +1,12 @@
 // The closest zoom: the script as dialogue, with the people on stage in the margin.
 import extra/term_ui as ui
-import extra/tui { Frame, Key, Run }
+import extra/tui { Frame, Key }
 import /src/app { App }
-import /src/cast { Id }
+import ./margin
 import ./page
 import ./styles
 
-const margin_width = 23
+const max_margin_width = 23
 const cursor_width = 2
 
 // Longer lines than this are hard to read.
@@ -14,15 +14,15 @@ const max_page_width = 90
 
 pub fn show(edit app: App) {
   ui.with_size((columns, rows) => {
-    margin = min(margin_width, columns / 3)
-    width = (columns - margin - cursor_width - 2).clamp(1, max_page_width)
+    margin_width = min(max_margin_width, columns / 3)
+    width = (columns - margin_width - cursor_width - 2).clamp(1, max_page_width)
     ui.row(height: :fill, () => {
       ui.canvas(
         width: :fixed(cursor_width + width + 1),
         (edit frame) => draw_page(edit frame, app, width),
       )
       ui.separator()
-      ui.column(width: :fixed(margin), padding: (1, 0), () => show_margin(app))
+      ui.column(width: :fixed(margin_width), padding: (1, 0), () => margin.show(app, rows))
     })
 
     ui.on_event(event => event is :key(key, :plain) and press(edit app, key, width, rows))
@@ -30,6 +30,11 @@ pub fn show(edit app: App) {
 }
 
 fn press(edit app: App, key: Key, width: Size, height: Size) -> Bool {
+  if key is :char('p') {
+    app.margin_turns += 1
+    return true
+  }
+
   screenful = max(height - 3, 1)
   distance = match key {
     :down | :char('j') => 1
@@ -53,47 +58,4 @@ fn draw_page(edit frame: Frame, app: App, width: Size) {
   }
 
   frame.put(0, excerpt.cursor - top, "▶", styles.strong)
-}
-
-fn show_margin(app: App) {
-  beat = app.beat()
-  margin_row([Run { text: "On stage", style: styles.strong }], "words")
-  if beat.on_stage.is_empty() { ui.label("  nobody", style: styles.muted) }
-  for who in beat.on_stage.value { show_person(app, who) }
-
-  :speech(speech) = beat.cue.action else return
-  away = speech.speakers.filter(who => not beat.on_stage.has(who))
-  show_group(app, if speech.is_offstage { "Offstage" } else { "Not entered" }, away)
-
-  var named = List<Id>()
-  for mention in speech.mentions {
-    if beat.presence(mention.who) is :talked_about { _ = named.push_unique(mention.who) }
-  }
-
-  show_group(app, "Talked about", named)
-}
-
-fn show_group(app: App, title: Str, people: [Id]) {
-  if people.is_empty() { return }
-  ui.label("")
-  ui.label(title, style: styles.strong)
-  for who in people { show_person(app, who) }
-}
-
-fn show_person(app: App, who: Id) {
-  is_speaking = app.beat().presence(who) is :speaking | :calling
-  mark = Run { text: if is_speaking { "» " } else { "  " } }
-  name = Run {
-    text: app.play.name(who),
-    style: if is_speaking { styles.name_of(who) } else { styles.of(who) },
-  }
-
-  margin_row([mark, name], app.parts[who].spoken.with_commas())
-}
-
-fn margin_row(take left: List<Run>, right: Str) {
-  ui.row(gap: 1, () => {
-    ui.styled_text(left, wraps: false, width: :fill)
-    ui.label(right, style: styles.muted)
-  })
 }

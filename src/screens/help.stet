@@ -11,6 +11,7 @@ const keys: List<(Str, Str)> = [
   ("← → h l", "move along the chart, where Enter reads the line"),
   ("PgUp PgDn", "move further, or with Home and End, to either end"),
   ("[ ]", "previous and next scene"),
+  ("p", "in the dialogue, page through a crowded margin"),
   ("f", "next flagged line"),
   ("s", "the highlighted part's silences, the longest first"),
   ("t", "the next time that they're talked about while absent"),
