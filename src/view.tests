@@ -11,6 +11,20 @@ test "the margin follows the cursor" {
   expect margin(screen_after(source, end)) == ["On stage words", "ANN 3", "Offstage", "» CY 1"]
 }
 
+test "one speaker's offstage mark doesn't excuse another" {
+  source = "[Enter ANN]\nBOB (off) and CY: Help."
+  screen = screen_after(source, "f")
+  expect screen.contains("! 1 flag") and screen.contains("! CY speaks but isn't on stage")
+  expect screen.contains("0 of 1 words")
+  expect margin(screen)
+    == ["On stage words", "ANN 0", "Offstage", "» BOB 1", "Not entered", "» CY 1"]
+}
+
+test "a mark after the last name or the colon is for every speaker" {
+  line = each("BOB and CY (off): Help.", "BOB and CY: (off) Help.", "BOB (off) and CY (off): Help.")
+  expect screen_after("[Enter ANN]\n{line}", "f").contains("Nothing is flagged.")
+}
+
 test "the margin lists who is on stage in a drawn play, and who else is heard or named" (
   steps: List<Step>,
   choice: u8,
