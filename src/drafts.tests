@@ -44,12 +44,14 @@ pub type Piece =
 pub type Pieces = List<Piece> where 1 <= it.size <= 5
 
 // What follows each name in a speech's label but the last, and what follows that one.
-pub table Manner | between: Str | written: Str {
-  plain          | ""           | ""
-  low            | ""           | " (low)"
-  with_colon     | " (shyly)"   | " (aside: low)"
-  offstage       | ""           | " (offstage)"
-  each_offstage  | " (off)"     | " (off)"
+pub table Manner  | between: Str    | written: Str {
+  plain           | ""              | ""
+  low             | ""              | " (low)"
+  with_colon      | " (shyly)"      | " (aside: low)"
+  offstage        | ""              | " (offstage)"
+  each_offstage   | " (off)"        | " (off)"
+  others_offstage | " (off)"        | ""
+  low_and_off     | " (low) (O.S.)" | " (low)"
 }
 
 // Each of the first seven becomes one beat.
@@ -72,7 +74,7 @@ pub data Event {
   start: Int,
   on_stage: List<Person>,
   speakers: List<Person> = [],
-  is_offstage: Bool = false,
+  offstage: List<Person> = [],  // Those for whom the line is marked as offstage.
   words: List<Text> = [],
   named: List<Person> = [],
   is_unclear: Bool = false,
@@ -82,11 +84,11 @@ pub data Event {
 pub fn Event.end(self) -> Int { @start + @words.size }
 
 pub fn Event.shows(self, who: Person) -> Bool {
-  @on_stage.has(who) or (@speakers.has(who) and not @is_offstage)
+  @on_stage.has(who) or (@speakers.has(who) and not @offstage.has(who))
 }
 
 pub fn Event.unentered(self) -> List<Person> {
-  @speakers.filter(who => not @is_offstage and not @on_stage.has(who))
+  @speakers.filter(who => not @offstage.has(who) and not @on_stage.has(who))
 }
 
 pub fn Event.flag_count(self) -> Int {
@@ -289,10 +291,16 @@ fn Draft.speak(edit self, group: [Person], manner: Manner, pieces: [Piece]) {
   for who in group { _ = @last_speakers.push_unique(who) }
 
   // A speech is a line even with no words, unless it opens with a direction, as "Ann: [Exit]" does.
-  var is_going_on = manner is not :plain or pieces[0] is not :move(_) | :noise
-  is_offstage = manner is :offstage | :each_offstage
+  has_manner = label.has('(') or manner.written != ""
+  var is_going_on = has_manner or pieces[0] is not :move(_) | :noise
+  offstage: List<Person> = match manner {
+    :offstage | :each_offstage => group
+    :others_offstage | :low_and_off => group[..group.size - 1]
+    :plain | :low | :with_colon => []
+  }
+
   if is_going_on {
-    @events.push(Event { ..@new_event(), speakers: @last_speakers, is_offstage })
+    @events.push(Event { ..@new_event(), speakers: @last_speakers, offstage })
   }
 
   for piece in pieces {
@@ -308,7 +316,7 @@ fn Draft.speak(edit self, group: [Person], manner: Manner, pieces: [Piece]) {
       @source.add("[A bell]\n")
     }
 
-    if not is_going_on or piece is :noise { @events.push(Event { ..@new_event(), is_offstage }) }
+    if not is_going_on or piece is :noise { @events.push(Event { ..@new_event(), offstage }) }
     is_going_on = true
     @add_piece(piece)
   }

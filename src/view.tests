@@ -40,7 +40,8 @@ test "the margin lists who is on stage in a drawn play, and who else is heard or
   if event.on_stage == [] { expected.push("nobody") }
   groups = [
     ("", event.on_stage),
-    (if event.is_offstage { "Offstage" } else { "Not entered" }, away),
+    ("Offstage", away.filter(who => event.offstage.has(who))),
+    ("Not entered", event.unentered()),
     ("Talked about", named),
   ]
   for (title, people) in groups {
@@ -90,6 +91,7 @@ test "a crowded margin shows the speaker first, counts the rest and pages throug
 table Role     | title: Str     | speaks: Bool {
   listening    | "On stage"     | false
   speaking     | "On stage"     | true
+  calling      | "Offstage"     | true
   away         | "Not entered"  | true
   talked_about | "Talked about" | false
 }
@@ -105,7 +107,10 @@ fn crowd_scene(roles: [Role]) -> Text {
   var source = "", speakers = List<Text>(), speech = ""
   for at, role in roles {
     if role.title == "On stage" { source.add("[Enter P{at}]\n") }
-    if role.speaks { speakers.push("P{at}") }
+    if role.speaks {
+      speakers.push("P{at}{if role is :calling { " (off)" } else { "" }}")
+    }
+
     if role is :talked_about {
       source.add("Alias: P{at} =\n")
       speech.add(" P{at}!")
