@@ -6,13 +6,12 @@
 - **Should other ways to write a move be read, or flagged?** `[ANN reenters]`, `[ANN leaves]`, `ANN (exiting):`, `[Exeunt. Manet BOB]` and a direction in a heading move nobody, or keep nobody, with no flag. Directly under a speech, `Exit BOB.` and `Exit BOB]` are spoken.
 - **Where does a list that's led by "with" end?** "ANN exits with BOB and CY sits" has the same shape as "ANN enters with BOB and CY laughing". Here CY stays, and the sentence is flagged, if the next word looks like a verb: it ends in "s" (but not "as", "upstairs" and the like), or it's stay, remain, wait, stand or sit. So does a name between a comma and more words, as in "with BOB, CY watching". In "with BOB and CY slowly sits", CY leaves with no flag, as BOB does in "ANN exits, with BOB watching".
 - **What if a full stop could either be inside a name or end a sentence?** If MARY ANN has a speech, `[Exit MARY. ANN sits.]` is read as her exit, even if MARY and ANN speak too. A semicolon always ends a direction's sentence. In a speech, "Hello, Mary. Ann is here" names MARY ANN, whatever mark is between the words.
-- **Whose is an offstage mark?** In `BOB (off) and CY: Help` it's taken as the whole line's, so CY isn't flagged if she hasn't entered. Nor is BOB in `BOB: (Music from offstage) Help`. It lasts to the end of its speech, even past an entrance and an exit. On someone who is on stage, it isn't flagged as a forgotten exit.
 - **Should more labels be flagged?** One that isn't read is flagged only if it has a colon, and begins with a character's name in capitals or has nothing but names. So `Man in Black: Hello`, `2nd Guard: Hello` and `BOB. Hello` go on with the speech above, names and all, with no flag.
 - **Should an indent keep a `#` line in its speech?** It's a heading, so the words of "#1 in town" aren't counted, with no flag.
 
 ## Rules that must always hold
 1. The margin lists exactly the people who have entered and not yet left.
-2. A line from someone who isn't on stage is flagged, unless it's marked offstage.
+2. A line from someone who isn't on stage is flagged, unless it's marked offstage for that speaker.
 3. Word totals are the same at every zoom. No word is lost or counted twice.
 4. I'm never told that one actor can play two parts that share the stage.
 5. I'm never told that one actor can play two parts if any change is shorter than the gap I chose, and the change that I'm shown is the tightest.
@@ -33,6 +32,7 @@
 - "All" and "all but" clear the stage only at the start of a sentence about an exit. "BOB sits, all exit", "Slowly, all but BOB exit" and "All but BOB enter" move nobody, and are flagged as unclear.
 - In a direction, a slash lists names as a comma does. Inner brackets begin a description, so BOB stays where he is in `[Enter ANN (BOB follows)]` and `[A door slams (exit BOB)]`, and both are flagged.
 - The warning about flags is on the row below its sentence. "Could double with nobody" and "can't double" have none, but if a ✓ is still showing while two chosen parts can't double, a row says that it may be wrong.
+- An offstage mark lasts to the end of its speech, even past an entrance and an exit. `BOB: (Music from offstage) Help` has one. On someone who is on stage, it isn't flagged as a forgotten exit.
 - A flagged speaker counts as on stage for that one line, in the chart and for doubling. Speaking doesn't bring them on.
 - Two people share the stage if both are on it at once, even if nothing is said. `[Exit A. Enter B]` isn't a meeting, and is a change of 0 words.
 - A change of exactly the gap is enough. Of changes that tie, the first is shown.

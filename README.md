@@ -73,18 +73,18 @@ MRS PIKE: Is it? [Exit]
 - A sentence that begins with that word moves everyone whom it lists. So `[Exit ANN and BOB sits]` takes BOB off too, with no flag, since it can't be told from `[Enter ANN and BOB laughing]`. To be safe, give anyone who doesn't move a sentence of their own: `[Exit ANN. BOB sits.]` Do the same after a list that's led by `with`, where a new clause isn't always noticed.
 - To leave someone behind, write `all but` or `all except`. `[Exeunt except ANN]` moves nobody, and is flagged as unclear. `[Exit ANN but BOB stays]` takes both off, and `[Exit pursued by BOB]` only BOB, so they're flagged too.
 - A full stop doesn't end a direction's sentence if it's inside the name of someone who has a speech or an `Alias:` line anywhere in the script, as in `[Enter COL. PICKERING]`. So a silent part with such a name needs an `Alias:` line, which can be as short as `Alias: LT. COLE =`.
-- `offstage`, `off`, `within`, `O.S.` or `V.O.` before a speech's first word marks it as offstage, for everyone who speaks it. It has to be a phrase of its own, so `(off; loudly)` is a mark and `(looking off)` isn't.
+- `offstage`, `off`, `within`, `O.S.` or `V.O.` before a speech's first word marks it as offstage. After the label's last name or its colon, that's for everyone who speaks it. After an earlier name, as in `BOB (off) and CY:`, it's for that name alone. It has to be a phrase of its own, so `(off; loudly)` is a mark and `(looking off)` isn't.
 - Indent a line to continue a speech after a blank line, or if it begins like "Listen: I told you".
 - `Alias:` lists what else someone is called aloud. It also gives a band to someone who never appears.
 
-A line from someone who isn't on stage is flagged unless it's marked offstage. So are an entrance or exit that can't happen or isn't clear, an unclosed bracket, and text that nobody says. A speaker's label has to begin its line, with any manner in brackets, and several speakers have to be in capitals. A line such as `BOB, laughing: No` or `Bob and Cy: No` is counted in the speech above, which is flagged.
+A line from someone who isn't on stage is flagged unless it's marked offstage for them. So are an entrance or exit that can't happen or isn't clear, an unclosed bracket, and text that nobody says. A speaker's label has to begin its line, with any manner in brackets, and several speakers have to be in capitals. A line such as `BOB, laughing: No` or `Bob and Cy: No` is counted in the speech above, which is flagged.
 
 ## What's proved
 
 These hold for any list of entrances, exits and speeches:
 
 - Someone is on stage exactly when their last move was an entrance.
-- A speaker is flagged exactly when they aren't on stage and their line isn't marked offstage.
+- A speaker is flagged exactly when they aren't on stage and their line isn't marked offstage for them.
 - Someone counts as talked about exactly when a speech names them and they're neither on stage nor speaking.
 - Each column of a band counts exactly its own words, and at every scale the columns add up to the part's totals. Zoomed right out, the columns that there's room for cover the whole play.
 - A column is shaded as speech exactly when the part speaks on stage in it. It's shaded as talked about exactly when it has such words, and none for which the part is on stage or heard.

@@ -15,7 +15,15 @@ pub type Kind =
 pub data Lead { line: Size, text: Text }
 
 // `text` has a line break for each in the file, so that a place in it gives a line number.
-pub data Block { line: Size, kind: Kind, text: Text, leads: List<Lead> = [] }
+pub data Block {
+  line: Size,
+  kind: Kind,
+  text: Text,
+  leads: List<Lead> = [],
+  // Whose each of the text's first brackets is, for those that followed a name in the label other
+  // than its last.
+  manner_owners: List<Text> = [],
+}
 
 pub fn split(source: Str) -> List<Block> {
   var blocks = List<Block>(), last_line = 0, follows_blank = false
@@ -30,8 +38,8 @@ pub fn split(source: Str) -> List<Block> {
     is_indented = not written.starts_with(text)
     may_continue = not follows_blank or is_indented or text[0] is '[' | '('
     follows_speech = blocks.last()?.kind is some(:speech(_))
-    if opening(text, is_indented, follows_speech) is some((kind, rest)) {
-      blocks.push(Block { line, kind, text: rest })
+    if opening(line, text, is_indented, follows_speech) is some(block) {
+      blocks.push(block)
     } else if may_continue
         and edit blocks.last() is some(open)
         and open.kind is :speech(_) | :unspoken {
@@ -51,17 +59,23 @@ pub fn split(source: Str) -> List<Block> {
   blocks
 }
 
-// Returns the kind of block that this line begins, and the block's text so far.
-fn opening(text: Str, is_indented: Bool, follows_speech: Bool) -> (Kind, Text)? {
-  if text.starts_with("#") { return (:heading, text.trim_chars("#").trim()) }
+// Returns the block that this line begins, with its text so far.
+fn opening(line: Size, text: Str, is_indented: Bool, follows_speech: Bool) -> Block? {
+  if text.starts_with("#") {
+    return Block { line, kind: :heading, text: text.trim_chars("#").trim() }
+  }
+
   if text.strip_prefix("Alias:") is some(field) and alias_in(field) is some(alias) {
-    return (alias, text)
+    return Block { line, kind: alias, text }
   }
 
   // An indent continues a speech, even with a line such as "Title: none".
   if not (is_indented and follows_speech) {
-    if text.strip_prefix("Title:") is some(title) { return (:title, title.trim()) }
-    if text.starts_with("Alias:") { return (:unspoken, text) }
+    if text.strip_prefix("Title:") is some(title) {
+      return Block { line, kind: :title, text: title.trim() }
+    }
+
+    if text.starts_with("Alias:") { return Block { line, kind: :unspoken, text } }
   }
 
   colon = try label_end(text)
@@ -72,9 +86,10 @@ fn opening(text: Str, is_indented: Bool, follows_speech: Bool) -> (Kind, Text)? 
   // A manner, as in TOM (offstage), becomes the start of the speech.
   manners = words.brackets(label)
   var names: Text = label[..manners.first()?.span.start else label.size]
-  var said = "", needs_capitals = is_indented
+  var said = "", needs_capitals = is_indented, names_before = List<Size>()
   for at, manner in manners {
     said.add("{manner.span.of(label)} ")
+    names_before.push(names_in(names).size)
     more = label[manner.span.end..manners.get(at + 1)?.span.start else label.size]
     if not has_words(more) { continue }
     if not has_words(names) { return none }
@@ -83,7 +98,10 @@ fn opening(text: Str, is_indented: Bool, follows_speech: Bool) -> (Kind, Text)? 
   }
 
   said.add(speech.trim())
-  (:speech(try speakers_in(names, needs_capitals)), said.trim())
+  speakers = try speakers_in(names, needs_capitals)
+  manner_owners =
+    names_before.filter(count => count < speakers.size).map(count => speakers[max(count, 1) - 1])
+  Block { line, kind: :speech(speakers), text: said.trim(), manner_owners }
 }
 
 // Returns where the first colon is that isn't in brackets.
@@ -110,19 +128,26 @@ fn has_words(text: Str) -> Bool { not words.spoken(text).is_empty() }
 // A name in capitals is a speaker anywhere. One such as Vera has to be alone and not indented, so
 // that there's a way to continue a speech with a line such as "Listen: I told you".
 fn speakers_in(label: Str, needs_capitals: Bool) -> List<Text>? {
-  spaced = label.replace(",", " , ").replace("/", " , ")
-  tokens = unicode.words(spaced)
-  names = tokens
-    .split_where(token => token is "," | "&" | "and" | "AND")
-    .filter(name => has_words(name.join(" ")))
+  names = names_in(label)
   if names.is_empty() { return none }
 
-  is_plain = names[0].size == tokens.size and is_capitalized_name(tokens) and not needs_capitals
+  tokens = unicode.words(label)
+  is_plain = names[0] == tokens.join(" ") and is_capitalized_name(tokens) and not needs_capitals
   has_capitals = label.char_list().any(char => unicode.is_upper(char))
     and names.all(
-      name => name.all(word => is_in_capitals(word) or goes_in_name(word) or is_ordinal(word))
+      name => unicode.words(name)
+        .all(word => is_in_capitals(word) or goes_in_name(word) or is_ordinal(word))
     )
-  if is_plain or has_capitals { names.map(name => name.join(" ")) } else { none }
+  if is_plain or has_capitals { names } else { none }
+}
+
+// Splits a label's list of names, and leaves single spaces in each.
+fn names_in(label: Str) -> List<Text> {
+  spaced = label.replace(",", " , ").replace("/", " , ")
+  unicode.words(spaced)
+    .split_where(token => token is "," | "&" | "and" | "AND")
+    .map(name => name.join(" "))
+    .filter(name => has_words(name))
 }
 
 fn is_capitalized_name(parts: [Str]) -> Bool {

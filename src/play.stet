@@ -28,7 +28,7 @@ pub fn Beat.presence(self, who: Id) -> Presence {
   is_on_stage = @on_stage.has(who)
   :speech(speech) = @cue.action else return if is_on_stage { :listening } else { :absent }
   if speech.speakers.has(who) {
-    if speech.is_offstage and not is_on_stage { :calling } else { :speaking }
+    if speech.offstage.has(who) and not is_on_stage { :calling } else { :speaking }
   } else if is_on_stage {
     :listening
   } else if speech.mentions.any(mention => mention.who == who) {
@@ -88,7 +88,7 @@ spec fn is_named(cue: Cue, who: Id) -> Bool {
 }
 
 spec fn speaks_unmarked(cue: Cue, who: Id) -> Bool {
-  cue.action is :speech(speech) and speech.speakers.has(who) and not speech.is_offstage
+  cue.action is :speech(speech) and speech.speakers.has(who) and not speech.offstage.has(who)
 }
 
 spec fn is_staged(beat: Beat, cues: [Cue], at: Int) -> Bool {
@@ -131,12 +131,13 @@ fn flags_for(cue: Cue, on_stage: [Id]) -> List<Flag> {
   }
 
   var flags: List<Flag> = match cue.action {
-    :speech(speech) if not speech.is_offstage =>
-      missing(speech.speakers, on_stage).map(id => Flag.speaks_unentered(id))
+    :speech(speech) => missing(speech.speakers, on_stage)
+      .filter(id => not speech.offstage.has(id))
+      .map(id => Flag.speaks_unentered(id))
     :enter(ids) => ids.filter(id => on_stage.has(id)).map(id => Flag.enters_twice(id))
     :exit(ids) => missing(ids, on_stage).map(id => Flag.exits_unentered(id))
     :exit_all_but(ids) => missing(ids, on_stage).map(id => Flag.stays_unentered(id))
-    :heading | :business | :speech(_) => []
+    :heading | :business => []
   }
 
   if cue.problem is some(problem) { flags.push(:misread(problem)) }

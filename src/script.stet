@@ -9,7 +9,7 @@ import ./words { Bracket, Span }
 pub data Speech {
   speakers: List<Id>,
   words: Size,
-  is_offstage: Bool = false,
+  offstage: List<Id> = [],  // The speakers for whom it's marked as offstage.
   mentions: List<Mention> = [],
 }
 
@@ -91,29 +91,39 @@ fn Script.ids(edit self, names: [Text]) -> List<Id> {
 // A speech is cut wherever a direction interrupts it, since the stage may be different after that.
 fn Script.add_block(edit self, block: Block, speakers: [Id], known: Roster) {
   text = block.text
-  var line = block.line, start = 0, is_offstage = false
-  for bracket in words.brackets(text) {
+  var line = block.line, start = 0, offstage = List<Id>()
+
+  // An offstage mark has to come before the first word, or the first since the speech was cut.
+  var is_opening = true, last_end = 0
+  for at, bracket in words.brackets(text) {
+    is_opening = is_opening and words.spoken(text[last_end..bracket.span.start]).is_empty()
+    last_end = bracket.span.end
     inside = bracket.inside(text)
     sentences = directions.read(inside, known.names_in(inside))
     is_manner = not speakers.is_empty() and not interrupts(text, bracket, sentences)
+    if is_manner and is_opening and says_offstage(inside) {
+      owner = block.manner_owners.get(at).map(name => @cast.add(name))
+      for who in speakers {
+        if owner is none or owner == who { _ = offstage.push_unique(who) }
+      }
+    }
+
     if is_manner { continue }
 
     before = text[start..bracket.span.start]
-    is_offstage = is_offstage or is_marked_offstage(before)
     if not before.is_blank() {
-      @add_text(line, before, speakers, is_offstage, is_first: start == 0)
+      @add_text(line, before, speakers, offstage, is_first: start == 0)
     }
 
     line += before.count("\n")
     @add_direction(line, text, bracket, sentences, speakers)
     line += bracket.span.of(text).count("\n")
-    start = bracket.span.end
+    (start, is_opening) = (bracket.span.end, true)
   }
 
   rest = text[start..]
-  is_offstage = is_offstage or is_marked_offstage(rest)
   if start == 0 or not rest.is_blank() {
-    @add_text(line, rest, speakers, is_offstage, is_first: start == 0)
+    @add_text(line, rest, speakers, offstage, is_first: start == 0)
   }
 }
 
@@ -122,17 +132,11 @@ fn Script.add_block(edit self, block: Block, speakers: [Id], known: Roster) {
 fn interrupts(text: Str, bracket: Bracket, sentences: [Sentence]) -> Bool {
   has_own_lines = text[..bracket.span.start].ends_with("\n")
     and (text.get(bracket.span.end) is none | some('\n'))
-    and not is_marked_offstage(bracket.span.of(text))
+    and not says_offstage(bracket.inside(text))
   has_own_lines or not bracket.is_closed or sentences.any(sentence => matters(sentence))
 }
 
 fn matters(sentence: Sentence) -> Bool { sentence.move is not none or sentence.is_unclear }
-
-// The mark has to come before the first word.
-fn is_marked_offstage(text: Str) -> Bool {
-  opening = text[..words.spoken(text).first()?.start else text.size]
-  words.brackets(opening).any(bracket => says_offstage(bracket.inside(opening)))
-}
 
 // It has to be a whole phrase, so "looking offstage" isn't one.
 fn says_offstage(direction: Str) -> Bool {
@@ -156,7 +160,7 @@ fn Script.add_text(
   line: Size,
   text: Str,
   speakers: [Id],
-  is_offstage: Bool,
+  offstage: [Id],
   is_first: Bool,
 ) {
   // A speech begins on the line that names its speaker.
@@ -166,7 +170,7 @@ fn Script.add_text(
   if speakers.is_empty() {
     if count > 0 { cue.problem = :no_speaker }
   } else if is_first or count > 0 {  // The full stop in "[Exit]." isn't a line.
-    cue.action = :speech(Speech { speakers, words: count, is_offstage })
+    cue.action = :speech(Speech { speakers, words: count, offstage })
   }
 
   @cues.push(cue)

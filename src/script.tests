@@ -10,7 +10,7 @@ fn outline(source: Str) -> List<Text> {
       :exit(ids) => "exit {named(script, ids)}"
       :exit_all_but(ids) => "keep {named(script, ids)}"
       :speech(speech) => {
-        "{named(script, speech.speakers)} {if speech.is_offstage { "calls" } else { "says" }} {speech.words}"
+        "{named(script, speech.speakers)} {if speech.offstage != [] { "calls" } else { "says" }} {speech.words}"
       }
     }
 

@@ -80,8 +80,10 @@ fn entries(beat: Beat) -> List<Entry> {
 
   :speech(speech) = beat.cue.action else return listed
   away = speech.speakers.filter(who => not beat.on_stage.has(who))
-  group = if speech.is_offstage { Group.offstage } else { Group.unentered }
-  listed += away.map(who => Entry { group, who })
+  listed += away.filter(who => speech.offstage.has(who)).map(who => Entry { group: :offstage, who })
+  listed += away
+    .filter(who => not speech.offstage.has(who))
+    .map(who => Entry { group: :unentered, who })
 
   var named = List<Id>()
   for mention in speech.mentions {
