@@ -126,6 +126,16 @@ test "an exit is flagged if its own words show that its list isn't who leaves" {
   expect outcome("{scene}[Exeunt{each("", " all")}, except the maid]") == "?"
 }
 
+test "reenter needs no hyphen" {
+  expect outcome("[Enter ANN]\n[Exit ANN]\n{each("[ANN reenters.]", "[Reenter ANN]")}") == "ANN"
+}
+
+test "exiting and manet move nobody, and are flagged" {
+  scene = "[Enter ANN and BOB]\nBOB: Hello.\n"
+  expect outcome("{scene}ANN (exiting): Bye.") == "ANN & BOB?"
+  expect outcome("{scene}[Exeunt. Manet BOB]") == "?"
+}
+
 // The pieces of a sentence such as "GUS stands, ANN and BOB exit with DI, HAL stays".
 type Few = Int where 1 <= it <= 3
 data Bystanders { count: Few, link: Link, business: Business }
