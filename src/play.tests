@@ -285,6 +285,54 @@ test "whatever mark touches its verb, a move is made or flagged" {
   expect outcome(source) == "BOB" or outcome(source).ends_with("?")
 }
 
+test "a direction is read the same way with the hyphen of re-enter and without it" {
+  name = each("ANN", "Ann", "SAM JR.")
+  sentence = each(
+    "Re-enter {name} and BOB",
+    "{name} re-enters with BOB",
+    "{name} RE-ENTERS",
+    "{name} re-enters...slowly",
+    "{name} slowly re-enters",
+    "{name} is about to re-enter",
+    "Exit CY as {name} re-enters",
+  )
+  (hyphened, plain) = (sentence, sentence.replace("-", ""))
+  ending = "]\n{name} (off): Hello."
+  expect outcome("[{plain}{ending}") == outcome("[{hyphened}{ending}")
+  expect cast_of("[{plain}{ending}") == cast_of("[{hyphened}{ending}")
+}
+
+const unread_moves = ["entering", "Exiting", "MANET", "manent", "re-entering", "reentering"]
+
+test "wherever a direction has a word for a move that isn't read, it adds a flag and nothing else" {
+  word = each(unread_moves)
+  line = each(
+    "[BOB, @]",
+    "[@ BOB]",
+    "[Exit ANN; @ BOB]",
+    "ANN (@): Bye.",
+    "ANN: Bye (@) now.",
+    "ANN: Bye.\n(@)\nNow. [Exit]",
+    "CY (off, @): Bye.",
+    "CY (@) (off): Bye.",
+    "CY (@; off) and ANN: Bye.",
+  )
+  scene = "[Enter ANN and BOB]\n"
+  (written, usual) = (scene + line.replace("@", word), scene + line.replace("@", "sighing"))
+  expect outcome(written) == "{outcome(usual)}?"
+  expect drafts.play_from(written).words == drafts.play_from(usual).words
+}
+
+test "whatever mark touches such a word, it's flagged, but a longer word isn't" {
+  (word, mark) = (each(unread_moves), each(marks() + ["\"", "'"]))
+  expect outcome(bracketed("A pause {mark}{word}{mark} slowly")) == "?"
+  if mark != "'" {
+    expect outcome(bracketed("Slowly{mark}{word}{mark}sadly")) == "?"
+  }
+
+  expect outcome("[{each("Centering", "A permanent", "Manette")} chair]") == ""
+}
+
 test "whatever mark is between two names, both move or the second is flagged" {
   // A semicolon ends the sentence, and the rest of these can be inside one name.
   mark = each(marks().filter(mark => not ";.-#_*".contains(mark)))
