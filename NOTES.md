@@ -3,7 +3,7 @@
 ## Open questions
 - **May a sentence that begins with its verb be flagged?** The owner ruled that it's read as before, moving everyone whom it lists. That's kept, but it's flagged as unclear where its own words show that this is wrong: `[Exit ANN but BOB stays]`, `[Exit pursued by BOB]`, `[Exeunt, except the maid]` and the "Exits" of `[BOB picks up his hat. Exits.]`. The one exception is a first name that follows "but" or "except", as in `[Exeunt except ANN]`, `[Exeunt omnes but ANN]` and `[Enter all but ANN]`, where nobody moves. Nobody could move in the other cases too.
 - **Should a name that isn't in capitals be flagged when it's passed over?** `[Enter Ann in a hat and Bob]`, `[ANN exits, followed by Bob]` and `[Exeunt, leaving Bob]` all ignore Bob, with no flag. Flagging every character's name would also flag `[Enter Ann, looking for Bob]`.
-- **Should other ways to write a move be read, or flagged?** `[ANN reenters]`, `[ANN leaves]`, `ANN (exiting):`, `[Exeunt. Manet BOB]` and a direction in a heading move nobody, or keep nobody, with no flag. Directly under a speech, `Exit BOB.` and `Exit BOB]` are spoken.
+- **Should a character be able to be called MANET?** A direction that has that word is always flagged, so `[Enter MANET]` is, though he comes on. So is a word such as "Exiting" in quotation marks.
 - **Where does a list that's led by "with" end?** "ANN exits with BOB and CY sits" has the same shape as "ANN enters with BOB and CY laughing". Here CY stays, and the sentence is flagged, if the next word looks like a verb: it ends in "s" (but not "as", "upstairs" and the like), or it's stay, remain, wait, stand or sit. So does a name between a comma and more words, as in "with BOB, CY watching". In "with BOB and CY slowly sits", CY leaves with no flag, as BOB does in "ANN exits, with BOB watching".
 - **What if a full stop could either be inside a name or end a sentence?** If MARY ANN has a speech, `[Exit MARY. ANN sits.]` is read as her exit, even if MARY and ANN speak too. A semicolon always ends a direction's sentence. In a speech, "Hello, Mary. Ann is here" names MARY ANN, whatever mark is between the words.
 - **Should more labels be flagged?** One that isn't read is flagged only if it has a colon, and begins with a character's name in capitals or has nothing but names. So `Man in Black: Hello`, `2nd Guard: Hello` and `BOB. Hello` go on with the speech above, names and all, with no flag.
@@ -30,9 +30,10 @@
 - In a direction with no capitals, "Ann exits, Bob stays" is read and flagged as it would be with them.
 - "ANN exits quickly with BOB" moves only ANN, and "BOB stands and ANN exits" moves nobody. Both are flagged as unclear. A comma before "with" or "and" makes the list count.
 - "All" and "all but" clear the stage only at the start of a sentence about an exit. "BOB sits, all exit", "Slowly, all but BOB exit" and "All but BOB enter" move nobody, and are flagged as unclear.
+- "Re-entering" and "reentering" are flagged as "entering" is. Like any flagged direction, one with such a word cuts its speech in two.
 - In a direction, a slash lists names as a comma does. Inner brackets begin a description, so BOB stays where he is in `[Enter ANN (BOB follows)]` and `[A door slams (exit BOB)]`, and both are flagged.
 - The warning about flags is on the row below its sentence. "Could double with nobody" and "can't double" have none, but if a ✓ is still showing while two chosen parts can't double, a row says that it may be wrong.
-- An offstage mark lasts to the end of its speech, even past an entrance and an exit. `BOB: (Music from offstage) Help` has one. On someone who is on stage, it isn't flagged as a forgotten exit.
+- An offstage mark lasts to the end of its speech, even past an entrance and an exit. `BOB: (Music from offstage) Help` has one, and so has `BOB (off, exiting):`, but a direction that moves someone is never one. On someone who is on stage, it isn't flagged as a forgotten exit.
 - A flagged speaker counts as on stage for that one line, in the chart and for doubling. Speaking doesn't bring them on.
 - Two people share the stage if both are on it at once, even if nothing is said. `[Exit A. Enter B]` isn't a meeting, and is a change of 0 words.
 - A change of exactly the gap is enough. Of changes that tie, the first is shown.
@@ -42,7 +43,7 @@
 - A word is a run of letters and digits. An apostrophe or a hyphen doesn't split it, and a dash does. Nor does a full stop, comma or colon with no space after it, as in 1,000. Text that has no spaces isn't split into words.
 - A line that two people speak together counts for each of them, and once for the play. ALL and BOTH are names like any other, so list the speakers.
 - Case, full stops and a leading "the" or "a" don't make a different character. A full stop separates words as a space does, and initials may be run together, so J. R. EWING, J.R.EWING and JR EWING are one.
-- A full stop at the end of a name, as in `[SAM JR. enters]`, doesn't end the sentence if the next word begins with a small letter, or is &, AND, WITH, ENTERS, RE-ENTERS or EXITS. That's for a name that ends in an initial, JR or SR, or that has that stop in a speech or an `Alias:` line.
+- A full stop at the end of a name, as in `[SAM JR. enters]`, doesn't end the sentence if the next word begins with a small letter, or is &, AND, WITH, ENTERS, RE-ENTERS, REENTERS or EXITS. That's for a name that ends in an initial, JR or SR, or that has that stop in a speech or an `Alias:` line.
 - In a direction, a name that's partly in capitals, begins with a number or has WITH in it is read whole if its owner has a speech or an `Alias:` line. It counts as being in capitals if its last word is, so `Col. PICKERING` does and `J. Alfred` doesn't.
 - A spoken name needs its capital, unless it's an alias that's written without one. So "will" doesn't name WILL, though "Will you?" does. A character called A or I is named only by an alias.
 - Someone who is named while absent is shaded for that whole speech, or as far as a direction that interrupts it.

@@ -14,7 +14,7 @@ const inner_marks = ascii_set(".-#_*")
 type Verb = enter | exit | exeunt
 
 table verb_of(lowercase: Str) -> Verb? {
-  "enter" or "enters" or "re-enter" or "re-enters" => :enter
+  "enter" or "enters" or "re-enter" or "re-enters" or "reenter" or "reenters" => :enter
   "exit" or "exits" => :exit
   "exeunt"          => :exeunt
   else              => none
@@ -30,11 +30,27 @@ pub fn read(text: Str, known: [Span]) -> List<Sentence> {
     names = so_far[so_far.partition_point(name => name.start < start)..]
     if at + 1 < text.size and names.last() is some(name) and at < name.end { continue }
     span = Span { start, end: at + 1 }
-    sentences.push(read_sentence(span, tokens_of(text, span, names)))
+    var sentence = read_sentence(span, tokens_of(text, span, names))
+    if has_unread_move(span.of(text)) { sentence.is_unclear = true }
+    sentences.push(sentence)
     start = span.end
   }
 
   sentences
+}
+
+// These words say that someone moves or stays, but aren't read. A hyphen doesn't hide one.
+fn has_unread_move(sentence: Str) -> Bool {
+  plain = sentence.lower_ascii().replace("-", " ")
+  pieces_of(plain)
+    .any(word => word.of(plain) is "entering" | "reentering" | "exiting" | "manet" | "manent")
+}
+
+// Returns a direction's words, including those in brackets, and split at each full stop.
+pub fn pieces_of(direction: Str) -> List<Span> {
+  var spaced: Text = direction
+  for mark in [".", ",", ":", "(", "["] { spaced = spaced.replace(mark, " ") }
+  words.spoken(spaced)
 }
 
 fn ends_sentence(text: Str, at: Size) -> Bool {

@@ -34,7 +34,7 @@ pub fn Roster.new(written: [Block]) -> Roster {
 // Returns the places where a direction has one of these names, in order. Where names overlap, the
 // first wins, and then the longest.
 pub fn Roster.names_in(self, direction: Str) -> List<Span> {
-  pieces = pieces_of(direction)
+  pieces = directions.pieces_of(direction)
   var found = List<Span>(), at = 0
   while at < pieces.size {
     size = @name_size(direction, pieces[at..])
@@ -62,13 +62,6 @@ fn Roster.span_of(self, direction: Str, first: Span, last: Span) -> Span {
   is_abbreviated =
     is_abbreviation(last.of(direction)) or @ending_in_stop.has(cast.key_of(bare.of(direction)))
   if is_abbreviated and carries_on(rest) { Span { ..bare, end: bare.end + 1 } } else { bare }
-}
-
-// Returns a direction's words, including those in brackets, and split at each full stop.
-fn pieces_of(direction: Str) -> List<Span> {
-  var spaced: Text = direction
-  for mark in [".", ",", ":", "(", "["] { spaced = spaced.replace(mark, " ") }
-  words.spoken(spaced)
 }
 
 // Returns how many of the pieces make up the longest name that they start with, which may be 0.
@@ -102,6 +95,6 @@ fn is_abbreviation(word: Str) -> Bool { cast.is_initial(word) or word.lower_asci
 // Whether this text goes on with a sentence, and doesn't begin one.
 fn carries_on(rest: Str) -> Bool {
   next = rest.words().first() else return false
-  next is "&" | "AND" | "WITH" | "ENTERS" | "RE-ENTERS" | "EXITS"
+  next is "&" | "AND" | "WITH" | "ENTERS" | "RE-ENTERS" | "REENTERS" | "EXITS"
     or next.char_list().first() is some(letter) and unicode.is_lower(letter)
 }

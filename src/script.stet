@@ -100,14 +100,14 @@ fn Script.add_block(edit self, block: Block, speakers: [Id], known: Roster) {
     last_end = bracket.span.end
     inside = bracket.inside(text)
     sentences = directions.read(inside, known.names_in(inside))
-    is_manner = not speakers.is_empty() and not interrupts(text, bracket, sentences)
-    if is_manner and is_opening and says_offstage(inside) {
+    if is_opening and is_offstage_mark(text, bracket, sentences) {
       owner = block.manner_owners.get(at).map(name => @cast.add(name))
       for who in speakers {
         if owner is none or owner == who { _ = offstage.push_unique(who) }
       }
     }
 
+    is_manner = not speakers.is_empty() and not interrupts(text, bracket, sentences)
     if is_manner { continue }
 
     before = text[start..bracket.span.start]
@@ -137,6 +137,13 @@ fn interrupts(text: Str, bracket: Bracket, sentences: [Sentence]) -> Bool {
 }
 
 fn matters(sentence: Sentence) -> Bool { sentence.move is not none or sentence.is_unclear }
+
+// It may be flagged too, as "(off, exiting)" is. In one that moves people, it may be about them.
+fn is_offstage_mark(text: Str, bracket: Bracket, sentences: [Sentence]) -> Bool {
+  bracket.is_closed
+    and sentences.all(sentence => sentence.move is none)
+    and says_offstage(bracket.inside(text))
+}
 
 // It has to be a whole phrase, so "looking offstage" isn't one.
 fn says_offstage(direction: Str) -> Bool {
