@@ -136,6 +136,14 @@ test "exiting and manet move nobody, and are flagged" {
   expect outcome("{scene}[Exeunt. Manet BOB]") == "?"
 }
 
+test "a name in small letters is flagged if a move passes over it" {
+  scene = "[Enter ANN and BOB]\nBOB: Hello.\n"
+  expect outcome("{scene}[ANN exits, followed by Bob]") == "BOB?"
+  expect outcome("{scene}[Exeunt, leaving Bob]") == "?"
+  expect outcome("{scene}[ANN exits{each(" with Bob's hat", ", waving to Bob")}]") == "BOB"
+  expect outcome("{scene}[Exit Ann and Bob]") == ""
+}
+
 // The pieces of a sentence such as "GUS stands, ANN and BOB exit with DI, HAL stays".
 type Few = Int where 1 <= it <= 3
 data Bystanders { count: Few, link: Link, business: Business }
