@@ -243,6 +243,77 @@ test "only those who are left out of all stay, and naming anyone else is flagged
     == "{everyone[..count].join(" & ")}{flag}"
 }
 
+// How someone is labeled, and how a direction may write that in small letters.
+table Bystander | label: Str       | written: Str {
+  plain         | "BOB"            | "Bob"
+  titled        | "COL. PICKERING" | "Col. Pickering"
+  with_article  | "THE DOCTOR"     | "the Doctor"
+  numbered      | "GUARD 2"        | "Guard 2"
+  ordinal       | "2nd GUARD"      | "2nd Guard"
+  of_someone    | "LEAR'S FOOL"    | "Lear's Fool"
+  of_somewhere  | "DUKE OF YORK"   | "Duke of York"
+}
+
+table Mention | written: Str         | is_linked: Bool {
+  followed    | ", followed by"      | true
+  seen        | ", unseen by"        | true
+  along       | ", arguing with"     | true
+  leaving     | ", leaving"          | true
+  after_prop  | ", past a chair and" | true
+  waving      | ", waving to"        | false
+  not_direct  | ", followed by poor" | false
+}
+
+table Opening | written: Str         | left: Str? {
+  verb_last   | "ANN exits"          | "CY"
+  verb_first  | "Exit ANN"           | "CY"
+  entrance    | "DI enters"          | "ANN & CY & DI"
+  all_but     | "Exeunt all but ANN" | "ANN"
+  no_move     | "ANN sits"           | none
+}
+
+table Ending | written: Str | is_possessive: Bool {
+  nothing    | ""           | false
+  stop       | "."          | false
+  more       | " in tears"  | false
+  owning     | "'s hat"     | true
+  owning_dog | "’s Rover"   | true
+}
+
+type Introduction = speech | alias | unknown
+
+test "a move that passes over a name is flagged exactly when it's linked to someone known" (
+  opening: Opening,
+  mention: Mention,
+  who: Bystander,
+  ending: Ending,
+  introduction: Introduction,
+) {
+  line: Text = match introduction {
+    :speech => "{who.label} (off): Hello."
+    :alias => "Alias: {who.label} ="
+    :unknown => ""
+  }
+
+  name = "{who.written}{ending.written}"
+  source = "[Enter ANN and CY]\n[{opening.written}{mention.written} {name}]\n{line}"
+  is_flagged = opening.left is not none
+    and mention.is_linked
+    and not ending.is_possessive
+    and introduction is not :unknown
+  expect outcome(source) == "{opening.left else "ANN & CY"}{if is_flagged { "?" } else { "" }}"
+}
+
+test "someone who moves isn't passed over, even if a speaker has part of their name" {
+  speakers = "\nBOB (off): Hello.\nGUARD (off): Halt."
+  expect outcome("[Enter {each("ANN and GUARD 2", "Ann with Guard 2")}]{speakers}")
+    == "ANN & GUARD 2"
+  expect outcome("[Enter ANN and BOB, led by Bob]{speakers}") == "ANN & BOB"
+  expect outcome("[Enter Ann and Bob]\n[Exeunt all but Ann and Bob]{speakers}") == "ANN & BOB"
+  expect outcome("[Enter ANN with Bob Smith's hat]{speakers}") == "ANN"
+  expect outcome("[Enter GUARD 2, followed by Guard]{speakers}") == "GUARD 2?"
+}
+
 fn cast_of(source: Str) -> List<Text> { script.parse(source).cast.names }
 
 test "punctuation doesn't hide an exit" {
