@@ -2,7 +2,6 @@
 
 ## Open questions
 - **May a sentence that begins with its verb be flagged?** The owner ruled that it's read as before, moving everyone whom it lists. That's kept, but it's flagged as unclear where its own words show that this is wrong: `[Exit ANN but BOB stays]`, `[Exit pursued by BOB]`, `[Exeunt, except the maid]` and the "Exits" of `[BOB picks up his hat. Exits.]`. The one exception is a first name that follows "but" or "except", as in `[Exeunt except ANN]`, `[Exeunt omnes but ANN]` and `[Enter all but ANN]`, where nobody moves. Nobody could move in the other cases too.
-- **Should a name that isn't in capitals be flagged when it's passed over?** `[Enter Ann in a hat and Bob]`, `[ANN exits, followed by Bob]` and `[Exeunt, leaving Bob]` all ignore Bob, with no flag. Flagging every character's name would also flag `[Enter Ann, looking for Bob]`.
 - **Should a character be able to be called MANET?** A direction that has that word is always flagged, so `[Enter MANET]` is, though he comes on. So is a word such as "Exiting" in quotation marks.
 - **Where does a list that's led by "with" end?** "ANN exits with BOB and CY sits" has the same shape as "ANN enters with BOB and CY laughing". Here CY stays, and the sentence is flagged, if the next word looks like a verb: it ends in "s" (but not "as", "upstairs" and the like), or it's stay, remain, wait, stand or sit. So does a name between a comma and more words, as in "with BOB, CY watching". In "with BOB and CY slowly sits", CY leaves with no flag, as BOB does in "ANN exits, with BOB watching".
 - **What if a full stop could either be inside a name or end a sentence?** If MARY ANN has a speech, `[Exit MARY. ANN sits.]` is read as her exit, even if MARY and ANN speak too. A semicolon always ends a direction's sentence. In a speech, "Hello, Mary. Ann is here" names MARY ANN, whatever mark is between the words.
@@ -31,6 +30,7 @@
 - "ANN exits quickly with BOB" moves only ANN, and "BOB stands and ANN exits" moves nobody. Both are flagged as unclear. A comma before "with" or "and" makes the list count.
 - "All" and "all but" clear the stage only at the start of a sentence about an exit. "BOB sits, all exit", "Slowly, all but BOB exit" and "All but BOB enter" move nobody, and are flagged as unclear.
 - "Re-entering" and "reentering" are flagged as "entering" is. Like any flagged direction, one with such a word cuts its speech in two.
+- A name counts as directly after "and", "with", "by" or "leaving" even with an article before it, as in "followed by the Doctor". It isn't passed over if the same sentence moves its owner, or keeps them by "all but".
 - In a direction, a slash lists names as a comma does. Inner brackets begin a description, so BOB stays where he is in `[Enter ANN (BOB follows)]` and `[A door slams (exit BOB)]`, and both are flagged.
 - The warning about flags is on the row below its sentence. "Could double with nobody" and "can't double" have none, but if a ✓ is still showing while two chosen parts can't double, a row says that it may be wrong.
 - An offstage mark lasts to the end of its speech, even past an entrance and an exit. `BOB: (Music from offstage) Help` has one, and so has `BOB (off, exiting):`, but a direction that moves someone is never one. On someone who is on stage, it isn't flagged as a forgotten exit.

@@ -5,7 +5,13 @@ import ./words { Span }
 
 pub type Move = enter(List<Text>) | exit(List<Text>) | exit_all_but(List<Text>) | exit_last_speaker
 
-pub data Sentence { span: Span, move: Move? = none, is_unclear: Bool = false }
+pub data Sentence {
+  span: Span,
+  move: Move? = none,
+  is_unclear: Bool = false,
+  // What may be names, after a word such as "with". A move may have been meant to cover them.
+  linked_names: List<Text> = [],
+}
 
 // Plain text has these for italics, as in _Exit._
 const emphasis = ascii_set("_*")
@@ -30,7 +36,10 @@ pub fn read(text: Str, known: [Span]) -> List<Sentence> {
     names = so_far[so_far.partition_point(name => name.start < start)..]
     if at + 1 < text.size and names.last() is some(name) and at < name.end { continue }
     span = Span { start, end: at + 1 }
-    var sentence = read_sentence(span, tokens_of(text, span, names))
+    written = tokens_of(text, span, names)
+    tokens = written.map(token => token[..])
+    var sentence = read_sentence(span, tokens)
+    if sentence.move is not none { sentence.linked_names = linked_names(tokens) }
     if has_unread_move(span.of(text)) { sentence.is_unclear = true }
     sentences.push(sentence)
     start = span.end
@@ -133,8 +142,8 @@ fn is_verb(token: Str) -> Bool { verb_of(token.lower_ascii()) is not none }
 
 fn has_letters(token: Str) -> Bool { token.char_list().any(char => words.is_word_char(char)) }
 
-fn read_sentence(span: Span, written: [Text]) -> Sentence {
-  var tokens = written.map(token => token[..])
+fn read_sentence(span: Span, written: [Str]) -> Sentence {
+  var tokens = copy written
   verbs = tokens.filter_map(token => verb_of(token.lower_ascii()))
   verb_at = tokens.find_where(token => is_verb(token)) else return Sentence { span }
 
@@ -268,6 +277,22 @@ fn link_word(link: [Str]) -> Text {
   word.lower_ascii()
 }
 
+// Returns each run of capitalized words that follows "and", "with", "by" or "leaving", unless it's
+// a possessive. It may begin with a number, as 2nd Guard does.
+fn linked_names(tokens: [Str]) -> List<Text> {
+  var names = List<Text>()
+  for at, token in tokens {
+    if link_word(tokens[..at]) is not "and" | "with" | "by" | "leaving" { continue }
+    start = if is_number(token) or is_ordinal(token) { at + 1 } else { at }
+    first = tokens.get(start) else continue
+    size = name_size(tokens[start..], uses_capitals: is_in_capitals(first))
+    name = tokens[at..start + size].join(" ")
+    if size > 0 and not is_possessive(name) { names.push(name) }
+  }
+
+  names
+}
+
 // Whether what follows a name in a list makes it the subject of a clause, as NED is in "with TOM,
 // NED watching", "with TOM and NED sits" and "with TOM, NED and PAT stay".
 fn begins_clause(rest: [Str], follows_comma: Bool) -> Bool {
@@ -335,7 +360,7 @@ fn list_names(tokens: [Str]) -> NameList {
 }
 
 // As in TOM'S or JAMES', though not 'JAMES' in quotes.
-fn is_possessive(name: Str) -> Bool {
+pub fn is_possessive(name: Str) -> Bool {
   plain = name.lower_ascii().replace("’", "'").replace("‘", "'")
   plain.ends_with("'s") or (plain.ends_with("s'") and not plain.starts_with("'"))
 }

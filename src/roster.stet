@@ -48,6 +48,12 @@ pub fn Roster.names_in(self, direction: Str) -> List<Span> {
   found
 }
 
+// Whether this text begins with one of these names. "Tom's Rover" doesn't.
+pub fn Roster.begins(self, text: Str) -> Bool {
+  name = @names_in(text).first() else return false
+  name.start == 0 and not directions.is_possessive(name.of(text))
+}
+
 // The stop in "SAM JR. enters" is only the name's, but in "Exit SAM JR. Enter ANN" it's the
 // sentence's. The apostrophe in "Col. JONES' hat" goes with the name.
 fn Roster.span_of(self, direction: Str, first: Span, last: Span) -> Span {

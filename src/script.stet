@@ -116,7 +116,7 @@ fn Script.add_block(edit self, block: Block, speakers: [Id], known: Roster) {
     }
 
     line += before.count("\n")
-    @add_direction(line, text, bracket, sentences, speakers)
+    @add_direction(line, text, bracket, sentences, speakers, known)
     line += bracket.span.of(text).count("\n")
     (start, is_opening) = (bracket.span.end, true)
   }
@@ -190,6 +190,7 @@ fn Script.add_direction(
   bracket: Bracket,
   sentences: [Sentence],
   speakers: [Id],
+  known: Roster,
 ) {
   inside = bracket.inside(text)
   if not bracket.is_closed or not sentences.any(sentence => matters(sentence)) {
@@ -205,6 +206,7 @@ fn Script.add_direction(
     action = if sentence.move is some(move) { @action_of(move, speakers) } else { none }
     is_unclear = sentence.is_unclear
       or (sentence.move is not none and action is none)
+      or (action is some(made) and @passes_over(made, sentence.linked_names, known))
       or (sentence.move is some(:exit_last_speaker) and in_mind.any(who => not speakers.has(who)))
     match action {
       some(:enter(ids)) => in_mind = ids
@@ -219,6 +221,13 @@ fn Script.add_direction(
       problem: if is_unclear { :unclear_move } else { none },
     })
   }
+}
+
+// Whether a move leaves out a character who may have been meant, as in "ANN exits, followed by
+// Bob".
+fn Script.passes_over(self, action: Action, names: [Text], known: Roster) -> Bool {
+  (:enter(listed) | :exit(listed) | :exit_all_but(listed)) = action else return false
+  names.any(name => not (@cast.find(name) is some(who) and listed.has(who)) and known.begins(name))
 }
 
 // Returns the character whose name begins a sentence, with or without "the".
