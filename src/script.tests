@@ -120,6 +120,14 @@ test "a label that can't be read is flagged, in the speech that it falls into" {
     .ends_with(": unread_label")
 }
 
+test "a stranger's label is flagged too, unless it's indented" {
+  scene = "[Enter BOB]\nBOB: Hi.\n"
+  (line, count) = each(("Man in Black: Hello.", 5), ("2nd Guard: Hello.", 4))
+  expect outline("{scene}{line}") == ["1 enter BOB", "2 BOB says {count}: unread_label"]
+  expect outline("{scene}  {line}") == ["1 enter BOB", "2 BOB says {count}"]
+  expect outline("{scene}I tell you this: go.") == ["1 enter BOB", "2 BOB says 6"]
+}
+
 test "someone can be named before they appear, or without ever appearing" {
   script = parse("TOM: Vera is waiting for the boss.\n[Enter VERA]\nAlias: GODOT = the boss")
   :speech(speech) = script.cues[0].action else panic("the first cue is a speech")
