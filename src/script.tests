@@ -259,3 +259,40 @@ test "a speech's own colon isn't flagged, nor is any that's indented" {
   )
   expect parse("[Enter ANN and BOB]\nANN: Well?\n{line}").cues.all(cue => cue.problem is none)
 }
+
+// None of these names a character.
+table LeadWord | written: Str | is_capitalized: Bool {
+  small        | "in"         | false
+  capitalized  | "Black"      | true
+  accented     | "Élan"       | true
+  capitals     | "BBC"        | true
+  ordinal      | "2nd"        | false
+  number       | "3"          | false
+}
+
+type LeadWords = List<LeadWord> where 1 <= it.size <= 7
+
+table Setting  | before: Str       | after: Str | is_taken_in: Bool {
+  under        | ""                | ""         | true
+  under_noise  | "[A bell]\n"      | ""         | true
+  under_aside  | "(to\nhimself)\n" | ""         | true
+  indented     | "  "              | ""         | false
+  in_direction | "[A sign says\n"  | "]"        | false
+  in_aside     | "(reading\n"      | ") Well."  | false
+}
+
+test "a line that's taken into a speech is flagged exactly when it's shaped like a label" (
+  rest: LeadWords,
+  has_manner: Bool,
+  setting: Setting,
+) {
+  // Its small first word keeps it from being a label that can be read.
+  lead = [LeadWord.small] + rest
+  label = lead.map(word => word.written).join(" ") + if has_manner { " (to us all)" } else { "" }
+  cues = parse("[Enter BOB]\nBOB: Hi.\n{setting.before}{label}: Hello{setting.after}").cues
+  is_like_label = setting.is_taken_in and lead.size <= 5 and lead[lead.size - 1].is_capitalized
+  flagged = cues.filter(cue => cue.problem is not none)
+  expect flagged.size == if is_like_label { 1 } else { 0 }
+  expect flagged.all(cue => cue.problem == :unread_label and cue.text.ends_with("Hello"))
+  if setting.after == "" { expect cues.sum(cue => cue.words()) == lead.size + 2 }
+}
