@@ -5,7 +5,6 @@
 - **Should a character be able to be called MANET?** A direction that has that word is always flagged, so `[Enter MANET]` is, though he comes on. So is a word such as "Exiting" in quotation marks.
 - **Where does a list that's led by "with" end?** "ANN exits with BOB and CY sits" has the same shape as "ANN enters with BOB and CY laughing". Here CY stays, and the sentence is flagged, if the next word looks like a verb: it ends in "s" (but not "as", "upstairs" and the like), or it's stay, remain, wait, stand or sit. So does a name between a comma and more words, as in "with BOB, CY watching". In "with BOB and CY slowly sits", CY leaves with no flag, as BOB does in "ANN exits, with BOB watching".
 - **What if a full stop could either be inside a name or end a sentence?** If MARY ANN has a speech, `[Exit MARY. ANN sits.]` is read as her exit, even if MARY and ANN speak too. A semicolon always ends a direction's sentence. In a speech, "Hello, Mary. Ann is here" names MARY ANN, whatever mark is between the words.
-- **Should more labels be flagged?** One that isn't read is flagged only if it has a colon, and begins with a character's name in capitals or has nothing but names. So `Man in Black: Hello`, `2nd Guard: Hello` and `BOB. Hello` go on with the speech above, names and all, with no flag.
 - **Should an indent keep a `#` line in its speech?** It's a heading, so the words of "#1 in town" aren't counted, with no flag.
 
 ## Rules that must always hold
@@ -50,6 +49,7 @@
 - A silence is a stretch on stage without saying a word. An exit ends it, and a new scene doesn't.
 - A column that holds several things shows the first of speaking, calling from offstage, listening and being talked about. It's `▓` if the character speaks less than half of it.
 - `[Exit]` by itself takes off all who spoke the last line. After a heading, a `Title:` or `Alias:` line or text that nobody says, it moves nobody and is flagged as unclear. It's flagged too, though the speaker still leaves, if its direction has just brought on someone else or begun a sentence with their name, as in `[BOB picks up his hat. Exits.]`
+- Words in brackets aren't among the five that may come before the colon of a label that isn't read. A number has no capital, so `The guard 2: Hello` isn't flagged.
 - Under a speech, an indented line that begins with `Title:` is spoken, as is an indented `Alias:` that has no name and `=`. An indented `#` is still a heading.
 - A crowded margin lists the speakers who aren't on stage, then those who are, then the rest of the stage in order of entrance, and then anyone who is talked about. Each page counts everyone who isn't on it. After the last page `p` goes back to the first, as any other key does. A page needs a screen of 5 rows.
 - A reload goes to the start of the first speech or direction on or after the line where the cursor's began.

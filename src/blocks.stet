@@ -1,7 +1,7 @@
 // Splits a script's lines into blocks. A heading, a field or a speaker's name begins one.
 import unicode
 import ./directions { is_capitalized, is_in_capitals, is_number, is_ordinal, is_particle }
-import ./words
+import ./words { Span }
 
 pub type Kind =
   | title
@@ -11,8 +11,8 @@ pub type Kind =
   | unspoken  // Directions, and any text that has no speaker.
 
 // What comes before the colon on a line that goes on with a speech, and isn't indented. It may have
-// been meant as a label.
-pub data Lead { line: Size, text: Text }
+// been meant as a label. `span` is its place in the block's text.
+pub data Lead { line: Size, span: Span }
 
 // `text` has a line break for each in the file, so that a place in it gives a line number.
 pub data Block {
@@ -47,7 +47,8 @@ pub fn split(source: Str) -> List<Block> {
       skipped = (if follows_blank { "\n" } else { " \n" }).repeat(line - last_line - 1)
       open.text.add("\n{skipped}{text}")
       if follows_speech and not is_indented and label_end(text) is some(colon) {
-        open.leads.push(Lead { line, text: text[..colon] })
+        start = open.text.size - text.size
+        open.leads.push(Lead { line, span: Span { start, end: start + colon } })
       }
     } else {
       blocks.push(Block { line, kind: :unspoken, text })

@@ -55,24 +55,42 @@ pub fn parse(source: Str) -> Script {
     if edit cue.action is :speech(speech) { speech.mentions = script.cast.mentions(cue.text) }
   }
 
-  for block in written {
-    for lead in block.leads { script.check_lead(lead) }
-  }
+  for block in written { script.check_leads(block) }
 
   script
 }
 
-// Flags the speech that has a line such as "BOB, laughing: No" or "Bob and Cy: No" in it.
-fn Script.check_lead(edit self, lead: Lead) {
-  if not is_like_label(@cast, lead.text) { return }
-  so_far = @cues.partition_point(cue => cue.line <= lead.line)
-  if @cues[..so_far].find_last_where(cue => cue.action is :speech(_)) is some(at) {
-    @cues[at].problem = :unread_label
+// Flags a speech that has a line such as "BOB, laughing: No" or "Man in Black: No" in it.
+fn Script.check_leads(edit self, block: Block) {
+  if block.leads.is_empty() { return }
+  said = words.spoken(block.text)
+  for lead in block.leads {
+    is_label =
+      has_label_shape(block.text, said, lead) or names_speaker(@cast, lead.span.of(block.text))
+    if not is_label { continue }
+    so_far = @cues.partition_point(cue => cue.line <= lead.line)
+    if @cues[..so_far].find_last_where(cue => cue.action is :speech(_)) is some(at) {
+      @cues[at].problem = :unread_label
+    }
   }
 }
 
+const max_label_words = 5
+
+// It has a few words, and the last is capitalized. They're taken from `said`, the whole speech's
+// words, since the line may be inside a direction that began above it.
+fn has_label_shape(speech: Str, said: [Span], lead: Lead) -> Bool {
+  first = said.partition_point(word => word.start < lead.span.start)
+  end = said.partition_point(word => word.start < lead.span.end)
+  if not 1 <= end - first <= max_label_words { return false }
+
+  // A word such as 9:30PM goes on past the colon.
+  last = said[end - 1]
+  directions.is_capitalized(speech[last.start..min(last.end, lead.span.end)])
+}
+
 // It begins with a character's name in capitals, or has nothing but their names.
-fn is_like_label(known: Cast, text: Str) -> Bool {
+fn names_speaker(known: Cast, text: Str) -> Bool {
   said = words.spoken(text)
   names = known.mentions(text).map(mention => mention.span)
   first = names.first() else return false

@@ -253,7 +253,8 @@ test "a line that begins with a name in capitals and has a colon is theirs, or i
 test "a speech's own colon isn't flagged, nor is any that's indented" {
   line = each(
     "Bob, I told you: no",
-    "I work for the BBC: no",
+    "I used to work for the BBC: no",
+    "At 9:30PM",
     "Ask BOB (he said: no)",
     "  Bob and Ann: no",
   )
