@@ -128,6 +128,13 @@ test "a stranger's label is flagged too, unless it's indented" {
   expect outline("{scene}I tell you this: go.") == ["1 enter BOB", "2 BOB says 6"]
 }
 
+test "a number sign in a speech is spoken, and other headings are as they were" {
+  scene = "[Enter BOB]\nBOB: We are\n"
+  expect outline("{scene}{each("", "  ")}#1 in town.") == ["1 enter BOB", "2 BOB says 5"]
+  expect outline("{scene}{each("# Night", "#Night")}")
+    == ["1 enter BOB", "2 BOB says 2", "3 heading"]
+}
+
 test "someone can be named before they appear, or without ever appearing" {
   script = parse("TOM: Vera is waiting for the boss.\n[Enter VERA]\nAlias: GODOT = the boss")
   :speech(speech) = script.cues[0].action else panic("the first cue is a speech")
