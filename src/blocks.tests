@@ -74,3 +74,39 @@ test "a heading ends a speech" {
 test "any text can be split" (source: Text) {
   expect split(source).map(block => block.line).is_sorted()
 }
+
+// What comes above a line, and whether the line would go on with a speech if it were indented.
+table Above       | written: Str                       | is_speech: Bool | is_directly_under: Bool {
+  words           | "A: So"                            | true            | true
+  only_label      | "A (low):"                         | true            | true
+  second_line     | "A: So\nthen (low)"                | true            | true
+  after_direction | "A: So\n[Sits] then"               | true            | true
+  note            | "A: So\n// a note"                 | true            | true
+  blank           | "A: So\n"                          | true            | false
+  direction       | "A: So\n[Exeunt]."                 | true            | false
+  long_direction  | "A: So\n\n[Exeunt. Night\nfalls.]" | true            | false
+  no_speaker      | "[Night]"                          | false           | false
+  heading         | "A: So\n# One"                     | false           | false
+  title           | "Title: Rain"                      | false           | false
+  nothing         | ""                                 | false           | false
+}
+
+test "a line that begins with # is a heading exactly when no speech goes on with it" {
+  (above, indent) = (each(Above.all), each("", " ", "\t"))
+  (line, is_numbered) = each(
+    ("#1 in town", true),
+    ("#2", true),
+    ("#1 FAN: Hello", true),
+    ("# 1", false),
+    ("##1", false),
+    ("#Night", false),
+    ("#BOB: Hello", false),
+    ("#", false),
+  )
+  last = split("{above.written}\n{indent}{line}").last() else panic("the line was lost")
+  if (is_numbered and above.is_directly_under) or (indent != "" and above.is_speech) {
+    expect last.kind == :speech(["A"]) and last.text.ends_with("\n{line}")
+  } else {
+    expect last.kind == :heading
+  }
+}

@@ -29,7 +29,7 @@ pub table Field | written: Str {
   other         | "Listen"
 }
 
-// Each of the last five goes on to a new line, and has a word there.
+// Each of the last seven goes on to a new line, and has a word there.
 pub type Piece =
   | words(Length)
   | name(Person)
@@ -38,6 +38,8 @@ pub type Piece =
   | next_line
   | paragraph
   | like_field(Field)
+  | numbered
+  | like_heading
   | note
   | noise
 
@@ -326,6 +328,8 @@ fn space_before(piece: Piece) -> Str {
   match piece {
     :words(_) | :name(_) | :aside | :move(_) => " "
     :next_line | :noise => "\n"
+    :numbered => "\n#"
+    :like_heading => "\n\n  # "
     :paragraph => "\n\n  "
     :like_field(_) => "\n  "
     :note => "\n// Exit Ann, says Bob.\n"
@@ -339,7 +343,8 @@ fn Draft.add_piece(edit self, piece: Piece) {
     :name(who) => [who.written]
     :like_field(field) => [field.written]
     :aside | :move(_) => []
-    :next_line | :paragraph | :note | :noise => ["w{@spoken()}"]
+    :numbered => ["{@spoken()}"]
+    :next_line | :paragraph | :like_heading | :note | :noise => ["w{@spoken()}"]
   }
 
   @source.add(said.join(", "))
