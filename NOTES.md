@@ -5,7 +5,7 @@
 - **Should a character be able to be called MANET?** A direction that has that word is always flagged, so `[Enter MANET]` is, though he comes on. So is a word such as "Exiting" in quotation marks.
 - **Where does a list that's led by "with" end?** "ANN exits with BOB and CY sits" has the same shape as "ANN enters with BOB and CY laughing". Here CY stays, and the sentence is flagged, if the next word looks like a verb: it ends in "s" (but not "as", "upstairs" and the like), or it's stay, remain, wait, stand or sit. So does a name between a comma and more words, as in "with BOB, CY watching". In "with BOB and CY slowly sits", CY leaves with no flag, as BOB does in "ANN exits, with BOB watching".
 - **What if a full stop could either be inside a name or end a sentence?** If MARY ANN has a speech, `[Exit MARY. ANN sits.]` is read as her exit, even if MARY and ANN speak too. A semicolon always ends a direction's sentence. In a speech, "Hello, Mary. Ann is here" names MARY ANN, whatever mark is between the words.
-- **Should an indent keep a `#` line in its speech?** It's a heading, so the words of "#1 in town" aren't counted, with no flag.
+- **Is `#2` spoken under a direction that has its line to itself?** It's taken as a heading there, since it isn't directly under a speech, and `[Exeunt]` followed by `#2` is more likely a new scene. So "#1 in town" under `[A pause]` needs an indent, or its words aren't counted.
 
 ## Rules that must always hold
 1. The margin lists exactly the people who have entered and not yet left.
@@ -50,7 +50,7 @@
 - A column that holds several things shows the first of speaking, calling from offstage, listening and being talked about. It's `▓` if the character speaks less than half of it.
 - `[Exit]` by itself takes off all who spoke the last line. After a heading, a `Title:` or `Alias:` line or text that nobody says, it moves nobody and is flagged as unclear. It's flagged too, though the speaker still leaves, if its direction has just brought on someone else or begun a sentence with their name, as in `[BOB picks up his hat. Exits.]`
 - Words in brackets aren't among the five that may come before the colon of a label that isn't read. A number has no capital, so `The guard 2: Hello` isn't flagged.
-- Under a speech, an indented line that begins with `Title:` is spoken, as is an indented `Alias:` that has no name and `=`. An indented `#` is still a heading.
+- Under a speech, an indented line that begins with `Title:` is spoken, as is an indented `Alias:` that has no name and `=`. A `#` line that's spoken is never a label, so `#1 FAN: Hello` is counted in the speech above.
 - A crowded margin lists the speakers who aren't on stage, then those who are, then the rest of the stage in order of entrance, and then anyone who is talked about. Each page counts everyone who isn't on it. After the last page `p` goes back to the first, as any other key does. A page needs a screen of 5 rows.
 - A reload goes to the start of the first speech or direction on or after the line where the cursor's began.
 - If an edit makes the two chosen parts one character, a reload keeps one choice.

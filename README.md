@@ -77,6 +77,7 @@ MRS PIKE: Is it? [Exit]
 - A full stop doesn't end a direction's sentence if it's inside the name of someone who has a speech or an `Alias:` line anywhere in the script, as in `[Enter COL. PICKERING]`. So a silent part with such a name needs an `Alias:` line, which can be as short as `Alias: LT. COLE =`.
 - `offstage`, `off`, `within`, `O.S.` or `V.O.` before a speech's first word marks it as offstage. After the label's last name or its colon, that's for everyone who speaks it. After an earlier name, as in `BOB (off) and CY:`, it's for that name alone. It has to be a phrase of its own, so `(off; loudly)` is a mark and `(looking off)` isn't.
 - Indent a line to continue a speech after a blank line, or if it begins like "Listen: I told you".
+- A line that begins with `#` is a heading, unless it's indented under a speech, or it's directly under one and a digit comes next, as in "#1 in town".
 - `Alias:` lists what else someone is called aloud. It also gives a band to someone who never appears.
 
 A line from someone who isn't on stage is flagged unless it's marked offstage for them. So are an entrance or exit that can't happen or isn't clear, an unclosed bracket, and text that nobody says. A speaker's label has to begin its line, with any manner in brackets, and several speakers have to be in capitals. Any other line is counted in the speech above. Unless the line is indented, that speech is flagged if what comes before the colon is at most five words with the last capitalized (`Man in Black:`), begins with a character's name in capitals (`BOB, laughing:`) or is just characters' names. So `Man in black:` isn't flagged, and `I work for the BBC: no` needs an indent.

@@ -38,7 +38,11 @@ pub fn split(source: Str) -> List<Block> {
     is_indented = not written.starts_with(text)
     may_continue = not follows_blank or is_indented or text[0] is '[' | '('
     follows_speech = blocks.last()?.kind is some(:speech(_))
-    if opening(line, text, is_indented, follows_speech) is some(block) {
+    is_spoken = text.starts_with("#")
+      and follows_speech
+      and (is_indented
+        or (not follows_blank and is_spoken_number(text, blocks[blocks.size - 1].text)))
+    if not is_spoken and opening(line, text, is_indented, follows_speech) is some(block) {
       blocks.push(block)
     } else if may_continue
         and edit blocks.last() is some(open)
@@ -58,6 +62,17 @@ pub fn split(source: Str) -> List<Block> {
   }
 
   blocks
+}
+
+// A line such as "#1 in town" goes on with the speech that it's directly under. Under a line that's
+// only a direction, or the end of one, it's more likely to number a scene.
+fn is_spoken_number(text: Str, speech: Str) -> Bool {
+  if text.get(1) is not some('0'..='9') { return false }
+  above = speech.cut_last('\n').1 else return true
+  is_direction = (above.get(0) is some('[' | '(') and not has_words(above))
+    or (above.ends_with("]") and not above.has('['))
+    or (above.ends_with(")") and not above.has('('))
+  not is_direction
 }
 
 // Returns the block that this line begins, with its text so far.
