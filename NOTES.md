@@ -1,10 +1,7 @@
 # Notes
 
 ## Open questions
-- **May a sentence that begins with its verb be flagged?** The owner ruled that it's read as before, moving everyone whom it lists. That's kept, but it's flagged as unclear where its own words show that this is wrong: `[Exit ANN but BOB stays]`, `[Exit pursued by BOB]`, `[Exeunt, except the maid]` and the "Exits" of `[BOB picks up his hat. Exits.]`. The one exception is a first name that follows "but" or "except", as in `[Exeunt except ANN]`, `[Exeunt omnes but ANN]` and `[Enter all but ANN]`, where nobody moves. Nobody could move in the other cases too.
 - **Should a character be able to be called MANET?** A direction that has that word is always flagged, so `[Enter MANET]` is, though he comes on. So is a word such as "Exiting" in quotation marks.
-- **Where does a list that's led by "with" end?** "ANN exits with BOB and CY sits" has the same shape as "ANN enters with BOB and CY laughing". Here CY stays, and the sentence is flagged, if the next word looks like a verb: it ends in "s" (but not "as", "upstairs" and the like), or it's stay, remain, wait, stand or sit. So does a name between a comma and more words, as in "with BOB, CY watching". In "with BOB and CY slowly sits", CY leaves with no flag, as BOB does in "ANN exits, with BOB watching".
-- **What if a full stop could either be inside a name or end a sentence?** If MARY ANN has a speech, `[Exit MARY. ANN sits.]` is read as her exit, even if MARY and ANN speak too. A semicolon always ends a direction's sentence. In a speech, "Hello, Mary. Ann is here" names MARY ANN, whatever mark is between the words.
 - **Is `#2` spoken under a direction that has its line to itself?** It's taken as a heading there, since it isn't directly under a speech, and `[Exeunt]` followed by `#2` is more likely a new scene. So "#1 in town" under `[A pause]` needs an indent, or its words aren't counted.
 
 ## Rules that must always hold
@@ -27,6 +24,8 @@
 - An overheard name is one that's spoken while its owner is absent: neither on stage nor speaking.
 - In a direction with no capitals, "Ann exits, Bob stays" is read and flagged as it would be with them.
 - "ANN exits quickly with BOB" moves only ANN, and "BOB stands and ANN exits" moves nobody. Both are flagged as unclear. A comma before "with" or "and" makes the list count.
+- A sentence that begins with its verb moves everyone whom it lists, and is flagged as unclear where its own words show that this is wrong, as in `[Exeunt, except the maid]`. The one exception is a first name that follows "but" or "except", as in `[Exeunt omnes but ANN]` and `[Enter all but ANN]`, where nobody moves.
+- A list that's led by "with" ends before a name whose next word looks like a verb: it ends in "s" (but not "as", "upstairs" and the like), or it's stay, remain, wait, stand or sit. So it does before a name between a comma and more words, as in "with BOB, CY watching". That person stays, and the sentence is flagged. In "ANN exits, with BOB watching", BOB leaves with no flag.
 - "All" and "all but" clear the stage only at the start of a sentence about an exit. "BOB sits, all exit", "Slowly, all but BOB exit" and "All but BOB enter" move nobody, and are flagged as unclear.
 - "Re-entering" and "reentering" are flagged as "entering" is. Like any flagged direction, one with such a word cuts its speech in two.
 - A name counts as directly after "and", "with", "by" or "leaving" even with an article before it, as in "followed by the Doctor". It isn't passed over if the same sentence moves its owner, or keeps them by "all but".
@@ -42,6 +41,7 @@
 - A word is a run of letters and digits. An apostrophe or a hyphen doesn't split it, and a dash does. Nor does a full stop, comma or colon with no space after it, as in 1,000. Text that has no spaces isn't split into words.
 - A line that two people speak together counts for each of them, and once for the play. ALL and BOTH are names like any other, so list the speakers.
 - Case, full stops and a leading "the" or "a" don't make a different character. A full stop separates words as a space does, and initials may be run together, so J. R. EWING, J.R.EWING and JR EWING are one.
+- A full stop that could be inside a known name is, even if MARY and ANN speak as well as MARY ANN. A semicolon always ends a direction's sentence. In a speech, "Hello, Mary. Ann is here" names MARY ANN, whatever mark is between the words.
 - A full stop at the end of a name, as in `[SAM JR. enters]`, doesn't end the sentence if the next word begins with a small letter, or is &, AND, WITH, ENTERS, RE-ENTERS, REENTERS or EXITS. That's for a name that ends in an initial, JR or SR, or that has that stop in a speech or an `Alias:` line.
 - In a direction, a name that's partly in capitals, begins with a number or has WITH in it is read whole if its owner has a speech or an `Alias:` line. It counts as being in capitals if its last word is, so `Col. PICKERING` does and `J. Alfred` doesn't.
 - A spoken name needs its capital, unless it's an alias that's written without one. So "will" doesn't name WILL, though "Will you?" does. A character called A or I is named only by an alias.

@@ -70,12 +70,13 @@ MRS PIKE: Is it? [Exit]
 - Italics, as in `[_Exit._]`, and doubled brackets make no difference. A word in quotation marks moves nobody.
 - Only `enter`, `re-enter`, `reenter`, `exit` and `exeunt` move people. `[Exit]` by itself is the last speaker, and `[Exeunt]` is everyone. Put the names of those who move in capitals.
 - Where names come before that word, those who move are the ones listed directly before it, and any listed after it by `with`, `followed by` or `pursued by`. Anyone else who is named in capitals doesn't move, and the sentence is flagged as unclear, as `[ANN exits, BOB stays]` is. `[All but BOB exit]` leaves BOB, and is flagged if it goes on to name anyone else.
-- A sentence that begins with that word moves everyone whom it lists. So `[Exit ANN and BOB sits]` takes BOB off too, with no flag, since it can't be told from `[Enter ANN and BOB laughing]`. To be safe, give anyone who doesn't move a sentence of their own: `[Exit ANN. BOB sits.]` Do the same after a list that's led by `with`, where a new clause isn't always noticed.
+- A sentence that begins with that word moves everyone whom it lists. So `[Exit ANN and BOB sits]` takes BOB off too, with no flag, since it can't be told from `[Enter ANN and BOB laughing]`. To be safe, give anyone who doesn't move a sentence of their own: `[Exit ANN. BOB sits.]` Do the same after a list that's led by `with`, where a new clause isn't always noticed: in `[ANN exits with BOB and CY slowly sits]`, CY leaves too.
 - To leave someone behind, write `all but` or `all except`. `[Exeunt except ANN]` moves nobody, and is flagged as unclear. `[Exit ANN but BOB stays]` takes both off, and `[Exit pursued by BOB]` only BOB, so they're flagged too.
 - A name in small letters may be passed over, as Bob is in `[ANN exits, followed by Bob]`. The sentence is flagged if the name comes directly after `and`, `with`, `by` or `leaving`, and its owner has a speech or an `Alias:` line. It isn't flagged for a possessive, for what someone is only called aloud, or for a name anywhere else, as in `[ANN exits, then Bob]`.
 - A direction that has `entering`, `exiting`, `manet` or `manent` is flagged as unclear. Those words move nobody and keep nobody.
-- A full stop doesn't end a direction's sentence if it's inside the name of someone who has a speech or an `Alias:` line anywhere in the script, as in `[Enter COL. PICKERING]`. So a silent part with such a name needs an `Alias:` line, which can be as short as `Alias: LT. COLE =`.
-- `offstage`, `off`, `within`, `O.S.` or `V.O.` before a speech's first word marks it as offstage. After the label's last name or its colon, that's for everyone who speaks it. After an earlier name, as in `BOB (off) and CY:`, it's for that name alone. It has to be a phrase of its own, so `(off; loudly)` is a mark and `(looking off)` isn't.
+- A full stop doesn't end a direction's sentence if it's inside the name of someone who has a speech or an `Alias:` line anywhere in the script, as in `[Enter COL. PICKERING]`. So a silent part with such a name needs an `Alias:` line, which can be as short as `Alias: LT. COLE =`. If MARY ANN is such a name, `[Exit MARY. ANN sits.]` is her exit, so use a semicolon there.
+- `offstage`, `off`, `within`, `O.S.` or `V.O.` before a speech's first word marks it as offstage. After the label's last name or its colon, that's for everyone who speaks it. After an earlier name, as in `BOB (off) and CY:`, it's for that name alone. It has to be a phrase of its own, so `(off; loudly)` is a mark and `(looking off)` isn't. It lasts to the end of the speech, even past an entrance or an exit.
+- `[ANN leaves]`, `[ANN goes out]` and a direction in a heading move nobody, with no flag. Under a speech, a direction without brackets (`Exit BOB.`) and a label without a colon (`BOB. Hello`) are spoken as part of it, also with no flag.
 - Indent a line to continue a speech after a blank line, or if it begins like "Listen: I told you".
 - A line that begins with `#` is a heading, unless it's indented under a speech, or it's directly under one and a digit comes next, as in "#1 in town".
 - `Alias:` lists what else someone is called aloud. It also gives a band to someone who never appears.
