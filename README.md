@@ -89,6 +89,7 @@ These hold for any list of entrances, exits and speeches:
 
 - Someone is on stage exactly when their last move was an entrance.
 - A speaker is flagged exactly when they aren't on stage and their line isn't marked offstage for them.
+- However crowded the stage is, the margin's pages list as on stage exactly those who are. That each page fits the screen, and that `p` reaches it, is only tested.
 - Someone counts as talked about exactly when a speech names them and they're neither on stage nor speaking.
 - Each column of a band counts exactly its own words, and at every scale the columns add up to the part's totals. Zoomed right out, the columns that there's room for cover the whole play.
 - A column is shaded as speech exactly when the part speaks on stage in it. It's shaded as talked about exactly when it has such words, and none for which the part is on stage or heard.
@@ -104,7 +105,7 @@ The proofs begin once the text has been read, and stop before anything is put on
 
 ## What's only tested
 
-- **Reading the text** into moves and speeches, counting its words and recognizing names. Generated plays have lists of names, "all but", `[Exit]` by itself, lines spoken together and directions inside speeches. Each is compared with a plain model that notes what happens as it writes the script. Their words are numbered, as are those of jumbled scripts, to check that each is counted once. Who a direction moves is also tried on generated sentences, with every mark of punctuation beside a verb or a name. Names are tried in directions and in speeches, with their full stops written in different ways.
-- **What's drawn.** On those plays, the margin, each cell of a band, the totals, the axis, the ✓ and ! marks, the measures and the sentences about two parts are read off the screen and compared with the model. So are the dialogue's underlined names. The choice among `█`, `▓`, `~`, `░` and `¦` is only checked there, beyond what's said above.
+- **Reading the text** into moves and speeches, counting its words and recognizing names. Generated plays have lists of names, "all but", `[Exit]` by itself, lines spoken together and directions inside speeches. Each is compared with a plain model that notes what happens as it writes the script. Their words are numbered, as are those of jumbled scripts, to check that each is counted once. Who a direction moves is also tried on generated sentences, with every mark of punctuation beside a verb or a name. Names are tried in directions and in speeches, with their full stops written in different ways. Other tests try marks after some of a label's names, names in small letters after a move, the words before a colon, and `#` under each kind of line.
+- **What's drawn.** On those plays, the margin, each cell of a band, the totals, the axis, the ✓ and ! marks, the measures and the sentences about two parts are read off the screen and compared with the model. So are the dialogue's underlined names. Generated crowds are paged through on screens of 5 to 40 rows, and the warning about flags is looked for at 80 by 24, with up to 33 parts and names of up to 200 letters. The choice among `█`, `▓`, `~`, `░` and `¦` is only checked there, beyond what's said above.
 - **The other flags,** for a move that can't happen, a direction that isn't clear or a label that can't be read, and the line at which a change is said to begin.
-- **What each key does,** and the built program on a million words.
+- **What each key does,** and the built program on a million words and on a crowd of a thousand.

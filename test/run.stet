@@ -70,6 +70,14 @@ fn main() {
     (" jj ", "Tightest change: 1,000 words, from GUARD 0 (line 53) to GUARD 2 (line 108)."),
   ])
 
+  // The last of a thousand to enter speaks, and the others are paged through.
+  crowd = List.filled_by(1000, number => "GUARD {number}").join(" and ")
+  converse("[Enter {crowd}]\nGUARD 999: Halt!", [
+    ("", "+980 more"),
+    ("\x1b[F", "» GUARD 999"),
+    ("p".repeat(49), "│   GUARD 998"),
+  ])
+
   // A total and a silence that have seven digits are shown whole.
   monologue = "[Enter ANN and BOB]\n{"ANN: {"On! ".repeat(1000)}\n".repeat(1000)}"
   converse(monologue, [("", "On stage"), ("z", "1,000,000 █"), ("", "░ 1,000,000")])

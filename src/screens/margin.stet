@@ -47,6 +47,11 @@ fn head_count(page: [Entry]) -> Int { page.count(entry => entry.who is not none)
 
 // If there's more than one page, each leaves a row for the count of those who aren't on it.
 fn pages(beat: Beat, rows: Size) -> List<List<Entry>> {
+  // However crowded the stage is, the pages list as on stage exactly those who are.
+  claim every who: Id {
+    beat.on_stage.has(who) == any page in result { page.has(Entry { group: :on_stage, who }) }
+  }
+
   listed = entries(beat)
   if fitting(listed, rows) == listed.size { return [listed] }
 
@@ -55,6 +60,11 @@ fn pages(beat: Beat, rows: Size) -> List<List<Entry>> {
   )
   var found = List<List<Entry>>(), start = 0
   while start < ordered.size {
+    invariant start <= ordered.size
+    invariant every entry: Entry {
+      ordered[..start].has(entry) == any page in found { page.has(entry) }
+    }
+
     end = start + max(fitting(ordered[start..], rows - 1), 1)
     found.push(ordered[start..end])
     start = end
@@ -75,6 +85,10 @@ fn fitting(listed: [Entry], rows: Int) -> Size {
 }
 
 fn entries(beat: Beat) -> List<Entry> {
+  claim every who: Id {
+    result.has(Entry { group: :on_stage, who }) == beat.on_stage.has(who)
+  }
+
   var listed = beat.on_stage.map(who => Entry { group: :on_stage, who })
   if listed.is_empty() { listed.push(Entry { group: :on_stage, who: none }) }
 
