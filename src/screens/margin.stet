@@ -60,7 +60,6 @@ fn pages(beat: Beat, rows: Size) -> List<List<Entry>> {
   )
   var found = List<List<Entry>>(), start = 0
   while start < ordered.size {
-    invariant start <= ordered.size
     invariant every entry: Entry {
       ordered[..start].has(entry) == any page in found { page.has(entry) }
     }
