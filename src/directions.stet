@@ -9,6 +9,7 @@ pub data Sentence {
   span: Span,
   move: Move? = none,
   is_unclear: Bool = false,
+  has_unread_move: Bool = false,  // As in "exiting" or "manet BOB".
   // What may be names, after a word such as "with". A move may have been meant to cover them.
   linked_names: List<Text> = [],
 }
@@ -40,7 +41,7 @@ pub fn read(text: Str, known: [Span]) -> List<Sentence> {
     tokens = written.map(token => token[..])
     var sentence = read_sentence(span, tokens)
     if sentence.move is not none { sentence.linked_names = linked_names(tokens) }
-    if has_unread_move(span.of(text)) { sentence.is_unclear = true }
+    sentence.has_unread_move = has_unread_move(span.of(text))
     sentences.push(sentence)
     start = span.end
   }

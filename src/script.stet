@@ -154,12 +154,15 @@ fn interrupts(text: Str, bracket: Bracket, sentences: [Sentence]) -> Bool {
   has_own_lines or not bracket.is_closed or sentences.any(sentence => matters(sentence))
 }
 
-fn matters(sentence: Sentence) -> Bool { sentence.move is not none or sentence.is_unclear }
+fn matters(sentence: Sentence) -> Bool { has_verb(sentence) or sentence.has_unread_move }
 
-// It may be flagged too, as "(off, exiting)" is. In one that moves people, it may be about them.
+// Whether it has a word such as "enters", whether or not that could be read as a move.
+fn has_verb(sentence: Sentence) -> Bool { sentence.move is not none or sentence.is_unclear }
+
+// It may be flagged too, as "(off, exiting)" is. Where someone enters or exits, it may be theirs.
 fn is_offstage_mark(text: Str, bracket: Bracket, sentences: [Sentence]) -> Bool {
   bracket.is_closed
-    and sentences.all(sentence => sentence.move is none)
+    and not sentences.any(sentence => has_verb(sentence))
     and says_offstage(bracket.inside(text))
 }
 
@@ -223,6 +226,7 @@ fn Script.add_direction(
     if written.is_blank() { continue }
     action = if sentence.move is some(move) { @action_of(move, speakers) } else { none }
     is_unclear = sentence.is_unclear
+      or sentence.has_unread_move
       or (sentence.move is not none and action is none)
       or (action is some(made) and @passes_over(made, sentence.linked_names, known))
       or (sentence.move is some(:exit_last_speaker) and in_mind.any(who => not speakers.has(who)))

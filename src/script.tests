@@ -96,6 +96,11 @@ test "what only sounds like that mark" {
   expect outline(line) == ["1 TOM says 1"]
 }
 
+test "a direction in which someone enters isn't that mark, even if it's unclear" {
+  expect outline("TOM: [Within, a bell. {each("A man enters", "Enter NED")}] Help")[2]
+    == "1 TOM says 1"
+}
+
 test "a speech may have two speakers, or no words" {
   expect outline("TOM and VERA and TOM: No!\nNED: ...\nNED:")
     == ["1 TOM+VERA says 1", "2 NED says 0", "3 NED says 0"]
