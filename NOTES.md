@@ -1,8 +1,7 @@
 # Notes
 
 ## Open questions
-- **Should a character be able to be called MANET?** A direction that has that word is always flagged, so `[Enter MANET]` is, though he comes on. So is a word such as "Exiting" in quotation marks.
-- **Is `#2` spoken under a direction that has its line to itself?** It's taken as a heading there, since it isn't directly under a speech, and `[Exeunt]` followed by `#2` is more likely a new scene. So "#1 in town" under `[A pause]` needs an indent, or its words aren't counted.
+- **What if I call one of my own actors "New 1"?** The new actors skip that name and begin at "New 2", so that no two actors are called the same.
 
 ## Rules that must always hold
 1. The margin lists exactly the people who have entered and not yet left.
@@ -16,6 +15,8 @@
 9. Someone who speaks is the same character in a direction as in their speeches, whatever full stops their name has.
 10. I'm never told that parts can double without a warning, while the script has a flag.
 11. However crowded the stage is, I can see everyone who is on it.
+12. Every part that's seen or heard has exactly one actor, and the program never gives an actor a part that can't double with another of theirs.
+13. No smaller company keeps my choices, unless I'm told that one may.
 
 ## Other rules
 - The gap is in spoken words alone. An interval, a heading or a dumb show adds nothing to it.
@@ -28,6 +29,7 @@
 - A list that's led by "with" ends before a name whose next word looks like a verb: it ends in "s" (but not "as", "upstairs" and the like), or it's stay, remain, wait, stand or sit. So it does before a name between a comma and more words, as in "with BOB, CY watching". That person stays, and the sentence is flagged. In "ANN exits, with BOB watching", BOB leaves with no flag.
 - "All" and "all but" clear the stage only at the start of a sentence about an exit. "BOB sits, all exit", "Slowly, all but BOB exit" and "All but BOB enter" move nobody, and are flagged as unclear.
 - "Re-entering" and "reentering" are flagged as "entering" is. Like any flagged direction, one with such a word cuts its speech in two.
+- A direction that has "manet" is flagged even if a character is called MANET, as in `[Enter MANET]`, though he comes on. So is a word such as "Exiting" in quotation marks.
 - A name counts as directly after "and", "with", "by" or "leaving" even with an article before it, as in "followed by the Doctor". It isn't passed over if the same sentence moves its owner, or keeps them by "all but".
 - In a direction, a slash lists names as a comma does. Inner brackets begin a description, so BOB stays where he is in `[Enter ANN (BOB follows)]` and `[A door slams (exit BOB)]`, and both are flagged.
 - The warning about flags is on the row below its sentence. "Could double with nobody" and "can't double" have none, but if a ✓ is still showing while two chosen parts can't double, a row says that it may be wrong.
@@ -48,10 +50,21 @@
 - Someone who is named while absent is shaded for that whole speech, or as far as a direction that interrupts it.
 - A silence is a stretch on stage without saying a word. An exit ends it, and a new scene doesn't.
 - A column that holds several things shows the first of speaking, calling from offstage, listening and being talked about. It's `▓` if the character speaks less than half of it.
-- `[Exit]` by itself takes off all who spoke the last line. After a heading, a `Title:` or `Alias:` line or text that nobody says, it moves nobody and is flagged as unclear. It's flagged too, though the speaker still leaves, if its direction has just brought on someone else or begun a sentence with their name, as in `[BOB picks up his hat. Exits.]`
+- `[Exit]` by itself takes off all who spoke the last line. After a heading, a `Title:`, `Alias:` or `Actor:` line or text that nobody says, it moves nobody and is flagged as unclear. It's flagged too, though the speaker still leaves, if its direction has just brought on someone else or begun a sentence with their name, as in `[BOB picks up his hat. Exits.]`
 - Words in brackets aren't among the five that may come before the colon of a label that isn't read. A number has no capital, so `The guard 2: Hello` isn't flagged.
 - Under a speech, an indented line that begins with `Title:` is spoken, as is an indented `Alias:` that has no name and `=`. A `#` line that's spoken is never a label, so `#1 FAN: Hello` is counted in the speech above.
+- `#2` under a direction that has its line to itself, such as `[Exeunt]`, is a heading. So "#1 in town" under `[A pause]` needs an indent, or its words aren't counted.
 - A crowded margin lists the speakers who aren't on stage, then those who are, then the rest of the stage in order of entrance, and then anyone who is talked about. Each page counts everyone who isn't on it. After the last page `p` goes back to the first, as any other key does. A page needs a screen of 5 rows.
 - A reload goes to the start of the first speech or direction on or after the line where the cursor's began.
 - If an edit makes the two chosen parts one character, a reload keeps one choice.
-- A script with no speeches, directions or headings is refused.
+- A script with no speeches, directions or headings is refused, even if it has a flagged `Actor:` line.
+- Only commas separate the parts on an `Actor:` line, and what someone is only called aloud doesn't name a part. A part that's listed twice on one line counts once.
+- `only` may be in any case. It's not a mark where it begins a part's name, as in `Actor: Jo = ONLY CHILD`, unless it's in small letters and the rest is a part too.
+- Two actors' names are the same if they differ only in case or spacing.
+- An `Actor:` line is in the dialogue only while it's flagged, as a direction that moves nobody. Its flags count toward every warning, even in the chart.
+- Actors who have no parts of their own are given parts before anyone is hired, in the script's order. One who is left without a part still counts in the company.
+- The first pair that can't double is the one whose earlier part is first in the chart, and then its later part.
+- An actor has "no change" if any two of their parts share the stage, even if the reason that's given is about another pair.
+- "A smaller company may be possible." is said only if the search was cut short. That's after a fixed amount of work and not of time, so every machine gives the same plan.
+- On the company's screen, `f` opens the dialogue at the next flag. The keys that zoom or move through the play do nothing there, and Esc keeps the chosen parts.
+- A new gap or a reload keeps the highlight on the actor of that name, or else moves it to the nearest row.
