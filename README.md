@@ -80,6 +80,7 @@ MRS PIKE: Is it? [Exit]
 - Indent a line to continue a speech after a blank line, or if it begins like "Listen: I told you".
 - A line that begins with `#` is a heading, unless it's indented under a speech, or it's directly under one and a digit comes next, as in "#1 in town".
 - `Alias:` lists what else someone is called aloud. It also gives a band to someone who never appears.
+- `Actor: Jo = VERA, NELL` gives parts to one of your actors. It goes wherever an `Alias:` line can, isn't spoken and makes no character. Without a name and `=`, `Actor:` is a speaker's label. A part that's never seen or heard, or that another actor already has, is flagged and ignored. So is a second line for one actor.
 
 A line from someone who isn't on stage is flagged unless it's marked offstage for them. So are an entrance or exit that can't happen or isn't clear, an unclosed bracket, and text that nobody says. A speaker's label has to begin its line, with any manner in brackets, and several speakers have to be in capitals. A line with any other label is counted in the speech above. Unless the line is indented, that speech is flagged if what comes before the colon is at most five words with the last capitalized (`Man in Black:`), begins with a character's name in capitals (`BOB, laughing:`) or is just characters' names. So `Man in black:` isn't flagged, and `I work for the BBC: no` needs an indent.
 

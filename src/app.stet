@@ -42,7 +42,7 @@ pub type App {
 
 pub fn App.open(source: Str, gap: Size = casting.default_gap) -> App {
   staged = Play.new(script.parse(source))
-  if staged.beats.is_empty() { fail EmptyScript {} }
+  if staged.beats.all(beat => beat.cue.action is :miscast(_)) { fail EmptyScript {} }
   parts = List.filled_by(staged.cast.names.size, who => Part.new(staged, who))
   partners = casting.partners(staged, 0, gap)
   App { play: Frozen.of(staged), parts: Frozen.of(parts), gap, partners }

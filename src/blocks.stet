@@ -6,6 +6,7 @@ import ./words { Span }
 pub type Kind =
   | title
   | alias(name: Text, aliases: List<Text>)
+  | actor(name: Text, parts: List<Text>)
   | heading
   | speech(speakers: List<Text>)
   | unspoken  // Directions, and any text that has no speaker.
@@ -85,6 +86,10 @@ fn opening(line: Size, text: Str, is_indented: Bool, follows_speech: Bool) -> Bl
     return Block { line, kind: alias, text }
   }
 
+  if text.strip_prefix("Actor:") is some(field) and actor_in(field) is some(actor) {
+    return Block { line, kind: actor, text }
+  }
+
   // An indent continues a speech, even with a line such as "Title: none".
   if not (is_indented and follows_speech) {
     if text.strip_prefix("Title:") is some(title) {
@@ -137,6 +142,13 @@ fn alias_in(field: Str) -> Kind? {
   (name, rest) = field.cut('=')
   aliases = (try rest).split(',').map(alias => "{alias.trim()}").filter(alias => has_words(alias))
   if has_words(name) { :alias(name.trim(), aliases) } else { none }
+}
+
+// Reads a field such as "Jo = THESEUS, OBERON".
+fn actor_in(field: Str) -> Kind? {
+  (name, rest) = field.cut('=')
+  parts = (try rest).split(',').map(part => "{unicode.trim(part)}")
+  if has_words(name) { :actor(unicode.words(name).join(" "), parts) } else { none }
 }
 
 fn has_words(text: Str) -> Bool { not words.spoken(text).is_empty() }

@@ -3,6 +3,7 @@ fn outline(source: Str) -> List<Text> {
     kind: Text = match block.kind {
       :title => "title"
       :alias(name, aliases) => "{name}={aliases.join("=")}"
+      :actor(name, parts) => "{name} as {parts.join("+")}"
       :heading => "heading"
       :speech(speakers) => speakers.join("+")
       :unspoken => "unspoken"
@@ -46,6 +47,7 @@ test "a colon in a speech doesn't make a speaker" {
     "  Listen: no",
     "  Title: none",
     "  Alias: Smith",
+    "  Actor: Smith",
     "No, Tom: never",
     "At 9:30",
     "Well (he said: no)",
@@ -65,6 +67,18 @@ test "an indented field is still one if no speech could go on with it" {
   expect outline("  Title: Rain\n  VERA: So\n  Alias: VERA = Miss")
     == ["1 title|Rain", "2 VERA|So", "3 VERA=Miss|Alias: VERA = Miss"]
   expect outline("Alias: = Miss") == ["1 unspoken|Alias: = Miss"]
+}
+
+test "an actor's line goes wherever an alias line can, and ends a speech" {
+  (above, indent) = (each(Above.all), each("", "  "))
+  [.., line, below] =
+    split("{above.written}\n{indent}Actor: Jo  Lee = A ,B\nmore") else panic("a line was lost")
+  expect line.kind == :actor("Jo Lee", ["A", "B"]) and below.kind == :unspoken
+}
+
+test "without a name and =, Actor is a speaker like any other" {
+  expect outline("Actor: One two\nActor: = A\nACTOR: Jo = A")
+    == ["1 Actor|One two", "2 Actor|= A", "3 ACTOR|Jo = A"]
 }
 
 test "a heading ends a speech" {

@@ -1,4 +1,5 @@
 // Runs through a script's cues, to find who is on stage at each one and what doesn't add up.
+import ./actors { Actor, Miscast }
 import ./cast { Cast, Id }
 import ./script { Action, Cue, Problem, Script }
 
@@ -8,6 +9,7 @@ pub type Flag =
   | exits_unentered(Id)
   | stays_unentered(Id)
   | misread(Problem)
+  | miscast(Miscast)
 
 // A cue in its place in the play. It covers the spoken words from `start` up to `end`, which are
 // counted from the top of the play. `on_stage` is the stage once the cue has happened, in order of
@@ -48,6 +50,7 @@ pub fn Beat.shows(self, who: Id) -> Bool {
 pub type Play {
   pub readonly title: Text?,
   pub readonly cast: Cast,
+  pub readonly actors: List<Actor>,
   pub readonly beats: List<Beat>,
   pub readonly words: Size,
 }
@@ -113,7 +116,7 @@ pub fn Play.new(written: Script) -> Play {
     words += cue.words()
   }
 
-  Play { title: written.title, cast: written.cast, beats, words }
+  Play { title: written.title, cast: written.cast, actors: written.actors, beats, words }
 }
 
 fn after(action: Action, take on_stage: Frozen<List<Id>>) -> Frozen<List<Id>> {
@@ -121,7 +124,7 @@ fn after(action: Action, take on_stage: Frozen<List<Id>>) -> Frozen<List<Id>> {
     :enter(ids) => Frozen.of(on_stage.value + ids.filter(id => not on_stage.has(id)))
     :exit(ids) => Frozen.of(on_stage.filter(id => not ids.has(id)))
     :exit_all_but(ids) => Frozen.of(on_stage.filter(id => ids.has(id)))
-    :heading | :business | :speech(_) => on_stage
+    :heading | :business | :speech(_) | :miscast(_) => on_stage
   }
 }
 
@@ -137,6 +140,7 @@ fn flags_for(cue: Cue, on_stage: [Id]) -> List<Flag> {
     :enter(ids) => ids.filter(id => on_stage.has(id)).map(id => Flag.enters_twice(id))
     :exit(ids) => missing(ids, on_stage).map(id => Flag.exits_unentered(id))
     :exit_all_but(ids) => missing(ids, on_stage).map(id => Flag.stays_unentered(id))
+    :miscast(ignored) => ignored.map(miscast => Flag.miscast(miscast))
     :heading | :business => []
   }
 
@@ -161,5 +165,6 @@ pub fn Play.describe(self, flag: Flag) -> Text {
     :exits_unentered(who) => "{@name(who)} exits but isn't on stage"
     :stays_unentered(who) => "{@name(who)} stays but isn't on stage"
     :misread(problem) => problem.message
+    :miscast(miscast) => miscast.message(@cast)
   }
 }

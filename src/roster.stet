@@ -18,7 +18,7 @@ pub fn Roster.new(written: [Block]) -> Roster {
     match block.kind {
       :speech(speakers) => names.extend(speakers)
       :alias(name, _) => _ = names.add(name)
-      :title | :heading | :unspoken => {}
+      :title | :actor(_, _) | :heading | :unspoken => {}
     }
   }
 

@@ -1,5 +1,6 @@
 // Reads a script into cues: the things that happen, in order. Nothing is dropped. What can't be
 // understood becomes a cue with a problem.
+import ./actors { Actor, Choices, Miscast }
 import ./blocks { Block, Lead }
 import ./cast { Cast, Id, Mention }
 import ./directions { Move, Sentence }
@@ -20,6 +21,7 @@ pub type Action =
   | exit(List<Id>)
   | exit_all_but(List<Id>)
   | speech(Speech)
+  | miscast(List<Miscast>)  // An Actor: line is a cue only if it has something to flag.
 
 pub table Problem | message: Str {
   no_speaker      | "nobody says this. Indent it to continue a speech"
@@ -34,7 +36,12 @@ pub fn Cue.words(self) -> Size {
   if @action is :speech(speech) { speech.words } else { 0 }
 }
 
-pub data Script { title: Text? = none, cast: Cast = Cast.new(), cues: List<Cue> = [] }
+pub data Script {
+  title: Text? = none,
+  cast: Cast = Cast.new(),
+  cues: List<Cue> = [],
+  actors: List<Actor> = [],
+}
 
 pub fn parse(source: Str) -> Script {
   var script = Script {}
@@ -44,6 +51,7 @@ pub fn parse(source: Str) -> Script {
     match block.kind {
       :title => script.title = block.text
       :alias(name, aliases) => script.cast.add_aliases(name, aliases)
+      :actor(_, _) => {}  // These wait until the cast is known.
       :heading => script.cues.push(Cue { line: block.line, text: block.text, action: :heading })
       :speech(names) => script.add_block(block, script.ids(names), known)
       :unspoken => script.add_block(block, [], known)
@@ -56,8 +64,27 @@ pub fn parse(source: Str) -> Script {
   }
 
   for block in written { script.check_leads(block) }
+  if written.any(block => block.kind is :actor(_, _)) { script.add_actors(written) }
 
   script
+}
+
+fn Script.add_actors(edit self, written: [Block]) {
+  var acted = Set<Id>(), choices = Choices.new()
+  for cue in @cues {
+    if cue.action is :enter(ids) { acted.extend(ids) }
+    if cue.action is :speech(speech) { acted.extend(speech.speakers) }
+  }
+
+  for block in written {
+    :actor(name, parts) = block.kind else continue
+    ignored = choices.add(name, parts, @cast, acted)
+    if ignored.is_empty() { continue }
+    at = @cues.partition_point(cue => cue.line < block.line)
+    @cues.insert(at, Cue { line: block.line, text: block.text, action: :miscast(ignored) })
+  }
+
+  @actors = choices.actors
 }
 
 // Flags a speech that has a line such as "BOB, laughing: No" or "Man in Black: No" in it.

@@ -6,6 +6,7 @@ fn outline(source: Str) -> List<Text> {
     action: Text = match cue.action {
       :heading => "heading"
       :business => "business"
+      :miscast(_) => "miscast"
       :enter(ids) => "enter {named(script, ids)}"
       :exit(ids) => "exit {named(script, ids)}"
       :exit_all_but(ids) => "keep {named(script, ids)}"

@@ -6,6 +6,26 @@ import ./view
 
 pub const sample: Str = embed "../examples/the-spare-key.txt"
 
+// The chart's order is ANN, DI, BOB, CY. It has 16 lines and 20 words.
+pub const four_parts = """
+  [Enter ANN]
+  ANN: One two three four five six.
+  [Exit]
+  [Enter DI]
+  DI: One two three four five.
+  [Exit]
+  [Enter ANN]
+  ANN: One two three.
+  [Enter BOB]
+  [Exit ANN]
+  BOB: One two.
+  [Enter CY]
+  [Exit BOB]
+  CY: One two three four.
+  [Enter DI]
+  [Exeunt]
+  """
+
 pub const up = "\x1b[A"
 pub const down = "\x1b[B"
 pub const end = "\x1b[F"

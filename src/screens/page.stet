@@ -62,7 +62,7 @@ fn label_of(play: Play, beat: Beat) -> Run {
     }
     :enter(_) => Run { text: "→", style: styles.strong }
     :exit(_) | :exit_all_but(_) => Run { text: "←", style: styles.strong }
-    :heading | :business => Run { text: "" }
+    :heading | :business | :miscast(_) => Run { text: "" }
   }
 }
 
@@ -72,7 +72,9 @@ fn styled(beat: Beat) -> List<Run> {
   match beat.cue.action {
     :speech(speech) => tui.styled_runs(text, highlights(beat, speech))
     :heading => [Run { text, style: Style { bold: true, underline: true } }]
-    :business => [Run { text: text.replace("\n", " "), style: Style { italic: true, dim: true } }]
+    :business | :miscast(_) => [
+      Run { text: text.replace("\n", " "), style: Style { italic: true, dim: true } },
+    ]
     :enter(_) | :exit(_) | :exit_all_but(_) => [
       Run { text: text.replace("\n", " "), style: Style { italic: true } },
     ]
