@@ -1,0 +1,31 @@
+import ./drafts { Length, Person, Step }
+
+fn agrees_with_model(steps: [Step], gap: Size) -> Bool {
+  found = Clashes.new(drafts.play_of(steps), gap)
+  [(Person.ann, Person.bob), (:cy, :ann), (:bob, :cy)].all(
+    ((a, b)) => found.has(Int(a), Int(b)) != drafts.can_one_actor_play(steps, a, b, gap)
+  )
+}
+
+test "two parts clash exactly when one actor couldn't follow both" (
+  steps: List<Step>,
+  gap: Length,
+) {
+  expect agrees_with_model(steps, gap)
+}
+
+test "so they do in every short play" {
+  choices: List<Step> = [
+    :enter(:ann),
+    :enter(:bob),
+    :exeunt,
+    :say(:ann, 1),
+    :call(:bob, 1),
+    :say(:cy, 2),
+  ]
+  gap = each(0, 2)
+  for number in 0..choices.size.pow(4) {
+    steps = List.filled_by(4, at => choices[number / choices.size.pow(at) % choices.size])
+    expect agrees_with_model(steps, gap)
+  }
+}
