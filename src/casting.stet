@@ -56,6 +56,11 @@ pub fn partners(play: Play, who: Id, gap: Size) -> List<Id> {
   )
 }
 
+// Everyone who is ever seen or heard, in the chart's order.
+pub fn acted_parts(play: Play) -> List<Id> {
+  List.filled_by(play.cast.names.size, who => Id(who)).filter(who => needs_actor(play, who))
+}
+
 spec fn is_acted(beats: [Beat], who: Id) -> Bool {
   any beat in beats { doubling.needs(beat, who) }
 }
