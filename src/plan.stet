@@ -5,9 +5,10 @@ import ./actors { Actor }
 import ./cast { Id }
 import ./casting
 import ./clashes { Clashes }
-import ./doubling { Verdict }
+import ./doubling { Change, Verdict }
 import ./hiring { Puzzle }
 import ./play { Play }
+import ./wardrobe
 
 // Two of one actor's parts that can't double.
 pub data Conflict { a: Id, b: Id, verdict: Verdict }
@@ -16,7 +17,8 @@ pub data Member {
   name: Text,
   parts: List<Id>,  // In the chart's order.
   given: List<Id>,  // Those that the user didn't choose.
-  conflict: Conflict?,
+  conflict: Conflict? = none,
+  changes: List<Change> = [],
 }
 
 // The user's actors come first. If the search was cut short, a smaller company may be possible.
@@ -44,7 +46,7 @@ fn Member.new(actor: Actor, given: [Id], play: Play, found: Clashes, gap: Size) 
   parts = (actor.parts + given).sorted()
   conflict = first_clash(actor.parts.sorted(), found)
     .map(((a, b)) => Conflict { a, b, verdict: doubling.verdict(play, a, b, gap) })
-  Member { name: actor.name, parts, given, conflict }
+  Member { name: actor.name, parts, given, conflict, changes: wardrobe.changes(play, parts) }
 }
 
 fn first_clash(parts: [Id], found: Clashes) -> (Id, Id)? {
