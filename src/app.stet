@@ -3,6 +3,7 @@ import ./cast { Id }
 import ./casting { Pair }
 import ./part { Part }
 import ./place { Place }
+import ./plan { Member, Plan }
 import ./play { Beat, Play }
 import ./script
 import ./zoom { Zoom }
@@ -22,6 +23,9 @@ pub type App {
   pub readonly chosen: List<Id> = [],  // Up to two parts.
   pub readonly partners: List<Id>,
   pub readonly pair: Frozen<Pair>? = none,
+  // This is none unless the company is on the screen, since it can take seconds to work out.
+  pub readonly company: Frozen<Plan>? = none,
+  pub readonly highlighted_actor: Size = 0,
   pub typed_gap: Text? = none,  // This is none unless the user is being asked for a gap.
   pub is_showing_help: Bool = false,
   pub margin_turns: Size = 0,  // The margin's pages that have been turned since any other key.
@@ -51,13 +55,14 @@ pub fn App.open(source: Str, gap: Size = casting.default_gap) -> App {
 // Carries the user's place and choices over from an earlier draft. Characters are matched by name,
 // since an edit can change their order.
 pub fn App.resume_from(edit self, earlier: App) {
-  @zoom = earlier.zoom
+  (@zoom, @company, @highlighted_actor) = (earlier.zoom, none, earlier.highlighted_actor)
   var chosen = earlier.chosen.filter_map(who => @play.cast.find(earlier.play.name(who)))
   if chosen is [a, b] and a == b { chosen.truncate(1) }  // The edit has made them one character.
 
   name = earlier.play.cast.names.get(earlier.highlighted)
   highlighted = if name is some(known) { @play.cast.find(known) else 0 } else { @highlighted }
   @recast(highlighted, chosen, earlier.gap)
+  if earlier.company is not none { @show_company(earlier.actor()?.name) }
 
   line = earlier.beat().cue.line
   @go_to(@play.beats.find_where(beat => beat.cue.line >= line) else @play.beats.size - 1)
@@ -92,11 +97,18 @@ pub fn App.toggle_choice(edit self) {
 
 pub fn App.clear_choice(edit self) { @recast(@highlighted, [], @gap) }
 
-fn App.set_gap(edit self, gap: Size) { @recast(@highlighted, @chosen, gap) }
+fn App.set_gap(edit self, gap: Size) {
+  (was_showing, name) = (@company is not none, @actor()?.name)
+  @hide_company()
+  @recast(@highlighted, @chosen, gap)
+  if was_showing { @show_company(name) }
+}
 
 pub fn App.adjust_gap(edit self, words: Int) {
   @set_gap((@gap + words).clamp(0, Size.largest()))
-  if @zoom is :dialogue { @notice = "The gap is {@gap.with_noun("word", "words")}." }
+  if @zoom is :dialogue and @company is none {
+    @notice = "The gap is {@gap.with_noun("word", "words")}."
+  }
 }
 
 pub fn App.accept_typed_gap(edit self) {
@@ -131,6 +143,12 @@ pub fn App.next_flag(edit self) {
     .filled_by(@play.beats.size, at => Size(at))
     .filter(at => not @play.beats[at].flags.is_empty())
   @go_to_next(flagged, "Nothing is flagged.")
+}
+
+// Leaves the company for the dialogue, which says what's wrong.
+pub fn App.read_next_flag(edit self) {
+  @next_flag()
+  if @play.flag_count() > 0 { (@zoom, @company) = (:dialogue, none) }
 }
 
 pub fn App.next_gossip(edit self) {
@@ -185,3 +203,21 @@ pub fn App.next_scene(edit self) {
 pub fn App.previous_scene(edit self) {
   @go_to(@play.beats[..@place.beat].find_last_where(beat => beat.cue.action is :heading) else 0)
 }
+
+// Highlights the actor who has this name, if there is one.
+pub fn App.show_company(edit self, name: Text? = none) {
+  planned = Plan.new(@play.value, @gap)
+  row = planned.members.find_where(member => member.name == name) else @highlighted_actor
+  @company = Frozen.of(planned)
+  @highlight_actor(row)
+}
+
+pub fn App.hide_company(edit self) { @company = none }
+
+// Stops at either end of the company.
+pub fn App.highlight_actor(edit self, row: Int) {
+  shown = @company else return
+  @highlighted_actor = max(min(row, shown.members.size - 1), 0)
+}
+
+fn App.actor(self) -> read Member? { (try @company).members.get(@highlighted_actor) }

@@ -1,6 +1,7 @@
 import ./casting
 import ./doubling
 import ./drafts { Person, Step }
+import ./plan { Plan }
 import ./typing { cursor_row, down, end, margin, sample, screen_after, up }
 import ./zoom { Zoom }
 
@@ -209,6 +210,7 @@ const all_keys: List<Str> = [
   "m",
   "c",
   "p",
+  "a",
   "<",
   ">",
   "[",
@@ -243,6 +245,7 @@ test "any keys work on any play and screen, and what's shown is never stale" (
     }
 
     expect state.pair?.verdict == expected
+    if state.company is some(shown) { expect shown.value == Plan.new(state.play.value, state.gap) }
   }
 }
 
@@ -253,6 +256,7 @@ test "every key works on an odd script" {
     "[]",
     "A:",
     "Alias: A = B\nstray",
+    "[Enter A and B]\nActor: 李 \x1b[31m = A, B, \u{2028}C\nActor: {"x".repeat(300)} =",
     "李: 你好 \x1b[31m\u{2028}é\u{301} (李",
     "A: {"x".repeat(300)}",
   )
@@ -261,8 +265,15 @@ test "every key works on an odd script" {
   for start in [Zoom.dialogue, :chart(1), :whole_play] {
     for key in all_keys {
       (state.zoom, state.is_showing_help) = (start, false)
+      state.hide_company()
       _ = typing.type_into(edit state, key, size)
       expect state.place.word(state.play.value) <= state.play.words
     }
+  }
+
+  for key in all_keys {
+    state.is_showing_help = false
+    state.show_company()
+    _ = typing.type_into(edit state, key, size)
   }
 }

@@ -5,6 +5,7 @@ import extra/tui { Run }
 import /src/app { App }
 import /src/cast { Id }
 import /src/casting { Pair }
+import /src/doubling { Verdict }
 import ./styles
 
 pub fn show(app: App) {
@@ -70,16 +71,18 @@ fn show_partners(app: App) {
   if not app.partners.is_empty() { warn_of_flags(app) }
 }
 
-fn show_verdict(app: App, pair: Pair) {
+pub fn reason(app: App, verdict: Verdict) -> Text {
   gap = in_words(app.gap)
-  reason: Text = match pair.verdict {
+  match verdict {
     :shares_stage => "they share the stage"
     :heard_offstage(beat) => "both are needed at line {app.play.line_of(beat)}, one as a voice"
     :too_tight(_) => "a change is under the gap of {gap}"
     :can_double(some(_)) => "every change leaves the gap of {gap}"
     :can_double(none) => "no change is needed"
   }
+}
 
+fn show_verdict(app: App, pair: Pair) {
   answer = if pair.verdict is :can_double(_) {
     Run {
       text: " can double",
@@ -94,13 +97,13 @@ fn show_verdict(app: App, pair: Pair) {
     plain(" and "),
     name(app, pair.b),
     answer,
-    plain(": {reason}."),
+    plain(": {reason(app, pair.verdict)}."),
   ])
   if pair.verdict is :can_double(_) { warn_of_flags(app) }
 }
 
 // Any flag may hide a meeting. This has a row to itself, so that a long sentence can't cut it off.
-fn warn_of_flags(app: App) {
+pub fn warn_of_flags(app: App) {
   flags = app.play.flag_count()
   if flags > 0 {
     ui.label("Check the {flags.with_noun("flag", "flags")} first.", style: styles.warning)
@@ -140,6 +143,6 @@ fn plain(text: Str) -> Run { Run { text } }
 
 fn name(app: App, who: Id) -> Run { Run { text: app.play.name(who), style: styles.name_of(who) } }
 
-fn in_words(count: Int) -> Text {
+pub fn in_words(count: Int) -> Text {
   "{count.with_commas()} {if count == 1 { "word" } else { "words" }}"
 }

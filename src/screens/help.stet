@@ -18,6 +18,7 @@ const keys: List<(Str, Str)> = [
   ("Space", "in the chart, choose a part. Esc clears the choice"),
   ("m", "the two chosen parts' next meeting"),
   ("c", "each end of their tightest costume change"),
+  ("a", "the company, where ↑ ↓ highlight an actor. a goes back"),
   ("g < >", "type the gap that a change needs, or move it by ten"),
   ("r", "read the script again after an edit"),
   ("q", "quit"),

@@ -1,0 +1,119 @@
+// The casting plan, with a row for each actor.
+import extra/term_ui as ui
+import extra/tui { Frame, Key, Style }
+import /src/app { App }
+import /src/plan { Conflict, Member, Plan }
+import /src/wardrobe
+import ./details { in_words }
+import ./styles
+
+const words_title = "words"
+const change_title = "tightest change"
+
+pub fn show(edit app: App, plan: Plan) {
+  ui.column(padding: (1, 0), () => show_summary(app, plan))
+  ui.canvas((edit frame) => draw_actors(edit frame, app, plan))
+  ui.on_event(event => event is :key(key, :plain) and press(edit app, key, plan))
+}
+
+fn press(edit app: App, key: Key, plan: Plan) -> Bool {
+  match key {
+    :up | :char('k') => app.highlight_actor(app.highlighted_actor - 1)
+    :down | :char('j') => app.highlight_actor(app.highlighted_actor + 1)
+    :home => app.highlight_actor(0)
+    :end => app.highlight_actor(plan.members.size - 1)
+    :char('f') => app.read_next_flag()
+    :char('a') | :escape => app.hide_company()
+    else => return false
+  }
+
+  true
+}
+
+fn show_summary(app: App, plan: Plan) {
+  actors = plan.members.size.with_noun("actor", "actors")
+  parts = plan.members.sum(member => member.parts.size).with_noun("part", "parts")
+  ui.text("{actors} for {parts}, with a gap of {in_words(app.gap)}.", style: styles.strong)
+  details.warn_of_flags(app)
+
+  stuck = plan.members.count(member => member.conflict is not none)
+  if stuck > 0 {
+    ui.label("{stuck.with_noun("actor", "actors")} can't double.", style: styles.warning)
+  }
+
+  if not plan.is_smallest { ui.label("A smaller company may be possible.") }
+}
+
+// An actor has a row, and another if their parts can't double.
+data Row { actor: Size, conflict: Conflict? = none }
+
+fn rows_of(plan: Plan) -> List<Row> {
+  var rows = List<Row>()
+  for actor, member in plan.members {
+    rows.push(Row { actor })
+    if member.conflict is some(conflict) { rows.push(Row { actor, conflict }) }
+  }
+
+  rows
+}
+
+fn draw_actors(edit frame: Frame, app: App, plan: Plan) {
+  rows = rows_of(plan)
+  cursor = rows.find_where(row => row.actor == app.highlighted_actor) else return
+  room = max(frame.rows - 1, 1)
+  top = max(min(cursor - (room - 1) / 2, rows.size - room), 0)
+  shown = rows[top..].first_items(room)
+
+  longest = plan.members.map(member => tui.display_width(member.name)).max() else 0
+  name_width = min(longest, frame.columns / 4)
+  left = name_width + 4
+  titles = "{numbers(app, words_title, change_title)}parts"
+  frame.put(left, 0, titles, styles.muted)
+  more = count_hidden("↑", rows[..top]) + count_hidden("↓", rows[top + shown.size..])
+  frame.put(frame.columns - tui.display_width(more), 0, more, styles.muted)
+
+  for at, row in shown {
+    y = at + 1
+    if row.conflict is some(conflict) {
+      frame.put(4, y, fitted(why_not(app, conflict), frame.columns - 4), styles.warning)
+      continue
+    }
+
+    member = plan.members[row.actor]
+    is_highlighted = row.actor == app.highlighted_actor
+    if is_highlighted { frame.put(0, y, "▶", styles.strong) }
+    frame.put(2, y, fitted(member.name, name_width), Style { bold: true, reverse: is_highlighted })
+    frame.put(left, y, fitted(summary_of(app, member), frame.columns - left), styles.plain)
+  }
+}
+
+fn count_hidden(arrow: Str, rows: [Row]) -> Text {
+  count = rows.count(row => row.conflict is none)
+  if count == 0 { "" } else { " {arrow} {count} more " }
+}
+
+fn fitted(text: Str, width: Int) -> Text { tui.truncate(text, max(width, 0)) }
+
+fn summary_of(app: App, member: Member) -> Text {
+  words = member.parts.sum(who => app.parts[who].spoken)
+  change = wardrobe.tightest(member.changes).map(tightest => in_words(tightest.words))
+  "{numbers(app, words.with_commas(), change else "no change")}{parts_of(app, member)}"
+}
+
+// Lines up the two columns that come before the parts.
+fn numbers(app: App, words: Str, change: Str) -> Text {
+  width = max(app.play.words.with_commas().size, words_title.size)
+  "{words.pad_start(width)}  {change.pad_end(change_title.size)}  "
+}
+
+fn parts_of(app: App, member: Member) -> Text {
+  if member.parts.is_empty() { return "no part" }
+  member.parts
+    .map(who => "{if member.given.has(who) { "+" } else { "" }}{app.play.name(who)}")
+    .join(", ")
+}
+
+fn why_not(app: App, conflict: Conflict) -> Text {
+  (a, b) = (app.play.name(conflict.a), app.play.name(conflict.b))
+  "{a} and {b} can't double: {details.reason(app, conflict.verdict)}."
+}
