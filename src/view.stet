@@ -94,7 +94,7 @@ fn show_header(app: App, grid: Grid) {
 fn show_footer(app: App) {
   if not app.notice.is_empty() { return ui.label(" {app.notice}", style: styles.strong) }
   hints = if app.company is not none {
-    "↑↓ actor  g gap  r reload  a back  ? help"
+    "↑↓ actor  PgUp PgDn more  c change  g gap  r reload  a back  ? help"
   } else if app.zoom is :dialogue {
     "↑↓ read  - + zoom  z whole play  [ ] scene  f flag  ? help  q quit"
   } else if app.pair is not none {

@@ -1,6 +1,7 @@
-// The casting plan, with a row for each actor.
+// The casting plan: a row for each actor, and below those a sheet that has all of one actor's parts
+// and changes.
 import extra/term_ui as ui
-import extra/tui { Frame, Key, Style }
+import extra/tui { Frame, Key, Run, Style }
 import /src/app { App }
 import /src/plan { Conflict, Member, Plan }
 import /src/wardrobe
@@ -12,16 +13,28 @@ const change_title = "tightest change"
 
 pub fn show(edit app: App, plan: Plan) {
   ui.column(padding: (1, 0), () => show_summary(app, plan))
-  ui.canvas((edit frame) => draw_actors(edit frame, app, plan))
-  ui.on_event(event => event is :key(key, :plain) and press(edit app, key, plan))
+  ui.with_size((columns, height) => {
+    // The actors get at most half of the screen, and each half has a row of titles.
+    rows = rows_of(plan)
+    above = min(rows.size + 1, height / 2)
+    room = max(height - above - 1, 1)
+    sheet = sheet_of(app, max(columns - 2, 1))
+    top = min(app.sheet_top, max(sheet.size - room, 0))
+    ui.canvas(height: :fixed(above), (edit frame) => draw_actors(edit frame, app, plan, rows))
+    ui.canvas((edit frame) => draw_sheet(edit frame, sheet, top, room))
+    ui.on_event(event => event is :key(key, :plain) and press(edit app, key, plan, top, room))
+  })
 }
 
-fn press(edit app: App, key: Key, plan: Plan) -> Bool {
+fn press(edit app: App, key: Key, plan: Plan, top: Size, room: Size) -> Bool {
   match key {
     :up | :char('k') => app.highlight_actor(app.highlighted_actor - 1)
     :down | :char('j') => app.highlight_actor(app.highlighted_actor + 1)
     :home => app.highlight_actor(0)
     :end => app.highlight_actor(plan.members.size - 1)
+    :page_down | :char(' ') => app.sheet_top = top + room
+    :page_up | :char('b') => app.sheet_top = max(top - room, 0)
+    :char('c') => app.read_tightest_change()
     :char('f') => app.read_next_flag()
     :char('a') | :escape => app.hide_company()
     else => return false
@@ -57,8 +70,7 @@ fn rows_of(plan: Plan) -> List<Row> {
   rows
 }
 
-fn draw_actors(edit frame: Frame, app: App, plan: Plan) {
-  rows = rows_of(plan)
+fn draw_actors(edit frame: Frame, app: App, plan: Plan, rows: [Row]) {
   cursor = rows.find_where(row => row.actor == app.highlighted_actor) else return
   room = max(frame.rows - 1, 1)
   top = max(min(cursor - (room - 1) / 2, rows.size - room), 0)
@@ -116,4 +128,39 @@ fn parts_of(app: App, member: Member) -> Text {
 fn why_not(app: App, conflict: Conflict) -> Text {
   (a, b) = (app.play.name(conflict.a), app.play.name(conflict.b))
   "{a} and {b} can't double: {details.reason(app, conflict.verdict)}."
+}
+
+// Nothing is cut off here, as it may be in the actor's row.
+fn sheet_of(app: App, width: Size) -> List<List<Run>> {
+  member = app.actor() else return []
+  var lines: List<List<Run>> = [
+    [Run { text: member.name, style: styles.strong }, Run { text: ": {parts_of(app, member)}" }],
+  ]
+  if member.conflict is some(conflict) {
+    lines.push([Run { text: why_not(app, conflict), style: styles.warning }])
+  }
+
+  if wardrobe.tightest(member.changes) is some(change) {
+    lines.push([Run { text: "Tightest change: " }] + details.describe(app, change))
+    count = member.changes.size.with_noun("change", "changes")
+    lines.push([Run { text: "{count}, in the play's order:", style: styles.muted }])
+  }
+
+  for change in member.changes {
+    mark: Str = if change.words < app.gap { "! Under the gap: " } else { "  " }
+    lines.push([Run { text: mark, style: styles.warning }] + details.describe(app, change))
+  }
+
+  lines.flat_map(runs => tui.wrap(runs, width))
+}
+
+fn draw_sheet(edit frame: Frame, sheet: [List<Run>], top: Size, room: Size) {
+  shown = sheet[top..].first_items(room)
+  frame.put(0, 0, "─".repeat(frame.columns), styles.muted)
+  if shown.size < sheet.size {
+    place = " rows {top + 1} to {top + shown.size} of {sheet.size}, by PgUp and PgDn "
+    frame.put(1, 0, place, styles.plain)
+  }
+
+  for at, runs in shown { frame.put_row(1, at + 1, runs) }
 }

@@ -15,7 +15,16 @@ fn company(source: Str, gap: Size, keys: Str = "") -> List<Text> {
   listed(rows_after(source, gap, "a{keys}"))
 }
 
-fn listed(shown: [Text]) -> List<Text> { shown.filter(row => row != "words tightest change parts") }
+fn listed(shown: [Text]) -> List<Text> {
+  shown[..rule_in(shown)].filter(row => row != "words tightest change parts")
+}
+
+// Returns the rows about the highlighted actor.
+fn sheet(shown: [Text]) -> List<Text> { shown[rule_in(shown) + 1..] }
+
+fn rule_in(shown: [Text]) -> Size {
+  shown.find_where(row => row.starts_with("─")) else panic("there's no rule")
+}
 
 test "each actor has their words, their tightest change and their parts" {
   expect company(four_parts, 0) == [
@@ -128,8 +137,133 @@ test "each of thirty actors can be reached" {
   }
 }
 
+test "the highlighted actor's changes are listed, with their parts, lines and words" {
+  expect sheet(rows_after(four_parts, 0, "a")) == [
+    "New 1: +ANN, +CY",
+    "Tightest change: 2 words, from ANN (line 10) to CY (line 12).",
+    "1 change, in the play's order:",
+    "2 words, from ANN (line 10) to CY (line 12).",
+  ]
+  expect sheet(rows_after(four_parts, each(0, 3), "a{down}"))[2..] == [
+    "2 changes, in the play's order:",
+    "3 words, from DI (line 6) to BOB (line 9).",
+    "4 words, from BOB (line 13) to DI (line 15).",
+  ]
+}
+
+test "a change is marked if it's under the gap" {
+  (gap, mark) = each((0, ""), (1, "! Under the gap: "), (6, "! Under the gap: "))
+  expect sheet(rows_after("{four_parts}\nActor: Jo = di, Ann", gap, "a")).last_items(3) == [
+    "{mark}0 words, from ANN (line 3) to DI (line 4).",
+    "{mark}0 words, from DI (line 6) to ANN (line 7).",
+    "6 words, from ANN (line 10) to DI (line 15).",
+  ]
+}
+
+test "an actor whose parts share the stage has no list, whichever pair is the first to clash" {
+  expect sheet(rows_after("{four_parts}\nActor: Jo = ANN, BOB", 0, "a"))
+    == ["Jo: ANN, BOB", "ANN and BOB can't double: they share the stage."]
+  expect sheet(rows_after("{four_parts}\nActor: Jo = BOB, DI, ANN", 1, "a"))
+    == ["Jo: ANN, DI, BOB", "ANN and DI can't double: a change is under the gap of 1 word."]
+}
+
+test "a change goes to the next part that's seen, and a voice needs none" {
+  source = """
+    [Enter ACTOR]
+    Actor: One two.
+    [Enter MAID]
+    [Exit MAID]
+    ACTOR: One two three.
+    [Enter COOK]
+    [Exit COOK]
+    MAID (off): One.
+    ACTOR: One.
+    [Enter PAGE]
+    GHOST (off): Boo.
+    Actor: Jo = MAID, COOK, PAGE
+    """
+  expect company(source, 2) == [
+    "3 actors for 5 parts, with a gap of 2 words.",
+    "▶ Jo 1 2 words MAID, COOK, PAGE",
+    "New 1 6 no change +ACTOR",
+    "New 2 1 no change +GHOST",
+  ]
+  expect sheet(rows_after(source, 2, "a"))[2..] == [
+    "2 changes, in the play's order:",
+    "3 words, from MAID (line 4) to COOK (line 6).",
+    "2 words, from COOK (line 7) to PAGE (line 10).",
+  ]
+}
+
+test "c opens the dialogue where the actor's tightest change begins, the first of any that tie" {
+  (source, keys, line) =
+    each(("{four_parts}", "za{down}c", 6), ("{four_parts}\nActor: Jo = di, Ann", "ac", 3))
+  var state = App.open(source, gap: 0)
+  screen = typing.type_into(edit state, keys)
+  expect cursor_row(screen) == "▶ ← Exit" and screen.contains("line {line} ")
+}
+
+test "c says when an actor has no change, and a returns to the actor whose change was read" {
+  expect screen_after(four_parts, "ac").contains("This actor has no change.")
+  expect company(four_parts, 0, "{down}ca") == company(four_parts, 0, down)
+}
+
+const page_down = "\x1b[6~"
+const page_up = "\x1b[5~"
+
+// Returns each row of the highlighted actor's sheet once, by paging to its end.
+fn whole_sheet(edit state: App) -> List<Text> {
+  var shown = rows(typing.type_into(edit state, "")), found = List<Text>()
+  loop {
+    ["─", "rows", first, "to", last, "of", total, ..] =
+      shown[rule_in(shown)].words().list() else return sheet(shown)
+    top = (first.to_int() else panic("that isn't a row")) - 1
+    found = found[..top] + sheet(shown)
+    if last == total.trim_suffix(",") { return found }
+    shown = rows(typing.type_into(edit state, page_down))
+  }
+}
+
+test "each of one actor's thirty parts and twenty-nine changes can be reached" {
+  var state = App.open(procession(30, "[Exit]"), gap: 0)
+  first = typing.type_into(edit state, "a")
+  expect listed(rows(first)).size == 2
+  expect rows(first)[0] == "1 actor for 30 parts, with a gap of 0 words."
+
+  found = whole_sheet(edit state)
+  expect found.join(" ").contains("New 1: {List.filled_by(30, at => "+P{at}").join(", ")} ")
+  expect found.last_items(29) == List.filled_by(
+    29,
+    at => "0 words, from P{at} (line {3 * at + 3}) to P{at + 1} (line {3 * at + 4}).",
+  )
+  expect typing.type_into(edit state, "{page_down.repeat(3)}{page_up.repeat(2)}") == first
+}
+
+type NameLength = Int where 1 <= it <= 200
+type PartCount = Int where 2 <= it <= 20
+
+test "however long the names are and however full the screen is, nothing is out of reach" (
+  length: NameLength,
+  count: PartCount,
+) {
+  names = List.filled_by(count, at => "{"X".repeat(length)}{at}")
+  actor = "J".repeat(length)
+  source = names.map(name => "[Enter {name}]\n[Exeunt]\n").join("")
+    + "Actor: {actor} = {names.join(", ")}, EVE\n{procession(12, "")}"
+  var state = App.open(source)
+  state.show_company()
+  found = whole_sheet(edit state).join("").replace(" ", "")
+  expect found.starts_with("{actor}:{names.join(",")}{names[0]}and{names[1]}can'tdouble:")
+  for at in 1..count {
+    expect found.contains(
+      "!Underthegap:0words,from{names[at - 1]}(line{2 * at})to{names[at]}(line{2 * at + 1})."
+    )
+  }
+}
+
 test "the help has the company's keys, and fits the screen" {
   help = screen_after(four_parts, "a?")
   expect help.contains("the company, where ↑ ↓ highlight an actor. a goes back")
+  expect help.contains("in the company, page through") and help.contains("in the company, read")
   expect help.contains("zoom out and in") and help.contains("Esc closes this.")
 }

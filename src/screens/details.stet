@@ -5,7 +5,7 @@ import extra/tui { Run }
 import /src/app { App }
 import /src/cast { Id }
 import /src/casting { Pair }
-import /src/doubling { Verdict }
+import /src/doubling { Change, Verdict }
 import ./styles
 
 pub fn show(app: App) {
@@ -127,13 +127,17 @@ fn show_meetings(app: App, pair: Pair) {
 
 fn show_change(app: App, pair: Pair) {
   change = pair.tightest else return line([plain("No change from one to the other.")])
-  ui.styled_text([
-    plain("Tightest change: {in_words(change.words)}, from "),
+  ui.styled_text([plain("Tightest change: ")] + describe(app, change))
+}
+
+pub fn describe(app: App, change: Change) -> List<Run> {
+  [
+    plain("{in_words(change.words)}, from "),
     name(app, change.from),
     plain(" (line {app.play.line_of(change.departure(app.play.value))}) to "),
     name(app, change.to),
     plain(" (line {app.play.line_of(change.next_seen)})."),
-  ])
+  ]
 }
 
 // This is cut off at the edge of the screen. The verdict and the change wrap instead.

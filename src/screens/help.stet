@@ -19,6 +19,8 @@ const keys: List<(Str, Str)> = [
   ("m", "the two chosen parts' next meeting"),
   ("c", "each end of their tightest costume change"),
   ("a", "the company, where ↑ ↓ highlight an actor. a goes back"),
+  ("PgUp PgDn", "in the company, page through an actor's changes"),
+  ("c", "in the company, read an actor's tightest change"),
   ("g < >", "type the gap that a change needs, or move it by ten"),
   ("r", "read the script again after an edit"),
   ("q", "quit"),
