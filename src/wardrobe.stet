@@ -6,6 +6,8 @@ import ./play { Play }
 // Returns each change from one part to the next that's seen, in the play's order. There are none if
 // any two of the parts share the stage.
 pub fn changes(play: Play, parts: [Id]) -> List<Change> {
+  if parts.size < 2 { return [] }
+
   // `worn` is the latest part that was seen, and the beat at which it was.
   var found = List<Change>(), worn: (Id, Size)? = none
   for at, beat in play.beats {

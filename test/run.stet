@@ -2,6 +2,7 @@
 import exec
 import io
 import net
+import random
 import settings
 import tasks
 import extra/tui
@@ -58,6 +59,18 @@ fn epic() -> Text {
   source
 }
 
+// Returns a play of 120 parts, in which about half of the pairs meet.
+fn tangle() -> Text {
+  var source = "", rng = random.new(1)
+  for a in 0..120 {
+    for b in 0..a {
+      if rng.below(2) == 0 { source.add("[Enter P{a} and P{b}]\n[Exeunt]\n") }
+    }
+  }
+
+  source
+}
+
 fn main() {
   converse(
     "[Enter ANN]\nANN: Hello?\nBOB: Here",
@@ -68,6 +81,8 @@ fn main() {
     ("", "0 of 1,000,000 words"),
     ("z", "GUARD 0 says 10,000 words"),
     (" jj ", "Tightest change: 1,000 words, from GUARD 0 (line 53) to GUARD 2 (line 108)."),
+    ("a", "2 actors for 100 parts, with a gap of 150 words."),
+    ("", "499 changes, in the play's order:"),
   ])
 
   // The last of a thousand to enter speaks, and the others are paged through.
@@ -76,7 +91,18 @@ fn main() {
     ("", "+980 more"),
     ("\x1b[F", "» GUARD 999"),
     ("p".repeat(49), "│   GUARD 998"),
+    ("a", "1,000 actors for 1,000 parts"),
+    ("\x1b[F", "New 1000: +GUARD 999"),
   ])
+
+  // The plan follows a reload, and a search that's too long to finish says so.
+  relay = "[Enter ANN]\n[Exeunt]\n[Enter BOB]\nBOB: Here"
+  converse(
+    "{relay}\nActor: Jo = ANN",
+    [("", "On stage"), ("ag0\r", "Jo: ANN, +BOB"), ("r", "2 actors for 2 parts, with a gap of 0")],
+    redraft: "{relay}\nActor: Jo = only ANN",
+  )
+  converse(tangle(), [("", "On stage"), ("ag0\r", "gap of 0 words.\n A smaller company may be")])
 
   // A total and a silence that have seven digits are shown whole.
   monologue = "[Enter ANN and BOB]\n{"ANN: {"On! ".repeat(1000)}\n".repeat(1000)}"
