@@ -43,6 +43,8 @@ pub type App {
     pair.value == Pair.new(@play.value, a, b, @gap)
   }
 
+  claim if @company is some(shown) { shown.value == Plan.new(@play.value, @gap) }
+
   // A part is never judged against itself.
   claim @chosen.size < 2 or @chosen is [a, b] and a != b
 
@@ -128,6 +130,7 @@ pub fn App.accept_typed_gap(edit self) {
 // Sets the user's choices, along with what follows from them.
 fn App.recast(edit self, highlighted: Id, take chosen: List<Id>, gap: Size) {
   proved require chosen.size < 2 or chosen is [a, b] and a != b
+  proved require @company is none or gap == @gap
 
   (@highlighted, @chosen, @gap) = (highlighted, chosen, gap)
   @partners = casting.partners(@play.value, @chosen.first() else @highlighted, @gap)

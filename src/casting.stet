@@ -58,10 +58,14 @@ pub fn partners(play: Play, who: Id, gap: Size) -> List<Id> {
 
 // Everyone who is ever seen or heard, in the chart's order.
 pub fn acted_parts(play: Play) -> List<Id> {
+  claim every who: Id {
+    result.has(who) == (who < play.cast.names.size and is_acted(play.beats, who))
+  }
+
   List.filled_by(play.cast.names.size, who => Id(who)).filter(who => needs_actor(play, who))
 }
 
-spec fn is_acted(beats: [Beat], who: Id) -> Bool {
+pub spec fn is_acted(beats: [Beat], who: Id) -> Bool {
   any beat in beats { doubling.needs(beat, who) }
 }
 

@@ -57,6 +57,7 @@ test "the check refuses a part with no actor or two, and one that can't double" 
   })
 
   expect is_sound(members, [0, 1, 2, 3], Clashes.new(play, 0)) == is_right
+  expect not is_sound(members, [0, 1, 2], Clashes.new(play, 0))
   expect not is_sound(members + members, [0, 1, 2, 3], Clashes.new(play, 0))
 }
 
