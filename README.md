@@ -1,6 +1,6 @@
 # Who Is on Stage
 
-A play script that zooms out, in your terminal. Up close it's dialogue, with the people on stage in the margin. Zoomed out it's a band for each character, measured in spoken words. Choose two characters to see where they meet, and the tightest costume change if one actor played both.
+A play script that zooms out, in your terminal. Up close it's dialogue, with the people on stage in the margin. Zoomed out it's a band for each character, measured in spoken words. Choose two characters to see where they meet, and the tightest costume change if one actor played both. Or cast the whole play with the smallest company.
 
 ```
                      ▏Morning        ▏Afternoon       ▏Night             longest
@@ -36,6 +36,7 @@ A flagged line may hide a meeting. So while the script has any flag, a sentence 
 | `s` `t` | Step through the highlighted part's silences, or the times they're talked about while absent |
 | Space | In the chart, choose a part (●). A ✓ marks each part that it could double with |
 | `m` `c` | Go to two chosen parts' next meeting, or their tightest change |
+| `a` | Show the company, or go back. See [Casting](#casting) |
 | `g` `<` `>` | Set the gap |
 | `r` | Read the script again after an edit |
 | `?` `q` | List all the keys, or quit |
@@ -80,9 +81,52 @@ MRS PIKE: Is it? [Exit]
 - Indent a line to continue a speech after a blank line, or if it begins like "Listen: I told you".
 - A line that begins with `#` is a heading, unless it's indented under a speech, or it's directly under one and a digit comes next, as in "#1 in town".
 - `Alias:` lists what else someone is called aloud. It also gives a band to someone who never appears.
-- `Actor: Jo = VERA, NELL` gives parts to one of your actors. It goes wherever an `Alias:` line can, isn't spoken and makes no character. Without a name and `=`, `Actor:` is a speaker's label. A part that's never seen or heard, or that another actor already has, is flagged and ignored. So is a second line for one actor.
 
 A line from someone who isn't on stage is flagged unless it's marked offstage for them. So are an entrance or exit that can't happen or isn't clear, an unclosed bracket, and text that nobody says. A speaker's label has to begin its line, with any manner in brackets, and several speakers have to be in capitals. A line with any other label is counted in the speech above. Unless the line is indented, that speech is flagged if what comes before the colon is at most five words with the last capitalized (`Man in Black:`), begins with a character's name in capitals (`BOB, laughing:`) or is just characters' names. So `Man in black:` isn't flagged, and `I work for the BBC: no` needs an indent.
+
+## Casting
+
+Your own choices go in the script, with a line for each actor:
+
+```
+Actor: Jo = POSTMAN, INSPECTOR
+Actor: Kit = only TOM
+Actor: Sam =
+```
+
+Such a line goes wherever an `Alias:` line can, isn't spoken and makes no character. Without a name and `=`, `Actor:` is a speaker's label. A part that's never seen or heard, or that another actor already has, is flagged and ignored. So is a second line for one actor. The chart's ✓ marks and its verdict on two parts take no account of actors.
+
+`a` shows a plan that gives an actor to every part that's ever seen or heard:
+
+```
+ 6 actors for 7 parts, with a gap of 150 words.
+         words  tightest change  parts
+▶ Jo       119  273 words        POSTMAN, INSPECTOR
+  Kit       97  no change        TOM
+  Sam      320  no change        +VERA
+  New 1     81  no change        +OTTO
+  New 2     11  no change        +NELL
+  New 3    103  no change        +MRS PIKE
+────────────────────────────────────────────────────────────────────────────────
+ Jo: POSTMAN, INSPECTOR
+ Tightest change: 273 words, from POSTMAN (line 30) to INSPECTOR (line 76).
+ 1 change, in the play's order:
+   273 words, from POSTMAN (line 30) to INSPECTOR (line 76).
+```
+
+- Your choices stand, even if they can't double. The plan then counts such actors, and gives each one's first pair that can't, with the reason.
+- A part with a `+` was given by the program. It adds one only if it can double with each of that actor's other parts, and adds none to an actor who is marked `only` or whose own parts can't double. Nobody is given a second part while an actor who may take parts has none.
+- It hires as few new actors as possible, and the same script and gap always give the same plan. With more than 30 parts to place, it may stop searching after a second or two, and then says "A smaller company may be possible."
+- Below the actors are all of the highlighted actor's parts and costume changes. A change goes from one part to the next that's seen, and is marked if it's under the gap. An actor whose parts share the stage has no list.
+
+| Keys | |
+|-|-|
+| `↑` `↓`, Home, End | Highlight an actor |
+| PgUp, PgDn | Page through their parts and changes |
+| `c` | Read the dialogue where their tightest change begins |
+| `f` | Read the next flagged line |
+| `g` `<` `>` `r` | Set the gap or read the script again, and the plan follows |
+| `a`, Esc | Go back |
 
 ## What's proved
 
@@ -98,7 +142,14 @@ These hold for any list of entrances, exits and speeches:
 - Two parts can be doubled exactly when they never share the stage, neither is heard offstage while the other is seen or heard, and every change leaves the gap. If they can't, the reason that's found is true.
 - The change that's found is a real one, none is tighter, and it's the first of any that tie. For parts that meet, that's among the changes that have no meeting in them.
 - The parts that get a ✓ are exactly those that can be doubled with the chosen part, or else the highlighted one, where both are seen or heard at some point.
-- After any key or reload, the totals, the ✓ list and the two parts' verdict are those of the current draft, choices and gap.
+- The casting plan takes two parts to clash exactly when they can't be doubled, and it keeps each choice that was read from an `Actor:` line.
+- Unless an actor's parts share the stage, their list of changes has every change once, in order and with its true number of words. If they do, it's empty.
+- After any key or reload, the totals, the ✓ list, the two parts' verdict and the casting plan are those of the current draft, choices and gap.
+
+The search for a casting plan isn't proved, so its answer is checked on every call, and one that fails is never shown. That check is proved to ensure that:
+
+- Every part that's seen or heard has exactly one actor.
+- A part that the program gives an actor can double with each of their others. So can all of an actor's parts, unless the plan says that they can't.
 
 The compiler checks that the program never writes a file. At run time it's allowed to read only the script.
 
@@ -108,5 +159,7 @@ The proofs begin once the text has been read, and stop before anything is put on
 
 - **Reading the text** into moves and speeches, counting its words and recognizing names. Generated plays have lists of names, "all but", `[Exit]` by itself, lines spoken together and directions inside speeches. Each is compared with a plain model that notes what happens as it writes the script. Their words are numbered, as are those of jumbled scripts, to check that each is counted once. Who a direction moves is also tried on generated sentences, with every mark of punctuation beside a verb or a name. Names are tried in directions and in speeches, with their full stops written in different ways. Other tests try marks after some of a label's names, names in small letters after a move, the words before a colon, and `#` under each kind of line.
 - **What's drawn.** On those plays, the margin, each cell of a band, the totals, the axis, the ✓ and ! marks, the measures and the sentences about two parts are read off the screen and compared with the model. So are the dialogue's underlined names. Generated crowds are paged through on screens of 5 to 40 rows, and the warning about flags is looked for at 80 by 24, with up to 33 parts and names of up to 200 letters. The choice among `█`, `▓`, `~`, `░` and `¦` is only checked there, beyond what's said above.
+- **That the company is the smallest.** Plans for generated plays of up to seven parts, and the search on up to eight, are compared with trying every actor for every part. At 30 parts, the search is tried on puzzles whose answers are known. The same tests cover `only`, actors who have no part yet, the order of the new actors and which pair is reported as unable to double.
+- **The rest of casting:** reading `Actor:` lines and flagging them, picking the tightest of an actor's changes, and the company's screen, which is paged through at 80 by 24 with names of up to 200 letters.
 - **The other flags,** for a move that can't happen, a direction that isn't clear or a label that can't be read, and the line at which a change is said to begin.
-- **What each key does,** and the built program on a million words and on a crowd of a thousand.
+- **What each key does,** and the built program on a million words, on a crowd of a thousand and on a cast that's too tangled to search in full.
