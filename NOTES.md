@@ -1,7 +1,7 @@
 # Notes
 
 ## Open questions
-- **What if I call one of my own actors "New 1"?** The new actors skip that name and begin at "New 2", so that no two actors are called the same.
+- **Should the sheet have the screen's other two warnings?** The ticket lists only the count of actors who can't double. Rules 10 and 13 need "Check the 3 flags first." and "A smaller company may be possible." too, so the sheet has each whenever the screen does, in the screen's order.
 
 ## Rules that must always hold
 1. The margin lists exactly the people who have entered and not yet left.
@@ -10,13 +10,15 @@
 4. I'm never told that one actor can play two parts that share the stage.
 5. I'm never told that one actor can play two parts if any change is shorter than the gap I chose, and the change that I'm shown is the tightest.
 6. Nobody is shown as talked about while they're on stage.
-7. My script is never changed.
+7. My script is never changed, even if I name it as the sheet.
 8. In a sentence such as "ANN exits, BOB stays", nobody is moved just for being named.
 9. Someone who speaks is the same character in a direction as in their speeches, whatever full stops their name has.
 10. I'm never told that parts can double without a warning, while the script has a flag.
 11. However crowded the stage is, I can see everyone who is on it.
 12. Every part that's seen or heard has exactly one actor, and the program never gives an actor a part that can't double with another of theirs.
 13. No smaller company keeps my choices, unless I'm told that one may.
+14. The sheet has every actor, part and change that the company's screen has for the same script and gap.
+15. If the sheet can't be written, I'm told, and an earlier sheet is left whole.
 
 ## Other rules
 - The gap is in spoken words alone. An interval, a heading or a dumb show adds nothing to it.
@@ -61,6 +63,7 @@
 - Only commas separate the parts on an `Actor:` line, and what someone is only called aloud doesn't name a part. A part that's listed twice on one line counts once.
 - `only` may be in any case. It's not a mark where it begins a part's name, as in `Actor: Jo = ONLY CHILD`, unless it's in small letters and the rest is a part too.
 - Two actors' names are the same if they differ only in case or spacing.
+- If one of my own actors is called "New 1", the new actors skip that name, so that no two are called the same.
 - An `Actor:` line is in the dialogue only while it's flagged, as a direction that moves nobody. Its flags count toward every warning, even in the chart.
 - Actors who have no parts of their own are given parts before anyone is hired, in the script's order. One who is left without a part still counts in the company.
 - The first pair that can't double is the one whose earlier part is first in the chart, and then its later part.
@@ -68,3 +71,6 @@
 - "A smaller company may be possible." is said only if the search was cut short. That's after a fixed amount of work and not of time, so every machine gives the same plan.
 - On the company's screen, `f` opens the dialogue at the next flag. The keys that zoom or move through the play do nothing there, and Esc keeps the chosen parts.
 - A new gap or a reload keeps the highlight on the actor of that name, or else moves it to the nearest row.
+- If the sheet is the script, by any name or link, it's refused as a sheet that can't be written.
+- The sheet begins with "Untitled" if the `Title:` line is empty, too.
+- A control character in a title or a name is a `?` on the sheet, so it can't color or split a line.
