@@ -44,17 +44,32 @@ fn press(edit app: App, key: Key, plan: Plan, top: Size, room: Size) -> Bool {
 }
 
 fn show_summary(app: App, plan: Plan) {
+  ui.text(sentence(app, plan), style: styles.strong)
+  for warning in warnings(app, plan) { ui.label(warning.text, style: warning.style) }
+}
+
+pub fn sentence(app: App, plan: Plan) -> Text {
   actors = plan.members.size.with_noun("actor", "actors")
   parts = plan.members.sum(member => member.parts.size).with_noun("part", "parts")
-  ui.text("{actors} for {parts}, with a gap of {in_words(app.gap)}.", style: styles.strong)
-  details.warn_of_flags(app)
+  "{actors} for {parts}, with a gap of {in_words(app.gap)}."
+}
+
+// Each has a line of its own, below the sentence.
+pub fn warnings(app: App, plan: Plan) -> List<Run> {
+  var found = List<Run>()
+  if details.flag_warning(app) is some(text) { found.push(Run { text, style: styles.warning }) }
 
   stuck = plan.members.count(member => member.conflict is not none)
   if stuck > 0 {
-    ui.label("{stuck.with_noun("actor", "actors")} can't double.", style: styles.warning)
+    text = "{stuck.with_noun("actor", "actors")} can't double."
+    found.push(Run { text, style: styles.warning })
   }
 
-  if not plan.is_smallest { ui.label("A smaller company may be possible.") }
+  if not plan.is_smallest {
+    found.push(Run { text: "A smaller company may be possible." })
+  }
+
+  found
 }
 
 // An actor has a row, and another if their parts can't double.
@@ -130,9 +145,13 @@ fn why_not(app: App, conflict: Conflict) -> Text {
   "{a} and {b} can't double: {details.reason(app, conflict.verdict)}."
 }
 
-// Nothing is cut off here, as it may be in the actor's row.
 fn sheet_of(app: App, width: Size) -> List<List<Run>> {
   member = app.actor() else return []
+  lines_about(app, member).flat_map(runs => tui.wrap(runs, width))
+}
+
+// Nothing is cut off here, as it may be in the actor's row.
+pub fn lines_about(app: App, member: Member) -> List<List<Run>> {
   var lines: List<List<Run>> = [
     [Run { text: member.name, style: styles.strong }, Run { text: ": {parts_of(app, member)}" }],
   ]
@@ -151,7 +170,7 @@ fn sheet_of(app: App, width: Size) -> List<List<Run>> {
     lines.push([Run { text: mark, style: styles.warning }] + details.describe(app, change))
   }
 
-  lines.flat_map(runs => tui.wrap(runs, width))
+  lines
 }
 
 fn draw_sheet(edit frame: Frame, sheet: [List<Run>], top: Size, room: Size) {

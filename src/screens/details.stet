@@ -102,12 +102,15 @@ fn show_verdict(app: App, pair: Pair) {
   if pair.verdict is :can_double(_) { warn_of_flags(app) }
 }
 
-// Any flag may hide a meeting. This has a row to itself, so that a long sentence can't cut it off.
-pub fn warn_of_flags(app: App) {
+// Any flag may hide a meeting.
+pub fn flag_warning(app: App) -> Text? {
   flags = app.play.flag_count()
-  if flags > 0 {
-    ui.label("Check the {flags.with_noun("flag", "flags")} first.", style: styles.warning)
-  }
+  if flags > 0 { "Check the {flags.with_noun("flag", "flags")} first." } else { none }
+}
+
+// This has a row to itself, so that a long sentence can't cut it off.
+fn warn_of_flags(app: App) {
+  if flag_warning(app) is some(warning) { ui.label(warning, style: styles.warning) }
 }
 
 // The first choice's partners stay ticked, even while the two that are chosen can't double.
