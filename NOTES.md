@@ -73,4 +73,4 @@
 - A new gap or a reload keeps the highlight on the actor of that name, or else moves it to the nearest row.
 - If the sheet is the script, by any name or link, it's refused as a sheet that can't be written.
 - The sheet begins with "Untitled" if the `Title:` line is empty, too.
-- A control character in a title or a name is a `?` on the sheet, so it can't color or split a line.
+- A control character in a title or a name is a `?` or a space on the sheet, so it can't color or split a line.
