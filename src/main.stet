@@ -1,6 +1,6 @@
 // onstage SCRIPT
 //
-// Opens a play script, and shows it on the terminal until the user quits.
+// Opens a play script. Shows it on the terminal until the user quits, or saves its casting plan.
 import cli
 import io
 import screen_io { ScreenIo }
@@ -8,15 +8,19 @@ import terminal
 import extra/term_ui as ui
 import ./app { App }
 import ./casting
+import ./sheet
 import ./view
 
 // Shows who is on stage in a play script, as dialogue or as a chart.
 data Options {
   script: cli.File,
   gap: Size = casting.default_gap,  // the spoken words that a costume change needs
+  sheet: cli.File?,  // save the casting plan in FILE as plain text, and don't open the screen
 }
 
-Options is cli.Cli { script as "SCRIPT", gap as "--gap WORDS" }
+Options is cli.Cli {
+  script as "SCRIPT", gap as "--gap WORDS", sheet as "--sheet FILE"
+}
 
 type Unreadable { message: LogLine }
 
@@ -33,6 +37,31 @@ fn reload(edit app: App, path: Path) {
   fresh.resume_from(app)
   fresh.notice = "Reloaded."
   app = fresh
+}
+
+// Replaces the file all at once or not at all, and returns the exit status.
+fn save_sheet(app: App, script: Path, path: Path) -> u8 {
+  // Only a file that was found not to be the script is written.
+  claim never uses files except [files.read, io.save_or_print]
+  claim before io.save_or_print(out, _) {
+    out is some(file) and io.is_same_file(script, file) returned false
+  }
+
+  // Either the sheet was saved, or the user is told.
+  claim if result == 0 { io.save_or_print returned _ } else { result == 1 and io.report called }
+
+  {
+    if io.is_same_file(script, path) {
+      return io.report(1, "onstage: can't write the sheet: it would replace the script")
+    }
+
+    text = sheet.text(app)
+    io.save_or_print(path, add => add(text))
+  } catch e {
+    return io.report(1, "onstage: can't write the sheet: {e}")
+  }
+
+  0
 }
 
 // How long the program has to finish after a signal such as SIGTERM.
@@ -53,13 +82,20 @@ fn run_on_screen(edit app: App, path: Path) -> ui.Ending {
 }
 
 fn main() -> u8 {
-  // The script is never changed.
-  claim never uses files except [files.read]
+  // Nothing is written but the sheet, and that only with --sheet and once the script has opened.
+  claim never uses files except [files.read, save_sheet]
+  claim before save_sheet(_, script, _) {
+    open(script) returned _ and any cli.read<Options>(_) returned given { given.sheet is not none }
+  }
+
+  claim every save_sheet(_, _, _) returned status { result == status }
 
   options = cli.read<Options>("onstage") catch e { return cli.report(e) }
   var app = open(options.script.path(), options.gap) catch e {
     return io.report(1, "onstage: {e.message}")
   }
+
+  if options.sheet is some(file) { return save_sheet(app, options.script.path(), file.path()) }
 
   ending = run_on_screen(edit app, options.script.path()) catch e {
     return io.report(1, "onstage: can't use the terminal: {e}")

@@ -1,0 +1,103 @@
+// These tests run the real main with --sheet.
+import file_details
+import io
+import server/scenarios { CommandResult, read_file, run_command, write_file }
+import ./app { App }
+import ./main
+import ./sheet
+import ./typing { four_parts }
+
+// Runs a test's commands on a simulated machine that has a script and no terminal.
+fn with_play(commands: fn()) {
+  scenarios.run(main.main, autostart: false, files: [("play.txt", four_parts)], commands)
+}
+
+fn sheet_at(gap: Size) -> Text { sheet.text(App.open(four_parts, gap)) }
+
+fn cant_write(reason: Str) -> CommandResult {
+  CommandResult { exit_code: 1, stderr: "onstage: can't write the sheet: {reason}\n" }
+}
+
+test "--sheet saves the plan without a word, and replaces an earlier one" with scenarios {
+  with_play(() => {
+    expect run_command("play.txt --gap 0 --sheet plan.txt") == CommandResult {}
+    expect read_file("plan.txt") == sheet_at(0)
+
+    expect run_command("--sheet plan.txt play.txt") == CommandResult {}
+    expect read_file("plan.txt") == """
+      Untitled
+      4 actors for 4 parts, with a gap of 150 words.
+
+      New 1: +ANN
+
+      New 2: +DI
+
+      New 3: +BOB
+
+      New 4: +CY
+
+      """
+  })
+}
+
+test "--help has --sheet" with scenarios {
+  with_play(() => { expect run_command("--help").stdout.contains("--sheet FILE") })
+}
+
+test "no folder is made for the sheet" with scenarios {
+  with_play(() => {
+    names = io.list_names(".")
+    expect run_command("play.txt --sheet nowhere/plan.txt")
+      == cant_write(`"nowhere/plan.txt": no such file or folder`)
+    expect io.list_names(".") == names
+  })
+}
+
+test "a script that can't be opened leaves the sheet alone" with scenarios {
+  (script, message) = each(
+    ("missing.txt", `can't read the script: "missing.txt": no such file or folder`),
+    ("empty.txt", "the script has no lines or directions"),
+  )
+  with_play(() => {
+    write_file("empty.txt", "")
+    expect run_command("play.txt --gap 0 --sheet plan.txt") == CommandResult {}
+    expect run_command("{script} --sheet plan.txt")
+      == CommandResult { exit_code: 1, stderr: "onstage: {message}\n" }
+    expect read_file("plan.txt") == sheet_at(0)
+  })
+}
+
+test "the sheet never replaces the script, by any name" with scenarios {
+  with_play(() => {
+    file_details.make_symlink("play.txt", "soft.txt")
+    file_details.make_hard_link("play.txt", "hard.txt")
+    expect run_command("play.txt --sheet {each("play.txt", "./play.txt", "soft.txt", "hard.txt")}")
+      == cant_write("it would replace the script")
+    expect read_file("play.txt") == four_parts
+  })
+}
+
+test "a full disk is reported, and leaves the earlier sheet whole" with scenarios {
+  with_play(() => {
+    write_file("plan.txt", "earlier")
+    scenarios.main_host().edit_disk(disk => disk.free_bytes = 20)
+    expect run_command("play.txt --sheet plan.txt") == cant_write(`"plan.txt": the disk is full`)
+    expect read_file("plan.txt") == "earlier"
+  })
+}
+
+test "whatever fails, the sheet is the earlier one or the new one" with scenarios {
+  with_play(() => {
+    write_file("plan.txt", sheet_at(150))
+    scenarios.check_all_or_nothing("play.txt --gap 0 --sheet plan.txt")
+  })
+}
+
+test "two runs at once leave the sheet of one of them" with scenarios {
+  with_play(
+    () => scenarios.check_concurrent(
+      "play.txt --gap 0 --sheet plan.txt",
+      "play.txt --sheet plan.txt",
+    )
+  )
+}
