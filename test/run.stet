@@ -1,4 +1,5 @@
 // Types into the built program, PROGRAM, on a terminal of its own, and checks what it draws.
+// It also checks the sheets that the program saves with no terminal.
 import exec
 import io
 import net
@@ -44,6 +45,27 @@ fn converse(source: Str, exchanges: [Exchange], redraft: Str = "") {
   // Read to the end, since it can't end while the terminal's buffer is full.
   while tasks.limit_waits(60s, () => terminal.next()) is not none {}
   if not exec.wait_for_end(child) is :exited(0) { panic("it didn't end cleanly") }
+}
+
+// Returns the lines of the sheet for `source`, with a gap of 0 words.
+fn saved_sheet(source: Str) -> List<Text> {
+  program = settings.text("PROGRAM") else panic("PROGRAM isn't set")
+  io.save("scene.txt", source)
+  run = exec.run("{program} scene.txt --gap 0 --sheet plan.txt", timeout: 60s)
+  if run.status is not :exited(0) { panic("it didn't save the sheet") }
+  if not run.unchecked_output.is_empty() or not run.error.is_empty() { panic("it printed") }
+  io.read_text("plan.txt").lines().map(line => "{line}")
+}
+
+fn check_sheets() {
+  // One actor plays all of the guards.
+  lines = saved_sheet(epic())
+  last = "  0 words, from GUARD 98 (line 52947) to GUARD 99 (line 52949)."
+  if lines.size != 6 + 999 or lines[lines.size - 1] != last { panic("the sheet isn't whole") }
+
+  if saved_sheet(tangle())[2] != "A smaller company may be possible." {
+    panic("the sheet doesn't say that the search was cut short")
+  }
 }
 
 // Returns a million words, which is some thirty Hamlets. A hundred guards take turns at soliloquies
@@ -107,4 +129,6 @@ fn main() {
   // A total and a silence that have seven digits are shown whole.
   monologue = "[Enter ANN and BOB]\n{"ANN: {"On! ".repeat(1000)}\n".repeat(1000)}"
   converse(monologue, [("", "On stage"), ("z", "1,000,000 █"), ("", "░ 1,000,000")])
+
+  check_sheets()
 }
