@@ -22,8 +22,9 @@ A play script that zooms out, in your terminal. Up close it's dialogue, with the
     stet build -o tmp/onstage
     tmp/onstage examples/the-spare-key.txt
     tmp/onstage examples/the-spare-key.txt --gap 300
+    tmp/onstage examples/the-spare-key.txt --sheet tmp/plan.txt
 
-The gap is how many words must be spoken while an actor changes costume. It starts at 150, which is about a minute.
+The gap is how many words must be spoken while an actor changes costume. It starts at 150, which is about a minute. `--sheet` saves [the casting plan](#a-sheet-for-the-wardrobe), and doesn't open the screen.
 
 A flagged line may hide a meeting. So while the script has any flag, a sentence that says parts can double isn't green, and is followed by a warning such as "Check the 3 flags first."
 
@@ -128,6 +129,30 @@ Such a line goes wherever an `Alias:` line can, isn't spoken and makes no charac
 | `g` `<` `>` `r` | Set the gap or read the script again, and the plan follows |
 | `a`, Esc | Go back |
 
+## A sheet for the wardrobe
+
+`--sheet FILE` saves the plan that `a` shows as plain UTF-8 text, with the gap from `--gap`, or else 150. It prints nothing, needs no terminal, and replaces whatever FILE held without asking.
+
+```
+Untitled
+2 actors for 4 parts, with a gap of 0 words.
+
+New 1: +ANN, +CY
+Tightest change: 2 words, from ANN (line 10) to CY (line 12).
+1 change, in the play's order:
+  2 words, from ANN (line 10) to CY (line 12).
+
+New 2: +DI, +BOB
+Tightest change: 3 words, from DI (line 6) to BOB (line 9).
+2 changes, in the play's order:
+  3 words, from DI (line 6) to BOB (line 9).
+  4 words, from BOB (line 13) to DI (line 15).
+```
+
+The title comes first, and then the company's sentence with any warnings that the screen has below it: about flags, actors who can't double, or a smaller company. Each actor then has the lines from the lower half of the screen, and none is wrapped or cut off.
+
+If the script can't be opened or FILE can't be written, it says why, ends with status 1 and leaves an earlier sheet whole. It makes no folder, and refuses a FILE that is the script.
+
 ## What's proved
 
 These hold for any list of entrances, exits and speeches:
@@ -151,9 +176,14 @@ The search for a casting plan isn't proved, so its answer is checked on every ca
 - Every part that's seen or heard has exactly one actor.
 - A part that the program gives an actor can double with each of their others. So can all of an actor's parts, unless the plan says that they can't.
 
-The compiler checks that the program never writes a file. At run time it's allowed to read only the script.
+These hold for files:
 
-The proofs begin once the text has been read, and stop before anything is put on the screen. They say nothing of a call that crashes or never ends.
+- The program writes nothing but the sheet. It does so only with `--sheet`, once the script has opened, and after the system has said that FILE isn't the script.
+- Once it sets out to save the sheet, the status is 0 only if the save succeeded. Otherwise there's a message, and the status is 1.
+
+At run time it's allowed to read only the script and FILE, and to write only FILE.
+
+The proofs about the play begin once the text has been read, and stop before anything is put on the screen or the sheet. No proof says anything of a call that crashes or never ends.
 
 ## What's only tested
 
@@ -161,5 +191,7 @@ The proofs begin once the text has been read, and stop before anything is put on
 - **What's drawn.** On those plays, the margin, each cell of a band, the totals, the axis, the ✓ and ! marks, the measures and the sentences about two parts are read off the screen and compared with the model. So are the dialogue's underlined names. Generated crowds are paged through on screens of 5 to 40 rows, and the warning about flags is looked for at 80 by 24, with up to 33 parts and names of up to 200 letters. The choice among `█`, `▓`, `~`, `░` and `¦` is only checked there, beyond what's said above.
 - **That the company is the smallest.** Plans for generated plays of up to seven parts, and the search on up to eight, are compared with trying every actor for every part. At 30 parts, the search is tried on puzzles whose answers are known. The same tests cover `only`, actors who have no part yet, the order of the new actors and which pair is reported as unable to double.
 - **The rest of casting:** reading `Actor:` lines and flagging them, picking the tightest of an actor's changes, and the company's screen, which is paged through at 80 by 24 with names of up to 200 letters.
+- **What's on the sheet,** which is compared with the company's screen, an actor at a time, on generated plays. The title, and the line about a smaller company, are tried on examples.
+- **That a sheet is never left half written.** A kill, a power cut and a failing disk are simulated at each step of a save, and each leaves the earlier sheet or the new one. A full disk, two runs at once and links to the script are tried too.
 - **The other flags,** for a move that can't happen, a direction that isn't clear or a label that can't be read, and the line at which a change is said to begin.
 - **What each key does,** and the built program on a million words, on a crowd of a thousand and on a cast that's too tangled to search in full.
