@@ -155,35 +155,45 @@ If the script can't be opened or FILE can't be written, it says why, ends with s
 
 ## What's proved
 
-These hold for any list of entrances, exits and speeches:
+The proofs about the play begin once its text has been read into entrances, exits and speeches, and stop before anything is put on the screen or the sheet. So a direction that's misread can still give a wrong answer. No proof rules out a crash, or says how long an answer takes.
+
+Who is on stage:
 
 - Someone is on stage exactly when their last move was an entrance.
 - A speaker is flagged exactly when they aren't on stage and their line isn't marked offstage for them.
 - However crowded the stage is, the margin's pages list as on stage exactly those who are. That each page fits the screen, and that `p` reaches it, is only tested.
 - Someone counts as talked about exactly when a speech names them and they're neither on stage nor speaking.
-- Each column of a band counts exactly its own words, and at every scale the columns add up to the part's totals. Zoomed right out, the columns that there's room for cover the whole play.
-- A column is shaded as speech exactly when the part speaks on stage in it. It's shaded as talked about exactly when it has such words, and none for which the part is on stage or heard.
-- Each silence that's listed is a whole one, none is left out, and the longest comes first. The stretches where a part is talked about, and two parts' meetings, are listed whole, in order and once each.
-- Two parts can be doubled exactly when they never share the stage, neither is heard offstage while the other is seen or heard, and every change leaves the gap. If they can't, the reason that's found is true.
-- The change that's found is a real one, none is tighter, and it's the first of any that tie. For parts that meet, that's among the changes that have no meeting in them.
-- The parts that get a ✓ are exactly those that can be doubled with the chosen part, or else the highlighted one, where both are seen or heard at some point.
-- The casting plan takes two parts to clash exactly when they can't be doubled, and it keeps each choice that was read from an `Actor:` line.
-- Unless an actor's parts share the stage, their list of changes has every change once, in order and with its true number of words. If they do, it's empty.
-- After any key or reload, the totals, the ✓ list, the two parts' verdict and the casting plan are those of the current draft, choices and gap.
 
-The search for a casting plan isn't proved, so its answer is checked on every call, and one that fails is never shown. That check is proved to ensure that:
+The chart:
+
+- A part's word totals are the same at every zoom, and each column counts just its own words. Zoomed right out, the chart covers the whole play.
+- A column is shaded as speech exactly when the part speaks on stage in it. It's shaded as talked about exactly when the part is talked about in it, and is neither on stage nor heard for any of its words.
+- Every silence is listed whole, with the longest first. Two parts' meetings, and the stretches where a part is talked about, are all listed whole, in order and once each.
+
+Doubling two parts:
+
+- They can be doubled exactly when they never share the stage, neither is heard offstage while the other is seen or heard, and every change leaves the gap. If they can't, the reason that's found is true.
+- Their tightest change is a real one, none is tighter, and it's the first of any that tie. If they meet, it's the tightest between their appearances apart.
+- The parts that get a ✓ are exactly those that can be doubled with the first chosen part, or else the highlighted one. Someone who is never seen or heard has no partners and gets no ✓.
+- The totals, the ✓ marks, the verdict and the casting plan always match the draft, the chosen parts and the gap that are on the screen. That `r` brings in your latest draft is only tested.
+
+Casting:
+
+- An actor keeps the parts that you chose for them, and any others are marked as given by the program. Getting your choices from the `Actor:` lines to the plan, and obeying `only`, are only tested.
+- An actor's list has every costume change once, in order and with its true number of words. If any two of their parts share the stage, it's empty.
+
+The search for a casting plan isn't proved. Its answer is checked on every call, and the program stops rather than show a plan that breaks one of these rules. The check itself is proved.
 
 - Every part that's seen or heard has exactly one actor.
-- A part that the program gives an actor can double with each of their others. So can all of an actor's parts, unless the plan says that they can't.
+- A part that the program gives an actor can double with each of their others.
+- The parts that you chose for an actor can all double, unless the plan says that they can't. That it's right whenever it says so is only tested.
 
-These hold for files:
+Files:
 
 - The program writes nothing but the sheet. It does so only with `--sheet`, once the script has opened, and after the system has said that FILE isn't the script.
-- Once it sets out to save the sheet, the status is 0 only if the save succeeded. Otherwise there's a message, and the status is 1.
+- Once it tries to save the sheet, the status is 0 only if the save succeeded. Otherwise there's a message, and the status is 1.
 
 At run time it's allowed to read only the script and FILE, and to write only FILE.
-
-The proofs about the play begin once the text has been read, and stop before anything is put on the screen or the sheet. No proof says anything of a call that crashes or never ends.
 
 ## What's only tested
 
