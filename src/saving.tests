@@ -1,7 +1,7 @@
 // These tests run the real main with --sheet.
 import file_details
 import io
-import server/scenarios { CommandResult, read_file, run_command, write_file }
+import server/scenarios { CommandResult, read_file, read_file_bytes, run_command, write_file }
 import ./app { App }
 import ./main
 import ./sheet
@@ -74,6 +74,42 @@ test "the sheet never replaces the script, by any name" with scenarios {
     expect run_command("play.txt --sheet {each("play.txt", "./play.txt", "soft.txt", "hard.txt")}")
       == cant_write("it would replace the script")
     expect read_file("play.txt") == four_parts
+  })
+}
+
+const not_a_sheet = "it would replace a file that isn't an earlier sheet"
+
+test "swapping the two names changes neither file" with scenarios {
+  with_play(() => {
+    expect run_command("play.txt --gap 0 --sheet plan.txt") == CommandResult {}
+    expect run_command("plan.txt --gap 0 --sheet play.txt") == cant_write(not_a_sheet)
+    expect read_file("play.txt") == four_parts and read_file("plan.txt") == sheet_at(0)
+  })
+}
+
+test "the sheet doesn't replace another draft, a note or a file that isn't UTF-8" with scenarios {
+  held: List<u8> = each(concat([four_parts]), concat(["Buy milk"]), [0xff, 0xfe, '\n', 0xe9, '\n'])
+  with_play(() => {
+    write_file("draft.txt", held)
+    expect run_command("--sheet draft.txt play.txt") == cant_write(not_a_sheet)
+    expect read_file_bytes("draft.txt") == held
+  })
+}
+
+test "the sheet replaces an empty file, and each kind of earlier sheet" with scenarios {
+  earlier: Text = each(
+    "",
+    "Two Doors\n2 actors for 4 parts, with a gap of 0 words.\n\nNew 1: +ANN, +CY\n",
+    "Untitled\n2 actors for 4 parts, with a gap of 0 words.\nCheck the 1 flag first.\n",
+    "{sheet_at(150)}Ask Jo about the hats.",
+    "Untitled\n0 actors for 0 parts, with a gap of 0 words.\n",
+    "Untitled\n1 actor for 1 part, with a gap of 1 word.\n",
+    "Untitled\n1 actor for 1 part, with a gap of 15,000 words.\n",
+  )
+  with_play(() => {
+    write_file("plan.txt", earlier)
+    expect run_command("play.txt --gap 0 --sheet plan.txt") == CommandResult {}
+    expect read_file("plan.txt") == sheet_at(0)
   })
 }
 
