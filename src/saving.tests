@@ -3,6 +3,7 @@ import file_details
 import io
 import server/scenarios { CommandResult, read_file, read_file_bytes, run_command, write_file }
 import ./app { App }
+import ./drafts
 import ./main
 import ./sheet
 import ./typing { four_parts }
@@ -108,6 +109,66 @@ test "the sheet replaces an empty file, and each kind of earlier sheet" with sce
   )
   with_play(() => {
     write_file("plan.txt", earlier)
+    expect run_command("play.txt --gap 0 --sheet plan.txt") == CommandResult {}
+    expect read_file("plan.txt") == sheet_at(0)
+  })
+}
+
+fn counted(count: Size, noun: Str) -> Text {
+  "{count.with_commas()} {noun}{if count == 1 { "" } else { "s" }}"
+}
+
+// What a file has where a sheet has the company's sentence.
+type Likeness = same | quoted | continued | cut_short | reworded | wrong_plural | negative | blank
+
+data Held { actors: Size, parts: Size, gap: Size, likeness: Likeness }
+
+fn Held.line(self) -> Text {
+  (actors, parts, gap) = (counted(@actors, "actor"), counted(@parts, "part"), counted(@gap, "word"))
+  sentence = "{actors} for {parts}, with a gap of {gap}."
+  match @likeness {
+    :same => sentence
+    :quoted => "ANN: {sentence}"
+    :continued => "{sentence} Too many!"
+    :cut_short => sentence.trim_suffix(".")
+    :reworded => sentence.replace("gap", "cap")
+    :wrong_plural => sentence.replace(actors, "1 actors")
+    :negative => "-1{sentence}"
+    :blank => ""
+  }
+}
+
+type LineNumber = Int where 1 <= it <= 3
+
+test "a file that holds anything is replaced exactly when its second line is a company's sentence" (
+  held: Held,
+  line_number: LineNumber,
+  title: Text,
+  ends_in_crlf: Bool,
+  rest: List<u8>?,
+) with scenarios {
+  newline = if ends_in_crlf { "\r\n" } else { "\n" }
+  above = "{title.replace("\n", " ")}{newline}".repeat(line_number - 1)
+  bytes = concat([above, held.line(), if rest is none { "" } else { newline }, rest else []])
+  with_play(() => {
+    write_file("other.txt", bytes)
+    ran = run_command("play.txt --gap 0 --sheet other.txt")
+    if bytes.is_empty() or (line_number == 2 and held.likeness is :same) {
+      expect ran == CommandResult {} and read_file("other.txt") == sheet_at(0)
+    } else {
+      expect ran == cant_write(not_a_sheet) and read_file_bytes("other.txt") == bytes
+    }
+  })
+}
+
+test "any sheet that the program saves can be saved over" (
+  title: Text,
+  steps: List<drafts.Step>,
+  gap: Size,
+) with scenarios {
+  with_play(() => {
+    write_file("draft.txt", "{drafts.source_of(steps)}\n\n# The end\nTitle: {title}")
+    expect run_command("draft.txt --gap {gap} --sheet plan.txt") == CommandResult {}
     expect run_command("play.txt --gap 0 --sheet plan.txt") == CommandResult {}
     expect read_file("plan.txt") == sheet_at(0)
   })
