@@ -1,7 +1,7 @@
 # Notes
 
 ## Open questions
-- **Should the sheet have the screen's other two warnings?** The ticket lists only the count of actors who can't double. Rules 10 and 13 need "Check the 3 flags first." and "A smaller company may be possible." too, so the sheet has each whenever the screen does, in the screen's order.
+None.
 
 ## Rules that must always hold
 1. The margin lists exactly the people who have entered and not yet left.
@@ -19,6 +19,7 @@
 13. No smaller company keeps my choices, unless I'm told that one may.
 14. The sheet has every actor, part and change that the company's screen has for the same script and gap.
 15. If the sheet can't be written, I'm told, and an earlier sheet is left whole.
+16. Saving a sheet never destroys any other kind of file, and always recognizes an earlier sheet.
 
 ## Other rules
 - The gap is in spoken words alone. An interval, a heading or a dumb show adds nothing to it.
@@ -72,5 +73,7 @@
 - On the company's screen, `f` opens the dialogue at the next flag. The keys that zoom or move through the play do nothing there, and Esc keeps the chosen parts.
 - A new gap or a reload keeps the highlight on the actor of that name, or else moves it to the nearest row.
 - If the sheet is the script, by any name or link, it's refused as a sheet that can't be written.
+- An earlier sheet's second line has to be just as the program writes it, with its commas and plurals, though it may end in CR LF. Its other lines may hold anything, even if that isn't UTF-8. A file that can't be read is refused.
+- `--sheet /dev/stdout` and `/dev/stderr` add to what's there, even if that's a file with other text in it.
 - The sheet begins with "Untitled" if the `Title:` line is empty, too.
 - A control character in a title or a name is a `?` or a space on the sheet, so it can't color or split a line.

@@ -131,7 +131,7 @@ Such a line goes wherever an `Alias:` line can, isn't spoken and makes no charac
 
 ## A sheet for the wardrobe
 
-`--sheet FILE` saves the plan that `a` shows as plain UTF-8 text, with the gap from `--gap`, or else 150. It prints nothing, needs no terminal, and replaces whatever FILE held without asking.
+`--sheet FILE` saves the plan that `a` shows as plain UTF-8 text, with the gap from `--gap`, or else 150. It prints nothing and needs no terminal.
 
 ```
 Untitled
@@ -150,6 +150,8 @@ Tightest change: 3 words, from DI (line 6) to BOB (line 9).
 ```
 
 The title comes first, and then the company's sentence with any warnings that the screen has below it: about flags, actors who can't double, or a smaller company. Each actor then has the lines from the lower half of the screen, and none is wrapped or cut off.
+
+A file that holds anything is replaced only if it's an earlier sheet, which is one whose second line is a company's sentence, such as "2 actors for 4 parts, with a gap of 0 words." Any other is refused, so swapping the two names can't destroy your play. An earlier sheet is replaced without asking, along with any notes that you added to it. FILE may also be new or empty, a pipe or a device.
 
 If the script can't be opened or FILE can't be written, it says why, ends with status 1 and leaves an earlier sheet whole. It makes no folder, and refuses a FILE that is the script.
 
@@ -190,7 +192,7 @@ The search for a casting plan isn't proved. Its answer is checked on every call,
 
 Files:
 
-- The program writes nothing but the sheet. It does so only with `--sheet`, once the script has opened, and after the system has said that FILE isn't the script.
+- The program writes nothing but the sheet. It does so only with `--sheet`, once the script has opened, after the system has said that FILE isn't the script, and after FILE has passed the check for other work. That this check passes only what it should is only tested.
 - Once it tries to save the sheet, the status is 0 only if the save succeeded. Otherwise there's a message, and the status is 1.
 
 At run time it's allowed to read only the script and FILE, and to write only FILE.
@@ -202,6 +204,7 @@ At run time it's allowed to read only the script and FILE, and to write only FIL
 - **That the company is the smallest.** Plans for generated plays of up to seven parts, and the search on up to eight, are compared with trying every actor for every part. At 30 parts, the search is tried on puzzles whose answers are known. The same tests cover `only`, actors who have no part yet, the order of the new actors and which pair is reported as unable to double.
 - **The rest of casting:** reading `Actor:` lines and flagging them, picking the tightest of an actor's changes, and the company's screen, which is paged through at 80 by 24 with names of up to 200 letters.
 - **What's on the sheet,** which is compared with the company's screen, an actor at a time, on generated plays. The title, and the line about a smaller company, are tried on examples.
+- **Which files a sheet may replace.** Generated files have a company's sentence, or something like one, on one of their first three lines, and the sheets of generated plays are saved over. The built program is tried on a pipe, a device and redirected output.
 - **That a sheet is never left half written.** A kill, a power cut and a failing disk are simulated at each step of a save, and each leaves the earlier sheet or the new one. A full disk, two runs at once and links to the script are tried too.
 - **The other flags,** for a move that can't happen, a direction that isn't clear or a label that can't be read, and the line at which a change is said to begin.
 - **What each key does,** and the built program on a million words, on a crowd of a thousand and on a cast that's too tangled to search in full.

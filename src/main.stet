@@ -8,6 +8,7 @@ import terminal
 import extra/term_ui as ui
 import ./app { App }
 import ./casting
+import ./screens/company
 import ./sheet
 import ./view
 
@@ -39,12 +40,42 @@ fn reload(edit app: App, path: Path) {
   app = fresh
 }
 
+// A sheet is added to what one of these has, even if it's redirected to a file.
+const standard_streams = [
+  "/dev/stdout", "/dev/fd/1", "/proc/self/fd/1", "/dev/stderr", "/dev/fd/2", "/proc/self/fd/2",
+]
+
+// Whether saving here would destroy a file that holds anything other than an earlier sheet.
+fn holds_other_work(path: Path) -> Bool {
+  if standard_streams.has(path.display()) { return false }
+  found = io.stat(path) else return false
+  if found.kind is not :file or found.size == 0 { return false }
+  not (second_line(path) is some(line) and company.is_sentence(line))
+}
+
+// A company's sentence has three numbers and a few words, and is always shorter than this.
+const max_sentence_bytes = 200
+
+// Returns none if it's too long to be that sentence. The file may be too large to hold in memory.
+fn second_line(path: Path) -> Text? {
+  var reader = io.open(path).into_reader()
+  while reader.fill(1) > 0 and not reader.buffered().has('\n') {
+    reader.skip(reader.buffered().size)
+  }
+
+  _ = reader.read_line()
+  line = reader.read_line(max_sentence_bytes) catch io.Error { reason: :too_large, .. } { none }
+  (try line).into_text()
+}
+
 // Replaces the file all at once or not at all, and returns the exit status.
 fn save_sheet(app: App, script: Path, path: Path) -> u8 {
-  // Only a file that was found not to be the script is written.
+  // Only a file that was found not to be the script, and to hold no other work, is written.
   claim never uses files except [files.read, io.save_or_print]
   claim before io.save_or_print(out, _) {
-    out is some(file) and io.is_same_file(script, file) returned false
+    out is some(file)
+      and io.is_same_file(script, file) returned false
+      and holds_other_work(file) returned false
   }
 
   // Either the sheet was saved, or the user is told.
@@ -55,7 +86,15 @@ fn save_sheet(app: App, script: Path, path: Path) -> u8 {
       return io.report(1, "onstage: can't write the sheet: it would replace the script")
     }
 
+    // Casting can take seconds, so the file is looked at after that.
     text = sheet.text(app)
+    if holds_other_work(path) {
+      return io.report(
+        1,
+        "onstage: can't write the sheet: it would replace a file that isn't an earlier sheet",
+      )
+    }
+
     io.save_or_print(path, add => add(text))
   } catch e {
     return io.report(1, "onstage: can't write the sheet: {e}")

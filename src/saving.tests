@@ -102,6 +102,7 @@ test "the sheet replaces an empty file, and each kind of earlier sheet" with sce
     "",
     "Two Doors\n2 actors for 4 parts, with a gap of 0 words.\n\nNew 1: +ANN, +CY\n",
     "Untitled\n2 actors for 4 parts, with a gap of 0 words.\nCheck the 1 flag first.\n",
+    "{"A long title. ".repeat(10_000)}\n2 actors for 4 parts, with a gap of 0 words.\n",
     "{sheet_at(150)}Ask Jo about the hats.",
     "Untitled\n0 actors for 0 parts, with a gap of 0 words.\n",
     "Untitled\n1 actor for 1 part, with a gap of 1 word.\n",
@@ -176,10 +177,10 @@ test "any sheet that the program saves can be saved over" (
 
 test "a full disk is reported, and leaves the earlier sheet whole" with scenarios {
   with_play(() => {
-    write_file("plan.txt", "earlier")
+    write_file("plan.txt", sheet_at(0))
     scenarios.main_host().edit_disk(disk => disk.free_bytes = 20)
     expect run_command("play.txt --sheet plan.txt") == cant_write(`"plan.txt": the disk is full`)
-    expect read_file("plan.txt") == "earlier"
+    expect read_file("plan.txt") == sheet_at(0)
   })
 }
 

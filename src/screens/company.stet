@@ -49,9 +49,20 @@ fn show_summary(app: App, plan: Plan) {
 }
 
 pub fn sentence(app: App, plan: Plan) -> Text {
-  actors = plan.members.size.with_noun("actor", "actors")
-  parts = plan.members.sum(member => member.parts.size).with_noun("part", "parts")
-  "{actors} for {parts}, with a gap of {in_words(app.gap)}."
+  sentence_for(plan.members.size, plan.members.sum(member => member.parts.size), app.gap)
+}
+
+// An earlier sheet is known by this sentence, so sheets that have been saved depend on its wording.
+fn sentence_for(actors: Int, parts: Int, gap: Int) -> Text {
+  cast = "{actors.with_noun("actor", "actors")} for {parts.with_noun("part", "parts")}"
+  "{cast}, with a gap of {in_words(gap)}."
+}
+
+// Whether this is the sentence of some company.
+pub fn is_sentence(line: Str) -> Bool {
+  [actors, parts, gap] =
+    line.words().filter_map(word => word.replace(",", "").parse_digits(10)) else return false
+  line == sentence_for(actors, parts, gap)
 }
 
 // Each has a line of its own, below the sentence.
