@@ -47,11 +47,11 @@ fn converse(source: Str, exchanges: [Exchange], redraft: Str = "") {
   if not exec.wait_for_end(child) is :exited(0) { panic("it didn't end cleanly") }
 }
 
-// Returns the lines of the sheet for `source`, with a gap of 0 words.
-fn saved_sheet(source: Str) -> List<Text> {
+// Returns the lines of the sheet for `source`.
+fn saved_sheet(source: Str, gap: Int = 0, timeout: Duration = 60s) -> List<Text> {
   program = settings.text("PROGRAM") else panic("PROGRAM isn't set")
   io.save("scene.txt", source)
-  run = exec.run("{program} scene.txt --gap 0 --sheet plan.txt", timeout: 60s)
+  run = exec.run("{program} scene.txt --gap {gap} --sheet plan.txt", timeout: timeout)
   if run.status is not :exited(0) { panic("it didn't save the sheet") }
   if not run.unchecked_output.is_empty() or not run.error.is_empty() { panic("it printed") }
   io.read_text("plan.txt").lines().map(line => "{line}")
@@ -66,6 +66,31 @@ fn check_sheets() {
   if saved_sheet(tangle())[2] != "A smaller company may be possible." {
     panic("the sheet doesn't say that the search was cut short")
   }
+}
+
+// Casting 30 parts or fewer has to take less time than this.
+const few_seconds = 10s
+
+fn check_small_casts() {
+  for (voices, words, actors) in [(29, 17, 15), (27, 17, 14), (26, 20, 13)] {
+    sentence = saved_sheet(rounds(voices, words), 150, few_seconds)[1]
+    if sentence != "{actors} actors for {voices} parts, with a gap of 150 words." {
+      panic("the sheet says {sentence}")
+    }
+  }
+
+  start = Clock.monotonic()
+  converse(rounds(29, 17), [("", "On stage"), ("a", "15 actors for 29 parts")])
+  if Clock.monotonic() - start > few_seconds { panic("the company was slow to be shown") }
+}
+
+// Returns a play in which each voice has the stage alone in turn, twice round.
+fn rounds(voices: Size, words: Size) -> Text {
+  turns = List.filled_by(voices, at => {
+    "[Enter VOICE {at + 1}]\nVOICE {at + 1}: {"Word. ".repeat(words)}\n[Exit]\n"
+  })
+
+  turns.join("").repeat(2)
 }
 
 // Returns a million words, which is some thirty Hamlets. A hundred guards take turns at soliloquies
@@ -131,4 +156,5 @@ fn main() {
   converse(monologue, [("", "On stage"), ("z", "1,000,000 █"), ("", "░ 1,000,000")])
 
   check_sheets()
+  check_small_casts()
 }
