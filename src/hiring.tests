@@ -121,6 +121,20 @@ test "past 30 parts, an answer that's cut short still keeps the rules, and says 
   expect not hurried.is_smallest or hires(puzzle, hurried) == hires(puzzle, thorough)
 }
 
+// Parts in a ring clash with those that are less than `reach` away. The smallest company can be
+// worked out, but a search may have to try a vast number of plans to rule out a smaller one.
+test "a search of any size ends with its steps, and says so unless it has the smallest company" {
+  (leads, steps) = (each(0, 5), each(0, 2_000, 100_000))
+  for parts in 20..=32 {
+    for reach in 2..=14 {
+      ring = puzzle_of(parts, (a, b) => min(b - a, a + parts - b) < reach, leads, (_, _) => true)
+      answer = solve(ring, steps)
+      expect hires(ring, answer) == max(parts.ceil_div(parts / reach) - leads, 0)
+        or not answer.is_smallest
+    }
+  }
+}
+
 test "a search that's cut short doesn't claim to have found the smallest" {
   puzzle = puzzle_of(32, (a, b) => a % 2 != b % 2 and a / 2 != b / 2, 0, (_, _) => true)
   (hurried, thorough) = (solve(puzzle, max_steps: 0), solve(puzzle))

@@ -84,6 +84,17 @@ fn check_small_casts() {
   if Clock.monotonic() - start > few_seconds { panic("the company was slow to be shown") }
 }
 
+// Each takes most of a second to settle, and has to be settled however many actors are chosen.
+fn check_settled_casts() {
+  for (voices, words, chosen, actors) in [(25, 17, 0, 13), (29, 22, 0, 10), (24, 19, 500, 512)] {
+    onlookers = List.filled_by(chosen, at => "Actor: A{at} = P{at}\n[Enter P{at}]\n").join("")
+    lines = saved_sheet(onlookers + rounds(voices, words), 150, few_seconds)
+    if not lines[1].starts_with("{actors} actors") or lines[2] != "" {
+      panic("the sheet says {lines[1]} {lines[2]}")
+    }
+  }
+}
+
 // Returns a play in which each voice has the stage alone in turn, twice round.
 fn rounds(voices: Size, words: Size) -> Text {
   turns = List.filled_by(voices, at => {
@@ -156,5 +167,6 @@ fn main() {
   converse(monologue, [("", "On stage"), ("z", "1,000,000 █"), ("", "░ 1,000,000")])
 
   check_sheets()
+  check_settled_casts()
   check_small_casts()
 }
