@@ -20,6 +20,7 @@ None.
 14. The sheet has every actor, part and change that the company's screen has for the same script and gap.
 15. If the sheet can't be written, I'm told, and an earlier sheet is left whole.
 16. Saving a sheet never destroys any other kind of file, and always recognizes an earlier sheet.
+17. Casting 30 parts or fewer never keeps me waiting.
 
 ## Other rules
 - The gap is in spoken words alone. An interval, a heading or a dumb show adds nothing to it.
@@ -69,7 +70,7 @@ None.
 - Actors who have no parts of their own are given parts before anyone is hired, in the script's order. One who is left without a part still counts in the company.
 - The first pair that can't double is the one whose earlier part is first in the chart, and then its later part.
 - An actor has "no change" if any two of their parts share the stage, even if the reason that's given is about another pair.
-- "A smaller company may be possible." is said only if the search was cut short. That's after a fixed amount of work and not of time, so every machine gives the same plan.
+- "A smaller company may be possible." is said only if the search was cut short. That's after a fixed amount of work and not of time, so every machine gives the same plan. With 30 parts or fewer to place it's two or three seconds' worth, so that a cast that a second would settle is always settled.
 - On the company's screen, `f` opens the dialogue at the next flag. The keys that zoom or move through the play do nothing there, and Esc keeps the chosen parts.
 - A new gap or a reload keeps the highlight on the actor of that name, or else moves it to the nearest row.
 - If the sheet is the script, by any name or link, it's refused as a sheet that can't be written.

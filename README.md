@@ -117,7 +117,7 @@ Such a line goes wherever an `Alias:` line can, isn't spoken and makes no charac
 
 - Your choices stand, even if they can't double. The plan then counts such actors, and gives each one's first pair that can't, with the reason.
 - A part with a `+` was given by the program. It adds one only if it can double with each of that actor's other parts, and adds none to an actor who is marked `only` or whose own parts can't double. Nobody is given a second part while an actor who may take parts has none.
-- It hires as few new actors as possible, and the same script and gap always give the same plan. With more than 30 parts to place, it may stop searching after a second or two, and then says "A smaller company may be possible."
+- It hires as few new actors as possible, and the same script and gap always give the same plan. If the search is a hard one, it stops within a few seconds, and then says "A smaller company may be possible."
 - Below the actors are all of the highlighted actor's parts and costume changes. A change goes from one part to the next that's seen, and is marked if it's under the gap. An actor whose parts share the stage has no list.
 
 | Keys | |
@@ -201,10 +201,10 @@ At run time it's allowed to read only the script and FILE, and to write only FIL
 
 - **Reading the text** into moves and speeches, counting its words and recognizing names. Generated plays have lists of names, "all but", `[Exit]` by itself, lines spoken together and directions inside speeches. Each is compared with a plain model that notes what happens as it writes the script. Their words are numbered, as are those of jumbled scripts, to check that each is counted once. Who a direction moves is also tried on generated sentences, with every mark of punctuation beside a verb or a name. Names are tried in directions and in speeches, with their full stops written in different ways. Other tests try marks after some of a label's names, names in small letters after a move, the words before a colon, and `#` under each kind of line.
 - **What's drawn.** On those plays, the margin, each cell of a band, the totals, the axis, the ✓ and ! marks, the measures and the sentences about two parts are read off the screen and compared with the model. So are the dialogue's underlined names. Generated crowds are paged through on screens of 5 to 40 rows, and the warning about flags is looked for at 80 by 24, with up to 33 parts and names of up to 200 letters. The choice among `█`, `▓`, `~`, `░` and `¦` is only checked there, beyond what's said above.
-- **That the company is the smallest.** Plans for generated plays of up to seven parts, and the search on up to eight, are compared with trying every actor for every part. At 30 parts, the search is tried on puzzles whose answers are known. The same tests cover `only`, actors who have no part yet, the order of the new actors and which pair is reported as unable to double.
+- **That the company is the smallest.** Plans for generated plays of up to seven parts, and the search on up to eight, are compared with trying every actor for every part. At 30 parts, the search is tried on puzzles whose answers are known. So are searches of 20 to 32 parts that are cut short, which have to say so unless they've found the smallest. The same tests cover `only`, actors who have no part yet, the order of the new actors and which pair is reported as unable to double.
 - **The rest of casting:** reading `Actor:` lines and flagging them, picking the tightest of an actor's changes, and the company's screen, which is paged through at 80 by 24 with names of up to 200 letters.
 - **What's on the sheet,** which is compared with the company's screen, an actor at a time, on generated plays. The title, and the line about a smaller company, are tried on examples.
 - **Which files a sheet may replace.** Generated files have a company's sentence, or something like one, on one of their first three lines, and the sheets of generated plays are saved over. The built program is tried on a pipe, a device and redirected output.
 - **That a sheet is never left half written.** A kill, a power cut and a failing disk are simulated at each step of a save, and each leaves the earlier sheet or the new one. A full disk, two runs at once and links to the script are tried too.
 - **The other flags,** for a move that can't happen, a direction that isn't clear or a label that can't be read, and the line at which a change is said to begin.
-- **What each key does,** and the built program on a million words, on a crowd of a thousand and on a cast that's too tangled to search in full.
+- **What each key does,** and the built program on a million words, on a crowd of a thousand and on a cast that's too tangled to search in full. It has ten seconds for each of six short plays that are hard to cast.

@@ -17,16 +17,20 @@ pub data Puzzle {
 // `actors` has one for each part. The extras are in the order of their first parts.
 pub data Answer { actors: List<Size>, is_smallest: Bool }
 
-// With no more parts than this, the search is never cut short.
-const max_exact_parts = 30
+// How far a search may go. It isn't a time, since a puzzle must always get the same answer. Going
+// through a set of actors costs a step for each `actors_per_step` of them.
+data Allowance { steps: Int, actors_per_step: Int }
 
-// This takes a second or two. It isn't a time, since a puzzle must always get the same answer.
-const default_steps = 200_000_000
+// A small cast gets two or three seconds, however many actors there are. A larger one gets less.
+table allowance_for(parts: Size) -> Allowance {
+  0..=30 => Allowance { steps: 800_000_000, actors_per_step: 1024 }
+  else   => Allowance { steps: 200_000_000, actors_per_step: 64 }
+}
 
-pub fn solve(puzzle: Puzzle, max_steps: Int = default_steps) -> Answer {
+pub fn solve(puzzle: Puzzle, max_steps: Int? = none) -> Answer {
   var best = first_fit(puzzle)
   var effort = Effort {
-    steps_left: if puzzle.clashes.size <= max_exact_parts { Int.max_value() } else { max_steps },
+    steps_left: max_steps else allowance_for(puzzle.clashes.size).steps,
     trouble: puzzle.clashes.map(others => others.count() + 1),
   }
 
@@ -253,4 +257,6 @@ fn Search.reassign(edit self, at: Size, free: Size, asker: Map<Size, Size>) {
 }
 
 // The steps that it takes to go through a set of actors.
-fn Search.set_size(self) -> Int { @group_of_actor.size / 64 + 1 }
+fn Search.set_size(self) -> Int {
+  @group_of_actor.size / allowance_for(@clashes.size).actors_per_step + 1
+}

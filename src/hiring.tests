@@ -60,9 +60,9 @@ fn hires(puzzle: Puzzle, answer: Answer) -> Int {
   max(extras - puzzle.idle, 0)
 }
 
-// With no steps to spare, a puzzle of up to 30 parts still has to get an exact answer.
+// The search has to be finished within its usual steps.
 fn exact_hires(puzzle: Puzzle) -> Int {
-  answer = solve(puzzle, max_steps: 0)
+  answer = solve(puzzle)
   expect answer.is_smallest
   hires(puzzle, answer)
 }
