@@ -1,3 +1,4 @@
+import ./doubling
 import ./drafts { Person, Step }
 import ./words
 
@@ -531,4 +532,44 @@ test "whatever words a speaker's name is made of, it's the same in a direction" 
   arrival = "[{wording.before}{name}{wording.after}]\nANN: Hello.\n{name}: Hello.\n"
   expect cast_of(arrival).size == 2 and outcome(arrival) == cast_of(arrival).join(" & ")
   expect outcome("{arrival}[Exit {name}]") == "ANN"
+}
+
+// A script in which BOB walks in on ANN at line 3, in these lines.
+fn visit(lines: Str) -> Text {
+  "[Enter ANN]\nANN: Who is there?\n{lines}\nANN: Go away.\n[Exeunt]\n[Enter BOB]\nBOB: Alone."
+}
+
+// Returns the words that ANN and BOB say, and whether they can double with no gap.
+fn ann_and_bob(source: Str) -> (Int, Int, Bool) {
+  play = drafts.play_from(source)
+  ids = ["ANN", "BOB"].map(name => play.cast.find(name) else panic("there's no {name}"))
+  said = ids.map(who => play.beats.sum(beat => if beat.presence(who) is :speaking | :calling {
+    beat.cue.words()
+  } else {
+    0
+  }))
+
+  (said[0], said[1], doubling.verdict(play, ids[0], ids[1], 0) is :can_double(_))
+}
+
+test "a label whose manner is wrapped keeps its speech" {
+  label = each(
+    "BOB (looking round the door, and not\nliking what he sees)",
+    "BOB (looking round the door,\nand not liking\nwhat he sees)",
+    "BOB [looking round the door, and not\n  liking what he sees]",
+  )
+  (blank, line) = each(("", 3), ("\n", 4))
+  source = visit("{blank}{label}: Only me.")
+  expect flags(source) == ["{line}: BOB speaks but isn't on stage"]
+  expect ann_and_bob(source) == (5, 3, false)
+}
+
+test "a wrapped manner may mark its line as offstage" {
+  source = visit("BOB (calling from the garden,\noffstage): Only me.")
+  expect flags(source) == [] and ann_and_bob(source) == (5, 3, false)
+}
+
+test "wrapped brackets with no colon after them, or on an indented line, go on with a speech" {
+  source = visit(each("BOB (my oldest\nfriend) is late.", "  BOB (my oldest\n  friend): is late."))
+  expect flags(source) == [] and ann_and_bob(source) == (8, 1, true)
 }
