@@ -1,11 +1,11 @@
 # Notes
 
 ## Open questions
-None.
+- **Should an indented label in capitals be read if it's wrapped?** `  BOB (low): Hi` is BOB's line even with an indent. But the ticket says of wrapped labels that an indented line still continues the speech above, so once that manner is wrapped, the speaker above gets it with no flag, despite rule 2. To keep that small, only an indent past that speaker's own label counts, and a script that's indented throughout has its wrapped labels read.
 
 ## Rules that must always hold
 1. The margin lists exactly the people who have entered and not yet left.
-2. A line from someone who isn't on stage is flagged, unless it's marked offstage for that speaker.
+2. A line from someone who isn't on stage is flagged, unless it's marked offstage for that speaker, however its label is laid out.
 3. Word totals are the same at every zoom. No word is lost or counted twice.
 4. I'm never told that one actor can play two parts that share the stage.
 5. I'm never told that one actor can play two parts if any change is shorter than the gap I chose, and the change that I'm shown is the tightest.
@@ -55,6 +55,7 @@ None.
 - A silence is a stretch on stage without saying a word. An exit ends it, and a new scene doesn't.
 - A column that holds several things shows the first of speaking, calling from offstage, listening and being talked about. It's `▓` if the character speaks less than half of it.
 - `[Exit]` by itself takes off all who spoke the last line. After a heading, a `Title:`, `Alias:` or `Actor:` line or text that nobody says, it moves nobody and is flagged as unclear. It's flagged too, though the speaker still leaves, if its direction has just brought on someone else or begun a sentence with their name, as in `[BOB picks up his hat. Exits.]`
+- A wrapped label's later lines may be indented, have notes between them, or look like a label or a heading. Whatever follows its colon on that line has the number of its first line. One that can't be read is flagged as it would be on one line.
 - Words in brackets aren't among the five that may come before the colon of a label that isn't read. A number has no capital, so `The guard 2: Hello` isn't flagged.
 - Under a speech, an indented line that begins with `Title:` is spoken, as is an indented `Alias:` that has no name and `=`. A `#` line that's spoken is never a label, so `#1 FAN: Hello` is counted in the speech above.
 - `#2` under a direction that has its line to itself, such as `[Exeunt]`, is a heading. So "#1 in town" under `[A pause]` needs an indent, or its words aren't counted.

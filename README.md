@@ -79,6 +79,7 @@ MRS PIKE: Is it? [Exit]
 - A full stop doesn't end a direction's sentence if it's inside the name of someone who has a speech or an `Alias:` line anywhere in the script, as in `[Enter COL. PICKERING]`. So a silent part with such a name needs an `Alias:` line, which can be as short as `Alias: LT. COLE =`. If MARY ANN is such a name, `[Exit MARY. ANN sits.]` is her exit, so use a semicolon there.
 - `offstage`, `off`, `within`, `O.S.` or `V.O.` before a speech's first word marks it as offstage. After the label's last name or its colon, that's for everyone who speaks it. After an earlier name, as in `BOB (off) and CY:`, it's for that name alone. It has to be a phrase of its own, so `(off; loudly)` is a mark and `(looking off)` isn't. It lasts to the end of the speech, even past an entrance or an exit.
 - `[ANN leaves]`, `[ANN goes out]` and a direction in a heading move nobody, with no flag. Under a speech, a direction without brackets (`Exit BOB.`) and a label without a colon (`BOB. Hello`) are spoken as part of it, also with no flag.
+- A label may be wrapped inside its brackets, and is read as if it were all on its first line. There can't be a blank line in it. If it's indented further than the label above, it continues that speech instead, with no flag.
 - Indent a line to continue a speech after a blank line, or if it begins like "Listen: I told you".
 - A line that begins with `#` is a heading, unless it's indented under a speech, or it's directly under one and a digit comes next, as in "#1 in town".
 - `Alias:` lists what else someone is called aloud. It also gives a band to someone who never appears.
@@ -199,7 +200,7 @@ At run time it's allowed to read only the script and FILE, and to write only FIL
 
 ## What's only tested
 
-- **Reading the text** into moves and speeches, counting its words and recognizing names. Generated plays have lists of names, "all but", `[Exit]` by itself, lines spoken together and directions inside speeches. Each is compared with a plain model that notes what happens as it writes the script. Their words are numbered, as are those of jumbled scripts, to check that each is counted once. Who a direction moves is also tried on generated sentences, with every mark of punctuation beside a verb or a name. Names are tried in directions and in speeches, with their full stops written in different ways. Other tests try marks after some of a label's names, names in small letters after a move, the words before a colon, and `#` under each kind of line.
+- **Reading the text** into moves and speeches, counting its words and recognizing names. Generated plays have lists of names, "all but", `[Exit]` by itself, lines spoken together and directions inside speeches. Each is compared with a plain model that notes what happens as it writes the script. Their words are numbered, as are those of jumbled scripts, to check that each is counted once. Who a direction moves is also tried on generated sentences, with every mark of punctuation beside a verb or a name. Names are tried in directions and in speeches, with their full stops written in different ways. Labels are wrapped at each space in their brackets. Other tests try marks after some of a label's names, names in small letters after a move, the words before a colon, and `#` under each kind of line.
 - **What's drawn.** On those plays, the margin, each cell of a band, the totals, the axis, the ✓ and ! marks, the measures and the sentences about two parts are read off the screen and compared with the model. So are the dialogue's underlined names. Generated crowds are paged through on screens of 5 to 40 rows, and the warning about flags is looked for at 80 by 24, with up to 33 parts and names of up to 200 letters. The choice among `█`, `▓`, `~`, `░` and `¦` is only checked there, beyond what's said above.
 - **That the company is the smallest.** Plans for generated plays of up to seven parts, and the search on up to eight, are compared with trying every actor for every part. At 30 parts, the search is tried on puzzles whose answers are known. So are searches of 20 to 32 parts that are cut short, which have to say so unless they've found the smallest. The same tests cover `only`, actors who have no part yet, the order of the new actors and which pair is reported as unable to double.
 - **The rest of casting:** reading `Actor:` lines and flagging them, picking the tightest of an actor's changes, and the company's screen, which is paged through at 80 by 24 with names of up to 200 letters.

@@ -12,14 +12,16 @@ pub type Kind =
   | unspoken  // Directions, and any text that has no speaker.
 
 // What comes before the colon on a line that goes on with a speech, and isn't indented. It may have
-// been meant as a label. `span` is its place in the block's text.
+// been meant as a label, and may be wrapped as one is. `span` is its place in the block's text.
 pub data Lead { line: Size, span: Span }
 
-// `text` has a line break for each in the file, so that a place in it gives a line number.
+// `text` has a line break for each in the file, so that a place in it gives a line number. The
+// exceptions are those inside a wrapped label, which `label_breaks` counts.
 pub data Block {
   line: Size,
   kind: Kind,
   text: Text,
+  label_breaks: Size = 0,
   leads: List<Lead> = [],
   // Whose each of the text's first brackets is, for those that followed a name in the label other
   // than its last.
@@ -30,11 +32,13 @@ pub fn split(source: Str) -> List<Block> {
   var blocks = List<Block>(), last_line = 0, follows_blank = false
   tidied =
     source.trim_prefix("\u{feff}").replace("\r\n", "\n").replace("\r", "\n").replace("\t", " ")
-  for index, written in tidied.lines() {
+  lines = tidied.lines()
+  colons = colon_lines(lines)
+  for index, written in lines {
     line = index + 1
     text = unicode.trim(written)
     if text.is_empty() { follows_blank = true }
-    if text.is_empty() or text.starts_with("//") { continue }
+    if text.is_empty() or is_note(text) or line <= last_line { continue }
 
     is_indented = not written.starts_with(text)
     may_continue = not follows_blank or is_indented or text[0] is '[' | '('
@@ -43,15 +47,23 @@ pub fn split(source: Str) -> List<Block> {
       and follows_speech
       and (is_indented
         or (not follows_blank and is_spoken_number(text, blocks[blocks.size - 1].text)))
+    to_colon = lines[index..=colons[index]]
+    var label_breaks: Size = 0
     if not is_spoken and opening(line, text, is_indented, follows_speech) is some(block) {
       blocks.push(block)
+    } else if to_colon.size > 1
+        and not is_spoken
+        and not is_indented_under(written, blocks, lines)
+        and opening(line, unwrapped(to_colon), is_indented, follows_speech) is some(block) {
+      label_breaks = to_colon.size - 1
+      blocks.push(Block { ..block, label_breaks })
     } else if may_continue
         and edit blocks.last() is some(open)
         and open.kind is :speech(_) | :unspoken {
       // Notes leave a space on their lines, since an empty line would end a direction.
       skipped = (if follows_blank { "\n" } else { " \n" }).repeat(line - last_line - 1)
       open.text.add("\n{skipped}{text}")
-      if follows_speech and not is_indented and label_end(text) is some(colon) {
+      if follows_speech and not is_indented and label_end(as_text(to_colon)) is some(colon) {
         start = open.text.size - text.size
         open.leads.push(Lead { line, span: Span { start, end: start + colon } })
       }
@@ -59,11 +71,65 @@ pub fn split(source: Str) -> List<Block> {
       blocks.push(Block { line, kind: :unspoken, text })
     }
 
-    (last_line, follows_blank) = (line, false)
+    (last_line, follows_blank) = (line + label_breaks, false)
   }
 
   blocks
 }
+
+fn is_note(text: Str) -> Bool { text.starts_with("//") }
+
+// For each line, returns the index of the one that has its first colon outside brackets. That's a
+// later line only if the brackets are wrapped, and it's the line itself if there's no such colon.
+// This goes backward, so that a bracket that's never closed costs no search.
+fn colon_lines(lines: [Str]) -> List<Size> {
+  var found = List.filled_by(lines.size, index => Size(index))
+
+  // For each closing bracket that has no opener yet, the line of the first such colon after it.
+  var round = List<Size?>(), square = List<Size?>()
+  for index, written in reverse lines {
+    text = unicode.trim(written)
+    if text.is_empty() { (round, square) = ([], []) }
+    if is_note(text) { continue }
+
+    var colon: Size? = none
+    for _, byte in reverse text.bytes {
+      match byte {
+        ':' => colon = index
+        ')' => round.push(colon)
+        ']' => square.push(colon)
+        '(' => colon = round.pop() else none
+        '[' => colon = square.pop() else none
+        else => {}
+      }
+    }
+
+    if colon is some(later) { found[index] = later }
+  }
+
+  found
+}
+
+fn unwrapped(lines: [Str]) -> Text {
+  lines.map(line => unicode.trim(line)).filter(text => not is_note(text)).join(" ")
+}
+
+// Returns these lines as a block's text has them.
+fn as_text(lines: [Str]) -> Text {
+  lines
+    .map(line => unicode.trim(line))
+    .map(text => if is_note(text) { " " } else { text })
+    .join("\n")
+}
+
+// Whether the last block is a speech, and this line is indented further than its label.
+fn is_indented_under(written: Str, blocks: [Block], lines: [Str]) -> Bool {
+  blocks.last() is some(above)
+    and above.kind is :speech(_)
+    and indent_of(written) > indent_of(lines[above.line - 1])
+}
+
+fn indent_of(line: Str) -> Int { line.cut_text(unicode.trim(line)).0.char_count() }
 
 // A line such as "#1 in town" goes on with the speech that it's directly under. Under a line that's
 // only a direction, or the end of one, it's more likely to number a scene.

@@ -92,6 +92,8 @@ fn Script.check_leads(edit self, block: Block) {
   if block.leads.is_empty() { return }
   said = words.spoken(block.text)
   for lead in block.leads {
+    // A label or a heading may have ended the speech inside a wrapped lead's brackets.
+    if lead.span.end > block.text.size { continue }
     is_label =
       has_label_shape(block.text, said, lead) or names_speaker(@cast, lead.span.of(block.text))
     if not is_label { continue }
@@ -135,7 +137,7 @@ fn Script.ids(edit self, names: [Text]) -> List<Id> {
 
 // A speech is cut wherever a direction interrupts it, since the stage may be different after that.
 fn Script.add_block(edit self, block: Block, speakers: [Id], known: Roster) {
-  text = block.text
+  (text, first_cue) = (block.text, @cues.size)
   var line = block.line, start = 0, offstage = List<Id>()
 
   // An offstage mark has to come before the first word, or the first since the speech was cut.
@@ -169,6 +171,11 @@ fn Script.add_block(edit self, block: Block, speakers: [Id], known: Roster) {
   rest = text[start..]
   if start == 0 or not rest.is_blank() {
     @add_text(line, rest, speakers, offstage, is_first: start == 0)
+  }
+
+  // A wrapped label is all on its first line, but the lines below it keep their numbers.
+  for edit cue in @cues[first_cue..] {
+    if cue.line > block.line { cue.line += block.label_breaks }
   }
 }
 

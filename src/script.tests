@@ -363,8 +363,11 @@ test "a label that's wrapped inside its brackets is read as if it were on one li
     "{start}{wrapped}: It's me.\n{rest}",
     "{start}{label.written.replace("~", " ")}: It's me.\n{notes}{rest}",
   )
-  expect outline(source) == outline(flat)
-  if label.is_read {
+  expect gist(source) == gist(flat)
+
+  // An indented label has to be in capitals.
+  if label.is_read and (context.indent == "" or label is not :small) {
+    expect outline(source) == outline(flat)
     expect parse(source).cues.map(cue => cue.text)
       == parse(flat.replace("//\n", "")).cues.map(cue => cue.text)
   }
