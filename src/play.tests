@@ -573,3 +573,27 @@ test "wrapped brackets with no colon after them, or on an indented line, go on w
   source = visit(each("BOB (my oldest\nfriend) is late.", "  BOB (my oldest\n  friend): is late."))
   expect flags(source) == [] and ann_and_bob(source) == (8, 1, true)
 }
+
+// Returns who is on stage after BOB's visit, with marks for the flags as `outcome` has them.
+fn after_direction(direction: Str) -> Text {
+  outcome("[Enter ANN]\n{direction}\nBOB (off): Alone.")
+}
+
+test "a list that's cut short by etc. or by dots is flagged" {
+  direction = each(
+    "[Enter CY, soldiers, etc. and BOB]",
+    "[Enter CY... and BOB]",
+    "[CY enters... followed by BOB]",
+    "[Enter CY at 9 p.m. with BOB]",
+  )
+  expect after_direction(direction) == "ANN & CY?"
+  expect flags(visit(direction)) == ["3: it isn't clear who enters or exits"]
+}
+
+test "dots that cut no list short aren't flagged" {
+  expect after_direction(
+    each("[Enter CY, soldiers, etc., and BOB]", "[Enter CY... and BOB enters]")
+  ) == "ANN & CY & BOB"
+  expect after_direction(each("[Enter CY. With a sigh, ANN sits.]", "[Enter CY... and sits]"))
+    == "ANN & CY"
+}
