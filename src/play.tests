@@ -597,3 +597,51 @@ test "dots that cut no list short aren't flagged" {
   expect after_direction(each("[Enter CY. With a sigh, ANN sits.]", "[Enter CY... and sits]"))
     == "ANN & CY"
 }
+
+table Stop   | written: Str | is_full_stop: Bool {
+  one        | ". "         | true
+  dots       | "... "       | true
+  spaced     | " . . . "    | true
+  both_sides | "... ..."    | true
+  et_cetera  | ", etc. "    | true
+  italic     | ", _etc._ "  | true
+  wrapped    | "...\n"      | true
+  semicolon  | "; "         | false
+  cry        | "! "         | false
+}
+
+table Sequel | written: Str  | carries_on: Bool {
+  also       | "and"         | true
+  sign       | "&"           | true
+  along      | "with"        | true
+  followed   | "followed by" | true
+  pursued    | "pursued by"  | true
+  capital    | "And"         | false
+  capitals   | "FOLLOWED BY" | false
+  longer     | "without"     | false
+  not_by     | "followed to" | false
+  later      | "then"        | false
+}
+
+table Remainder | written: Str             | is_dropped: Bool {
+  name          | "BOB"                    | true
+  described     | "a dog, and the old BOB" | true
+  titled        | "Col. PICKERING"         | true
+  small         | "Bob"                    | false
+  owner         | "BOB'S hat"              | false
+  nobody        | "a sigh"                 | false
+  near_verb     | "BOB by the exit"        | false
+}
+
+test "a move is flagged exactly when a full stop cuts its list off from someone in capitals" (
+  opening: Opening,
+  stop: Stop,
+  sequel: Sequel,
+  remainder: Remainder,
+) {
+  direction = "{opening.written}{stop.written}{sequel.written} {remainder.written}"
+  source = "[Enter ANN and CY]\n[{direction}]\nAlias: COL. PICKERING ="
+  is_flagged =
+    opening.left is not none and stop.is_full_stop and sequel.carries_on and remainder.is_dropped
+  expect outcome(source) == "{opening.left else "ANN & CY"}{if is_flagged { "?" } else { "" }}"
+}
