@@ -32,6 +32,7 @@
 - A sentence that begins with its verb moves everyone whom it lists, and is flagged as unclear where its own words show that this is wrong, as in `[Exeunt, except the maid]`. The one exception is a first name that follows "but" or "except", as in `[Exeunt omnes but ANN]` and `[Enter all but ANN]`, where nobody moves.
 - A list that's led by "with" ends before a name whose next word looks like a verb: it ends in "s" (but not "as", "upstairs" and the like), or it's stay, remain, wait, stand or sit. So it does before a name between a comma and more words, as in "with BOB, CY watching". That person stays, and the sentence is flagged. In "ANN exits, with BOB watching", BOB leaves with no flag.
 - "All" and "all but" clear the stage only at the start of a sentence about an exit. "BOB sits, all exit", "Slowly, all but BOB exit" and "All but BOB enter" move nobody, and are flagged as unclear.
+- Where a full stop cuts a list short, the flag is on the sentence that moves people. Spaced dots count as one ending. A possessive names nobody, so `[Enter CY... with BOB'S hat]` isn't flagged.
 - "Re-entering" and "reentering" are flagged as "entering" is. Like any flagged direction, one with such a word cuts its speech in two.
 - A direction that has "manet" is flagged even if a character is called MANET, as in `[Enter MANET]`, though he comes on. So is a word such as "Exiting" in quotation marks.
 - A name counts as directly after "and", "with", "by" or "leaving" even with an article before it, as in "followed by the Doctor". It isn't passed over if the same sentence moves its owner, or keeps them by "all but".

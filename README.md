@@ -75,6 +75,7 @@ MRS PIKE: Is it? [Exit]
 - A sentence that begins with that word moves everyone whom it lists. So `[Exit ANN and BOB sits]` takes BOB off too, with no flag, since it can't be told from `[Enter ANN and BOB laughing]`. To be safe, give anyone who doesn't move a sentence of their own: `[Exit ANN. BOB sits.]` Do the same after a list that's led by `with`, where a new clause isn't always noticed: in `[ANN exits with BOB and CY slowly sits]`, CY leaves too.
 - To leave someone behind, write `all but` or `all except`. `[Exeunt except ANN]` moves nobody, and is flagged as unclear. `[Exit ANN but BOB stays]` takes both off, and `[Exit pursued by BOB]` only BOB, so they're flagged too.
 - A name in small letters may be passed over, as Bob is in `[ANN exits, followed by Bob]`. The sentence is flagged if the name comes directly after `and`, `with`, `by` or `leaving`, and its owner has a speech or an `Alias:` line. It isn't flagged for a possessive, for what someone is only called aloud, or for a name anywhere else, as in `[ANN exits, then Bob]`.
+- A full stop ends a list, so `[Enter CY, soldiers, etc. and BOB]` and `[Enter CY... and BOB]` bring on only CY. Write `etc., and BOB`. The move is flagged as unclear if the next sentence does all three of these: it begins with `and`, `&`, `with`, `followed by` or `pursued by` in small letters, it names someone in capitals, and it has no entrance or exit word. Otherwise there's no flag, as in `[Enter CY... And BOB]`, `[Enter CY... then BOB]` and `[Enter CY; and BOB]`.
 - A direction that has `entering`, `exiting`, `manet` or `manent` is flagged as unclear. Those words move nobody and keep nobody.
 - A full stop doesn't end a direction's sentence if it's inside the name of someone who has a speech or an `Alias:` line anywhere in the script, as in `[Enter COL. PICKERING]`. So a silent part with such a name needs an `Alias:` line, which can be as short as `Alias: LT. COLE =`. If MARY ANN is such a name, `[Exit MARY. ANN sits.]` is her exit, so use a semicolon there.
 - `offstage`, `off`, `within`, `O.S.` or `V.O.` before a speech's first word marks it as offstage. After the label's last name or its colon, that's for everyone who speaks it. After an earlier name, as in `BOB (off) and CY:`, it's for that name alone. It has to be a phrase of its own, so `(off; loudly)` is a mark and `(looking off)` isn't. It lasts to the end of the speech, even past an entrance or an exit.
@@ -200,7 +201,7 @@ At run time it's allowed to read only the script and FILE, and to write only FIL
 
 ## What's only tested
 
-- **Reading the text** into moves and speeches, counting its words and recognizing names. Generated plays have lists of names, "all but", `[Exit]` by itself, lines spoken together and directions inside speeches. Each is compared with a plain model that notes what happens as it writes the script. Their words are numbered, as are those of jumbled scripts, to check that each is counted once. Who a direction moves is also tried on generated sentences, with every mark of punctuation beside a verb or a name. Names are tried in directions and in speeches, with their full stops written in different ways. Labels are wrapped at each space in their brackets. Other tests try marks after some of a label's names, names in small letters after a move, the words before a colon, and `#` under each kind of line.
+- **Reading the text** into moves and speeches, counting its words and recognizing names. Generated plays have lists of names, "all but", `[Exit]` by itself, lines spoken together and directions inside speeches. Each is compared with a plain model that notes what happens as it writes the script. Their words are numbered, as are those of jumbled scripts, to check that each is counted once. Who a direction moves is also tried on generated sentences, with every mark of punctuation beside a verb or a name. Names are tried in directions and in speeches, with their full stops written in different ways. Labels are wrapped at each space in their brackets. Other tests try marks after some of a label's names, names in small letters after a move, lists that a full stop cuts short, the words before a colon, and `#` under each kind of line.
 - **What's drawn.** On those plays, the margin, each cell of a band, the totals, the axis, the ✓ and ! marks, the measures and the sentences about two parts are read off the screen and compared with the model. So are the dialogue's underlined names. Generated crowds are paged through on screens of 5 to 40 rows, and the warning about flags is looked for at 80 by 24, with up to 33 parts and names of up to 200 letters. The choice among `█`, `▓`, `~`, `░` and `¦` is only checked there, beyond what's said above.
 - **That the company is the smallest.** Plans for generated plays of up to seven parts, and the search on up to eight, are compared with trying every actor for every part. At 30 parts, the search is tried on puzzles whose answers are known. So are searches of 20 to 32 parts that are cut short, which have to say so unless they've found the smallest. The same tests cover `only`, actors who have no part yet, the order of the new actors and which pair is reported as unable to double.
 - **The rest of casting:** reading `Actor:` lines and flagging them, picking the tightest of an actor's changes, and the company's screen, which is paged through at 80 by 24 with names of up to 200 letters.

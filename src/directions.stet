@@ -31,6 +31,9 @@ table verb_of(lowercase: Str) -> Verb? {
 // where it's known to name someone, in order. No sentence ends inside one.
 pub fn read(text: Str, known: [Span]) -> List<Sentence> {
   var sentences = List<Sentence>(), start = 0
+
+  // The last sentence that has words, if it moves people and ends in a full stop.
+  var stopped_move: Size? = none
   for at in 0..text.size {
     if at + 1 < text.size and not ends_sentence(text, at) { continue }
     so_far = known[..known.partition_point(name => name.start <= at)]
@@ -42,11 +45,41 @@ pub fn read(text: Str, known: [Span]) -> List<Sentence> {
     var sentence = read_sentence(span, tokens)
     if sentence.move is not none { sentence.linked_names = linked_names(tokens) }
     sentence.has_unread_move = has_unread_move(span.of(text))
+    if stopped_move is some(earlier)
+        and not sentence.has_unread_move
+        and carries_on_list(span.of(text), tokens) {
+      sentences[earlier].is_unclear = true
+    }
+
+    if not tokens.is_empty() {
+      is_stopped = sentence.move is not none and span.of(text).trim_chars(emphasis).ends_with(".")
+      stopped_move = if is_stopped { sentences.size } else { none }
+    }
+
     sentences.push(sentence)
     start = span.end
   }
 
   sentences
+}
+
+// Whether a sentence seems to be the rest of a list, as "and BOB" is after "Enter CY, soldiers,
+// etc." Its tokens leave out a leading &.
+fn carries_on_list(sentence: Str, tokens: [Str]) -> Bool {
+  opening = split_words(sentence).filter(token => token == "&" or has_letters(token))
+  is_linked = opening.map(token => token[..]) is ["and" | "&" | "with", ..]
+    | ["followed" | "pursued", "by", ..]
+  is_linked and not tokens.any(token => is_verb(token)) and has_name_in_capitals(tokens)
+}
+
+// As elsewhere, a possessive doesn't name its owner.
+fn has_name_in_capitals(tokens: [Str]) -> Bool {
+  for at in 0..tokens.size {
+    size = name_size(tokens[at..], uses_capitals: true)
+    if size > 0 and not is_possessive(tokens[at..at + size].join(" ")) { return true }
+  }
+
+  false
 }
 
 // These words say that someone moves or stays, but aren't read. A hyphen doesn't hide one.
