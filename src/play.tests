@@ -645,3 +645,14 @@ test "a move is flagged exactly when a full stop cuts its list off from someone 
     opening.left is not none and stop.is_full_stop and sequel.carries_on and remainder.is_dropped
   expect outcome(source) == "{opening.left else "ANN & CY"}{if is_flagged { "?" } else { "" }}"
 }
+
+test "a label that has only a direction under it is flagged" {
+  source = visit("BOB:\n{each("[He stares at her.]", "(He stares at her.)")}")
+  expect flags(source) == ["3: BOB speaks but isn't on stage"]
+  expect ann_and_bob(source) == (5, 1, false)
+}
+
+test "someone may enter between their label and their words" {
+  source = visit("BOB:\n[Enter BOB]\nOnly me.")
+  expect flags(source) == [] and ann_and_bob(source) == (5, 3, false)
+}

@@ -277,3 +277,10 @@ test "every key works on an odd script" {
     _ = typing.type_into(edit state, key, size)
   }
 }
+
+test "a label that has only a direction under it is shown" {
+  (people, is_flagged) = each(("ANN", true), ("ANN and BOB", false))
+  screen = screen_after("[Enter {people}]\nANN: Who?\nBOB:\n[He stares at her.]", "")
+  expect screen.contains("  BOB        [He stares at her.]")
+  expect screen.contains("! BOB speaks but isn't on stage") == is_flagged
+}
