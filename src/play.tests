@@ -656,3 +656,28 @@ test "someone may enter between their label and their words" {
   source = visit("BOB:\n[Enter BOB]\nOnly me.")
   expect flags(source) == [] and ann_and_bob(source) == (5, 3, false)
 }
+
+table DumbShow | written: Str                  | moves_speaker: Bool {
+  business     | "[He stares.]"                | false
+  wrapped      | "(He stares\nat her.)"        | false
+  two          | "[He stares.]\n[She stares.]" | false
+  with_dots    | "[He stares.]\n..."           | false
+  then_exit    | "[He stares.]\n[Exit]"        | false
+  unclosed     | "[He stares."                 | false
+  unclear      | "[A man enters]"              | false
+  entrance     | "[Enter CY]"                  | false
+  exit         | "[Exit ANN]"                  | false
+  exeunt       | "[Exeunt]"                    | false
+  own_exit     | "[Exit]"                      | true
+  own_entrance | "[A knock. Enter BOB]"        | true
+}
+
+test "a label with no words is a line wherever its directions are, unless they move its speaker" {
+  (shown, space) = (each(DumbShow.all), each(" ", "\n", "\n  ", "\n\n", "\n// A note\n"))
+  (people, is_absent) = each(("ANN", true), ("ANN and BOB", false))
+  source = "[Enter {people}]\nANN: Who is there?\nBOB:{space}{shown.written}"
+  lines = drafts.play_from(source).beats.filter(beat => beat.cue.action is :speech(_))
+  expect lines.map(beat => beat.cue.line) == if shown.moves_speaker { [2] } else { [2, 3] }
+  expect flags(source).has("3: BOB speaks but isn't on stage")
+    == (is_absent and not shown.moves_speaker)
+}
