@@ -39,6 +39,7 @@
 - In a direction, a slash lists names as a comma does. Inner brackets begin a description, so BOB stays where he is in `[Enter ANN (BOB follows)]` and `[A door slams (exit BOB)]`, and both are flagged.
 - The warning about flags is on the row below its sentence. "Could double with nobody" and "can't double" have none, but if a ✓ is still showing while two chosen parts can't double, a row says that it may be wrong.
 - An offstage mark lasts to the end of its speech, even past an entrance and an exit. `BOB: (Music from offstage) Help` has one, and so has `BOB (off, exiting):`, but a direction in which someone enters or exits is never one. On someone who is on stage, it isn't flagged as a forgotten exit.
+- A label with no words is still a line, whether a direction is on its line or under it. The exception is a speaker whom that first direction moves or keeps, as in `BOB: [Exit]`. A speech that has words and opens with a direction under its label is flagged at its words.
 - A flagged speaker counts as on stage for that one line, in the chart and for doubling. Speaking doesn't bring them on.
 - Two people share the stage if both are on it at once, even if nothing is said. `[Exit A. Enter B]` isn't a meeting, and is a change of 0 words.
 - A change of exactly the gap is enough. Of changes that tie, the first is shown.

@@ -305,6 +305,19 @@ fn Draft.speak(edit self, group: [Person], manner: Manner, pieces: [Piece]) {
     @events.push(Event { ..@new_event(), speakers: @last_speakers, offstage })
   }
 
+  // If it never comes to any words, it's still a line for those whom that direction doesn't move.
+  if not is_going_on
+      and pieces[0] is :move(first)
+      and pieces.all(piece => piece is :move(_) | :aside | :words(0)) {
+    speakers = @last_speakers.filter(who => match first {
+      :enter(moved, _) | :exit(moved, _) | :all_but(moved, _) => not moved.has(who)
+      :exeunt => true
+      :bare_exit => false
+    })
+
+    if not speakers.is_empty() { @events.push(Event { ..@new_event(), speakers }) }
+  }
+
   for piece in pieces {
     @source.add(space_before(piece))
     if piece is :move(move) {

@@ -154,16 +154,19 @@ fn Script.add_block(edit self, block: Block, speakers: [Id], known: Roster) {
       }
     }
 
-    is_manner = not speakers.is_empty() and not interrupts(text, bracket, sentences)
-    if is_manner { continue }
-
+    // With no words to carry it, a label would be lost if its first direction were taken out.
     before = text[start..bracket.span.start]
+    follows_bare_label = at == 0 and before.is_blank() and words.spoken(text).is_empty()
+    is_apart = has_own_lines(text, bracket) and not follows_bare_label
+    if not speakers.is_empty() and not is_apart and not interrupts(bracket, sentences) { continue }
+
     if not before.is_blank() {
       @add_text(line, before, speakers, offstage, is_first: start == 0)
     }
 
     line += before.count("\n")
     @add_direction(line, text, bracket, sentences, speakers, known)
+    if follows_bare_label { @keep_label(block.line, first_cue, speakers, offstage) }
     line += bracket.span.of(text).count("\n")
     (start, is_opening) = (bracket.span.end, true)
   }
@@ -179,13 +182,29 @@ fn Script.add_block(edit self, block: Block, speakers: [Id], known: Roster) {
   }
 }
 
-// A direction stays inside its speech unless it moves someone, has a problem or has lines to
-// itself.
-fn interrupts(text: Str, bracket: Bracket, sentences: [Sentence]) -> Bool {
-  has_own_lines = text[..bracket.span.start].ends_with("\n")
+// Puts a line with no words before the direction whose cues begin at `at`. Those whom it moves need
+// none, since "BOB: [Exit]" is just his exit.
+fn Script.keep_label(edit self, line: Size, at: Size, speakers: [Id], offstage: [Id]) {
+  unmoved = speakers.filter(
+    who => not @cues[at..].any(
+      cue => cue.action is :enter(ids) | :exit(ids) | :exit_all_but(ids) and ids.has(who)
+    )
+  )
+  if unmoved.is_empty() { return }
+  speech = Speech { speakers: unmoved, words: 0, offstage }
+  @cues.insert(at, Cue { line, text: "", action: :speech(speech) })
+}
+
+// A direction stays inside its speech unless it has lines to itself, or interrupts it.
+fn has_own_lines(text: Str, bracket: Bracket) -> Bool {
+  text[..bracket.span.start].ends_with("\n")
     and (text.get(bracket.span.end) is none | some('\n'))
     and not says_offstage(bracket.inside(text))
-  has_own_lines or not bracket.is_closed or sentences.any(sentence => matters(sentence))
+}
+
+// It moves someone or has a problem.
+fn interrupts(bracket: Bracket, sentences: [Sentence]) -> Bool {
+  not bracket.is_closed or sentences.any(sentence => matters(sentence))
 }
 
 fn matters(sentence: Sentence) -> Bool { has_verb(sentence) or sentence.has_unread_move }
