@@ -689,3 +689,22 @@ test "FOLLOWED BY and PURSUED BY don't invent a part" {
   expect cast_of(visit(direction)) == ["ANN", "CY", "BOB"] and flags(visit(direction)) == []
   expect outcome("[Enter ANN and BOB]\n[EXIT ANN, PURSUED BY BOB]") == ""
 }
+
+test "a direction moves the same people, with the same flags, when its own words are in capitals" {
+  opening = each(
+    "Enter DI",
+    "Re-enter DI and EVE",
+    "Exit ANN",
+    "Exit",
+    "Exeunt",
+    "Exeunt all but ANN",
+    "DI enters",
+    "ANN and CY exit",
+    "All but ANN exit",
+  )
+  link = each("and", "with", "followed by", "pursued by", "then", "but", "and followed by")
+  direction = "{opening}{each("", ",")} {link} {each("BOB", "the DOCTOR and BOB")}"
+  scene = "[Enter ANN, BOB, CY and DOCTOR]\nANN: Go.\n"
+  (small, capitals) = ("{scene}[{direction}]", "{scene}[{direction.upper_ascii()}]")
+  expect cast_of(capitals) == cast_of(small) and outcome(capitals) == outcome(small)
+}
