@@ -28,6 +28,7 @@
 - A new scene doesn't clear the stage. Only an exit takes someone off.
 - An overheard name is one that's spoken while its owner is absent: neither on stage nor speaking.
 - In a direction with no capitals, "Ann exits, Bob stays" is read and flagged as it would be with them.
+- "FOLLOWED BY" and "PURSUED BY" move the same people as they do in small letters.
 - "ANN exits quickly with BOB" moves only ANN, and "BOB stands and ANN exits" moves nobody. Both are flagged as unclear. A comma before "with" or "and" makes the list count.
 - A sentence that begins with its verb moves everyone whom it lists, and is flagged as unclear where its own words show that this is wrong, as in `[Exeunt, except the maid]`. The one exception is a first name that follows "but" or "except", as in `[Exeunt omnes but ANN]` and `[Enter all but ANN]`, where nobody moves.
 - A list that's led by "with" ends before a name whose next word looks like a verb: it ends in "s" (but not "as", "upstairs" and the like), or it's stay, remain, wait, stand or sit. So it does before a name between a comma and more words, as in "with BOB, CY watching". That person stays, and the sentence is flagged. In "ANN exits, with BOB watching", BOB leaves with no flag.

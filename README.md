@@ -201,7 +201,7 @@ At run time it's allowed to read only the script and FILE, and to write only FIL
 
 ## What's only tested
 
-- **Reading the text** into moves and speeches, counting its words and recognizing names. Generated plays have lists of names, "all but", `[Exit]` by itself, lines spoken together and directions inside speeches. Each is compared with a plain model that notes what happens as it writes the script. Their words are numbered, as are those of jumbled scripts, to check that each is counted once. Who a direction moves is also tried on generated sentences, with every mark of punctuation beside a verb or a name. Names are tried in directions and in speeches, with their full stops written in different ways. Labels are wrapped at each space in their brackets, and put above each kind of direction with no words. Other tests try marks after some of a label's names, names in small letters after a move, lists that a full stop cuts short, the words before a colon, and `#` under each kind of line.
+- **Reading the text** into moves and speeches, counting its words and recognizing names. Generated plays have lists of names, "all but", `[Exit]` by itself, lines spoken together and directions inside speeches. Each is compared with a plain model that notes what happens as it writes the script. Their words are numbered, as are those of jumbled scripts, to check that each is counted once. Who a direction moves is also tried on generated sentences, with every mark of punctuation beside a verb or a name. Names are tried in directions and in speeches, with their full stops written in different ways. Labels are wrapped at each space in their brackets, and put above each kind of direction with no words. Other tests try marks after some of a label's names, names in small letters after a move, lists that a full stop cuts short, directions that are all in capitals, the words before a colon, and `#` under each kind of line.
 - **What's drawn.** On those plays, the margin, each cell of a band, the totals, the axis, the ✓ and ! marks, the measures and the sentences about two parts are read off the screen and compared with the model. So are the dialogue's underlined names. Generated crowds are paged through on screens of 5 to 40 rows, and the warning about flags is looked for at 80 by 24, with up to 33 parts and names of up to 200 letters. The choice among `█`, `▓`, `~`, `░` and `¦` is only checked there, beyond what's said above.
 - **That the company is the smallest.** Plans for generated plays of up to seven parts, and the search on up to eight, are compared with trying every actor for every part. At 30 parts, the search is tried on puzzles whose answers are known. So are searches of 20 to 32 parts that are cut short, which have to say so unless they've found the smallest. The same tests cover `only`, actors who have no part yet, the order of the new actors and which pair is reported as unable to double.
 - **The rest of casting:** reading `Actor:` lines and flagging them, picking the tightest of an actor's changes, and the company's screen, which is paged through at 80 by 24 with names of up to 200 letters.

@@ -185,7 +185,7 @@ fn read_sentence(span: Span, written: [Str]) -> Sentence {
     return Sentence { span }  // As in "looks for the exit" or "is about to exit".
   }
 
-  if verb_at > 0 { lower_followed_by(edit tokens) }
+  lower_followed_by(edit tokens)
   listed = list_names(tokens)
   follows_name = verb_at == 0
     or listed.names.any(name => name.end == verb_at)
@@ -235,11 +235,13 @@ fn is_doubtful(move: Move, tokens: [Str], names: [Name]) -> Bool {
   }
 }
 
-// Keeps BY from being taken for the start of a name, in a sentence that's all in capitals.
+// Keeps BY from being taken for the start of a name.
 fn lower_followed_by(edit tokens: [Str]) {
   for at in 1..tokens.size {
-    if tokens[at] == "BY" and tokens[at - 1] is "FOLLOWED" | "PURSUED" {
-      tokens[at - 1] = if tokens[at - 1] == "FOLLOWED" { "followed" } else { "pursued" }
+    if tokens[at] is not "BY" | "By" { continue }
+    link = tokens[at - 1].lower_ascii()
+    if link is "followed" | "pursued" {
+      tokens[at - 1] = if link == "followed" { "followed" } else { "pursued" }
       tokens[at] = "by"
     }
   }

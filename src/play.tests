@@ -683,8 +683,12 @@ test "a label with no words is a line wherever its directions are, unless they m
 }
 
 test "FOLLOWED BY and PURSUED BY don't invent a part" {
-  direction =
-    each("[ENTER CY, FOLLOWED BY BOB]", "[ENTER CY FOLLOWED BY BOB]", "[ENTER CY, PURSUED BY BOB]")
+  direction = each(
+    "[ENTER CY, FOLLOWED BY BOB]",
+    "[ENTER CY FOLLOWED BY BOB]",
+    "[ENTER CY, PURSUED BY BOB]",
+    "[Enter Cy, Followed By Bob]",
+  )
   expect after_direction(direction) == "ANN & CY & BOB"
   expect cast_of(visit(direction)) == ["ANN", "CY", "BOB"] and flags(visit(direction)) == []
   expect outcome("[Enter ANN and BOB]\n[EXIT ANN, PURSUED BY BOB]") == ""
