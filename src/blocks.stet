@@ -47,7 +47,7 @@ pub fn split(source: Str) -> List<Block> {
       and follows_speech
       and (is_indented
         or (not follows_blank and is_spoken_number(text, blocks[blocks.size - 1].text)))
-    to_colon = lines[index..=colons[index]]
+    to_colon = lines[index..=(colons.get(index) else index)]
     var label_breaks: Size = 0
     if not is_spoken and opening(line, text, is_indented, follows_speech) is some(block) {
       blocks.push(block)
@@ -79,11 +79,11 @@ pub fn split(source: Str) -> List<Block> {
 
 fn is_note(text: Str) -> Bool { text.starts_with("//") }
 
-// For each line, returns the index of the one that has its first colon outside brackets. That's a
-// later line only if the brackets are wrapped, and it's the line itself if there's no such colon.
-// This goes backward, so that a bracket that's never closed costs no search.
-fn colon_lines(lines: [Str]) -> List<Size> {
-  var found = List.filled_by(lines.size, index => Size(index))
+// Finds the lines whose first colon outside brackets is on a later line, and maps the index of each
+// to that line's. Where several lead to one line, the rest are inside the first one's brackets, and
+// are left out. This goes backward, so that a bracket that's never closed costs no search.
+fn colon_lines(lines: [Str]) -> Map<Size, Size> {
+  var firsts = Map<Size, Size>()
 
   // For each closing bracket that has no opener yet, the line of the first such colon after it.
   var round = List<Size?>(), square = List<Size?>()
@@ -104,10 +104,10 @@ fn colon_lines(lines: [Str]) -> List<Size> {
       }
     }
 
-    if colon is some(later) { found[index] = later }
+    if colon is some(later) and later > index { firsts[later] = index }
   }
 
-  found
+  Map.of_pairs(firsts.map((later, first) => (first, later)))
 }
 
 fn unwrapped(lines: [Str]) -> Text {

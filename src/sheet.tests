@@ -112,3 +112,12 @@ test "the sheet has just what the company's screen shows" (
 
   expect sheet_for(source, gap) == copied_from_screen(source, gap)
 }
+
+test "someone who walks in is hired, or else the sheet warns that they may have been missed" {
+  (direction, sentence, below) = each(
+    ("[ENTER CY, FOLLOWED BY BOB]", "3 actors for 3 parts", ""),
+    ("[Enter CY, soldiers, etc. and BOB]", "2 actors for 3 parts", "Check the 1 flag first."),
+  )
+  source = "[Enter ANN]\nANN: Who?\n{direction}\n[Exeunt]\n[Enter BOB]\nBOB: Alone."
+  expect sheet_for(source, 0).lines()[1..3] == ["{sentence}, with a gap of 0 words.", below]
+}
