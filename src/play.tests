@@ -712,3 +712,7 @@ test "a direction moves the same people, with the same flags, when its own words
   (small, capitals) = ("{scene}[{direction}]", "{scene}[{direction.upper_ascii()}]")
   expect cast_of(capitals) == cast_of(small) and outcome(capitals) == outcome(small)
 }
+
+test "a label with no words may be marked offstage after its direction" {
+  expect flags("BOB:\n{each("[A bell]", "[Enter CY]")}\n(offstage)") == []
+}

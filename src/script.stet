@@ -139,6 +139,7 @@ fn Script.ids(edit self, names: [Text]) -> List<Id> {
 fn Script.add_block(edit self, block: Block, speakers: [Id], known: Roster) {
   (text, first_cue) = (block.text, @cues.size)
   var line = block.line, start = 0, offstage = List<Id>()
+  var unlabeled = 0  // The cues of a direction that has taken the label's place.
 
   // An offstage mark has to come before the first word, or the first since the speech was cut.
   var is_opening = true, last_end = 0
@@ -166,7 +167,7 @@ fn Script.add_block(edit self, block: Block, speakers: [Id], known: Roster) {
 
     line += before.count("\n")
     @add_direction(line, text, bracket, sentences, speakers, known)
-    if follows_bare_label { @keep_label(block.line, first_cue, speakers, offstage) }
+    if follows_bare_label { unlabeled = @cues.size - first_cue }
     line += bracket.span.of(text).count("\n")
     (start, is_opening) = (bracket.span.end, true)
   }
@@ -176,17 +177,21 @@ fn Script.add_block(edit self, block: Block, speakers: [Id], known: Roster) {
     @add_text(line, rest, speakers, offstage, is_first: start == 0)
   }
 
+  if unlabeled > 0 {
+    @keep_label(block.line, first_cue, unlabeled, speakers, offstage)
+  }
+
   // A wrapped label is all on its first line, but the lines below it keep their numbers.
   for edit cue in @cues[first_cue..] {
     if cue.line > block.line { cue.line += block.label_breaks }
   }
 }
 
-// Puts a line with no words before the direction whose cues begin at `at`. Those whom it moves need
-// none, since "BOB: [Exit]" is just his exit.
-fn Script.keep_label(edit self, line: Size, at: Size, speakers: [Id], offstage: [Id]) {
+// Puts a line with no words before the direction that has `count` cues from `at`. Those whom it
+// moves need none, since "BOB: [Exit]" is just his exit.
+fn Script.keep_label(edit self, line: Size, at: Size, count: Size, speakers: [Id], offstage: [Id]) {
   unmoved = speakers.filter(
-    who => not @cues[at..].any(
+    who => not @cues[at..at + count].any(
       cue => cue.action is :enter(ids) | :exit(ids) | :exit_all_but(ids) and ids.has(who)
     )
   )
