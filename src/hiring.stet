@@ -21,7 +21,7 @@ pub data Answer { actors: List<Size>, is_smallest: Bool }
 // through a set of actors costs a step for each `actors_per_step` of them.
 data Allowance { steps: Int, actors_per_step: Int }
 
-// A small cast gets two or three seconds, however many actors there are. A larger one gets less.
+// A small cast gets a few seconds, however many actors there are. A larger one gets less.
 table allowance_for(parts: Size) -> Allowance {
   0..=30 => Allowance { steps: 800_000_000, actors_per_step: 1024 }
   else   => Allowance { steps: 200_000_000, actors_per_step: 64 }
