@@ -1,11 +1,8 @@
 # Notes
 
-## Open questions
-- **Should an indented label in capitals be read if it's wrapped?** `  BOB (low): Hi` is BOB's line even with an indent. But the ticket says of wrapped labels that an indented line still continues the speech above, so once that manner is wrapped, the speaker above gets it with no flag, despite rule 2. To keep that small, only an indent past that speaker's own label counts, and a script that's indented throughout has its wrapped labels read.
-
 ## Rules that must always hold
 1. The margin lists exactly the people who have entered and not yet left.
-2. A line from someone who isn't on stage is flagged, unless it's marked offstage for that speaker, however its label is laid out.
+2. A line from someone who isn't on stage is flagged, unless it's marked offstage for that speaker, however its label is laid out. A wrapped label that's indented past the label above continues that speech, so it isn't a line of its own.
 3. Word totals are the same at every zoom. No word is lost or counted twice.
 4. I'm never told that one actor can play two parts that share the stage.
 5. I'm never told that one actor can play two parts if any change is shorter than the gap I chose, and the change that I'm shown is the tightest.
