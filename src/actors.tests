@@ -1,5 +1,6 @@
 import ./app { App }
 import ./drafts { Person, Step }
+import ./reading
 import ./typing { cursor_row, four_parts, screen_after }
 
 // Returns each actor's line as it was understood, and then each flag with its line.
@@ -8,9 +9,7 @@ fn outline(source: Str) -> List<Text> {
   understood = play.actors.map(
     actor => "{actor.name} ={if actor.is_only { " only" } else { "" }} {play.names(actor.parts)}"
   )
-  flags =
-    play.beats.flat_map(beat => beat.flags.map(flag => "{beat.cue.line}: {play.describe(flag)}"))
-  understood.map(line => "{line.trim()}") + flags
+  understood.map(line => "{line.trim()}") + reading.flags(source)
 }
 
 test "an actor may have parts, only those parts, or none" {

@@ -24,8 +24,5 @@ test "so they do in every short play" {
     :say(:cy, 2),
   ]
   gap = each(0, 2)
-  for number in 0..choices.size.pow(4) {
-    steps = List.filled_by(4, at => choices[number / choices.size.pow(at) % choices.size])
-    expect agrees_with_model(steps, gap)
-  }
+  for steps in drafts.short_plays(choices, 4) { expect agrees_with_model(steps, gap) }
 }

@@ -78,8 +78,7 @@ test "it does so for every short play" {
     :call(:bob, 1),
     :say(:cy, 2),
   ]
-  for number in 0..choices.size.pow(5) {
-    steps = List.filled_by(5, at => choices[number / choices.size.pow(at) % choices.size])
+  for steps in drafts.short_plays(choices, 5) {
     expect (judged(steps, 2) is :can_double(_)) == drafts.can_one_actor_play(steps, :ann, :bob, 2)
   }
 }
@@ -118,8 +117,7 @@ test "so it is in every short play" {
     :say(:bob, 1),
     :say(:cy, 2),
   ]
-  for number in 0..choices.size.pow(5) {
-    steps = List.filled_by(5, at => choices[number / choices.size.pow(at) % choices.size])
+  for steps in drafts.short_plays(choices, 5) {
     expect found_change(steps) == drafts.tightest_change(steps, :ann, :bob)
   }
 }

@@ -114,6 +114,15 @@ pub fn source_of(steps: [Step]) -> Text { draft_of(steps).source }
 
 pub fn events_of(steps: [Step]) -> List<Event> { draft_of(steps).events }
 
+// Returns every play that has just so many steps, each of which is one of these.
+pub fn short_plays(choices: [Step], length: Size) -> List<List<Step>> {
+  if length == 0 { return [[]] }
+  short_plays(choices, length - 1).flat_map(steps => choices.map(step => steps + [step]))
+}
+
+expect short_plays([:heading, :exeunt], 2)
+  == [[:heading, :heading], [:heading, :exeunt], [:exeunt, :heading], [:exeunt, :exeunt]]
+
 // Returns a letter for each spoken word of the play, for what `who` is doing during it.
 pub fn word_by_word(steps: [Step], who: Person) -> Text {
   events_of(steps).map(event => event.letter(who).repeat(event.words.size)).join("")

@@ -1,15 +1,11 @@
 import ./doubling
 import ./drafts { Person, Step }
+import ./reading { cast_of, flags, outcome, visit }
 import ./words
 
 fn stages(source: Str) -> List<Text> {
-  play = Play.new(script.parse(source))
+  play = drafts.play_from(source)
   play.beats.map(beat => beat.on_stage.map(who => play.name(who)).join(""))
-}
-
-fn flags(source: Str) -> List<Text> {
-  play = Play.new(script.parse(source))
-  play.beats.flat_map(beat => beat.flags.map(flag => "{beat.cue.line}: {play.describe(flag)}"))
 }
 
 test "entrances and exits change the stage, and a heading doesn't" {
@@ -54,7 +50,7 @@ test "moves that can't happen are flagged" {
 }
 
 test "beats are measured in spoken words" {
-  play = Play.new(script.parse("[Enter A]\nA: One (slowly) two\n[A long pause]\nB (off): Three"))
+  play = drafts.play_from("[Enter A]\nA: One (slowly) two\n[A long pause]\nB (off): Three")
   expect play.beats.map(beat => (beat.start, beat.end)) == [(0, 0), (0, 2), (2, 2), (2, 3)]
   expect play.words == 3
 }
@@ -78,16 +74,6 @@ test "a drawn play has the stages, speakers and flags that it was written with" 
         == (speaks and not event.offstage.has(who) and not event.on_stage.has(who))
     }
   }
-}
-
-// Returns who is left on stage at the end, with a ? for each unclear direction and a ! for each
-// other flag.
-fn outcome(source: Str) -> Text {
-  play = Play.new(script.parse(source))
-  marks = play.beats
-    .flat_map(beat => beat.flags)
-    .map(flag => if flag is :misread(:unclear_move) { "?" } else { "!" })
-  "{play.names(play.beats[play.beats.size - 1].on_stage.value)}{marks.join("")}"
 }
 
 test "a bystander doesn't move, and the direction is flagged" {
@@ -315,8 +301,6 @@ test "someone who moves isn't passed over, even if a speaker has part of their n
   expect outcome("[Enter GUARD 2, followed by Guard]{speakers}") == "GUARD 2?"
 }
 
-fn cast_of(source: Str) -> List<Text> { script.parse(source).cast.names }
-
 test "punctuation doesn't hide an exit" {
   direction = each(
     "[ANN exits…]",
@@ -507,7 +491,7 @@ test "someone is named in a speech, whatever full stops their name has" (
 ) {
   written = spoken.of(name).trim_suffix(".")
   speech = "Ask {written}{if is_possessive { "'s" } else { "" }} now."
-  play = Play.new(script.parse("Alias: {labeled.of(name)} =\nANN (off): {speech}"))
+  play = drafts.play_from("Alias: {labeled.of(name)} =\nANN (off): {speech}")
   :speech(said) = play.beats[0].cue.action else panic("the first cue is a speech")
   expect said.mentions.map(mention => mention.who) == [0]
   expect said.mentions[0].span.of(play.beats[0].cue.text).trim_suffix("'s") == written
@@ -532,11 +516,6 @@ test "whatever words a speaker's name is made of, it's the same in a direction" 
   arrival = "[{wording.before}{name}{wording.after}]\nANN: Hello.\n{name}: Hello.\n"
   expect cast_of(arrival).size == 2 and outcome(arrival) == cast_of(arrival).join(" & ")
   expect outcome("{arrival}[Exit {name}]") == "ANN"
-}
-
-// A script in which BOB walks in on ANN at line 3, in these lines.
-fn visit(lines: Str) -> Text {
-  "[Enter ANN]\nANN: Who is there?\n{lines}\nANN: Go away.\n[Exeunt]\n[Enter BOB]\nBOB: Alone."
 }
 
 // Returns the words that ANN and BOB say, and whether they can double with no gap.

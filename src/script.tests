@@ -1,29 +1,5 @@
 import ./drafts { Step }
-
-fn outline(source: Str) -> List<Text> {
-  script = parse(source)
-  script.cues.map(cue => {
-    action: Text = match cue.action {
-      :heading => "heading"
-      :business => "business"
-      :miscast(_) => "miscast"
-      :enter(ids) => "enter {named(script, ids)}"
-      :exit(ids) => "exit {named(script, ids)}"
-      :exit_all_but(ids) => "keep {named(script, ids)}"
-      :speech(speech) => {
-        "{named(script, speech.speakers)} {if speech.offstage != [] { "calls" } else { "says" }} {speech.words}"
-      }
-    }
-
-    if cue.problem is some(problem) {
-      "{cue.line} {action}: {problem}"
-    } else {
-      "{cue.line} {action}"
-    }
-  })
-}
-
-fn named(script: Script, ids: [Id]) -> Text { ids.map(id => script.cast.names[id]).join("+") }
+import ./reading { gist, named, outline }
 
 test "a short scene" {
   source = """
@@ -229,9 +205,6 @@ test "in a jumbled script with no directions, each word is spoken, in a heading 
       or words_of(cue.text) == []
   }
 }
-
-// What happens, apart from the lines that it happens on.
-fn gist(source: Str) -> List<Text> { outline(source).map(cue => "{cue.cut(' ').1 else ""}") }
 
 test "a note between any two lines of a jumbled script changes nothing" (pieces: List<Piece>) {
   source = jumble(pieces)

@@ -51,8 +51,7 @@ test "the changes are where they were written, and a pair's tightest is the char
 
 test "so they are for three parts in every short play" {
   choices: List<Step> = [:enter(:ann), :exeunt, :say(:bob, 1), :say(:cy, 2), :call(:ann, 1)]
-  for number in 0..choices.size.pow(5) {
-    steps = List.filled_by(5, at => choices[number / choices.size.pow(at) % choices.size])
+  for steps in drafts.short_plays(choices, 5) {
     play = drafts.play_of(steps)
     expect outline(play, changes(play, [0, 1, 2])) == expected(steps, Person.all)
   }
