@@ -26,9 +26,14 @@ pub const four_parts = """
   [Exeunt]
   """
 
+// What a terminal sends for each key.
 pub const up = "\x1b[A"
 pub const down = "\x1b[B"
+pub const home = "\x1b[H"
 pub const end = "\x1b[F"
+pub const page_up = "\x1b[5~"
+pub const page_down = "\x1b[6~"
+pub const escape = "\x1b"
 
 pub fn frame_after(edit app: App, keys: Str, size: (Int, Int) = (80, 24)) -> Frame {
   var session = ui.Session.new(size)

@@ -2,7 +2,9 @@ import ./casting
 import ./doubling
 import ./drafts { Person, Step }
 import ./plan { Plan }
-import ./typing { cursor_row, down, end, margin, sample, screen_after, up }
+import ./typing {
+  cursor_row, down, end, escape, home, margin, page_down, page_up, sample, screen_after, up,
+}
 import ./zoom { Zoom }
 
 test "the margin follows the cursor" {
@@ -192,7 +194,7 @@ test "every row of a speech that's taller than the screen can be read" {
 
 test "? shows the keys, and Esc puts them away" {
   expect screen_after(sample, "?").contains("next flagged line")
-  expect screen_after(sample, "?\x1b") == screen_after(sample, "")
+  expect screen_after(sample, "?{escape}") == screen_after(sample, "")
 }
 
 const all_keys: List<Str> = [
@@ -216,13 +218,13 @@ const all_keys: List<Str> = [
   "[",
   "]",
   "\r",
-  "\x1b",
+  escape,
   "g2\r",
   "?",
   end,
-  "\x1b[H",
-  "\x1b[5~",
-  "\x1b[6~",
+  home,
+  page_up,
+  page_down,
 ]
 
 type Columns = Int where 0 <= it <= 100

@@ -1,4 +1,6 @@
-import /src/typing { cursor_row, down, end, four_parts, screen_after, up }
+import /src/typing {
+  cursor_row, down, end, escape, four_parts, page_down, page_up, screen_after, up,
+}
 
 // Returns the rows between the header and the footer, with single spaces.
 fn rows(screen: Str) -> List<Text> {
@@ -113,7 +115,7 @@ test "the company has the warning about flags, and f goes to them" {
 test "a or Esc goes back to just where the user was" {
   before = each("jj", "-l", "z j ")
   meanwhile = each("", "{down}{end}{up}", "-+z]smt\r")
-  expect screen_after(four_parts, "{before}a{meanwhile}{each("a", "\x1b")}")
+  expect screen_after(four_parts, "{before}a{meanwhile}{each("a", escape)}")
     == screen_after(four_parts, before)
 }
 
@@ -207,9 +209,6 @@ test "c says when an actor has no change, and a returns to the actor whose chang
   expect screen_after(four_parts, "ac").contains("This actor has no change.")
   expect company(four_parts, 0, "{down}ca") == company(four_parts, 0, down)
 }
-
-const page_down = "\x1b[6~"
-const page_up = "\x1b[5~"
 
 // Returns each row of the highlighted actor's sheet once, by paging to its end.
 fn whole_sheet(edit state: App) -> List<Text> {

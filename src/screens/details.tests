@@ -1,5 +1,5 @@
 import /src/drafts { Length, Step }
-import /src/typing { cursor_row, row_of, sample, screen_after }
+import /src/typing { cursor_row, escape, row_of, sample, screen_after }
 
 test "the highlighted part is summed up, with its longest silence" {
   screen = screen_after(sample, "zjj")
@@ -90,7 +90,7 @@ test "the first choice's partners stay ticked while the second is looked for" {
 test "a choice can be replaced, let go or cleared" {
   expect relay_after(" j j ", gap: 3).contains("ANN and BOB")
   expect relay_after(" jj kk ", gap: 3).contains("BOB could double with ANN, DI.")
-  expect not relay_after(" j \x1b", gap: 3).contains("●")
+  expect not relay_after(" j {escape}", gap: 3).contains("●")
 }
 
 test "someone who stays behind meets whoever comes on next" {

@@ -1,4 +1,4 @@
-import /src/typing { sample, screen_after }
+import /src/typing { escape, sample, screen_after }
 
 // The change from POSTMAN to INSPECTOR has 273 words.
 const choose_pair = "zjjj jjj "
@@ -22,6 +22,6 @@ test "a gap that isn't a count of words is refused" {
 }
 
 test "Esc, or Enter by itself, keeps the gap and the choice" {
-  screen = screen_after(sample, "{choose_pair}g{each("9\x1b", "\r")}")
+  screen = screen_after(sample, "{choose_pair}g{each("9{escape}", "\r")}")
   expect screen == screen_after(sample, choose_pair)
 }
