@@ -1,5 +1,5 @@
 import ./drafts { Length, Person, Step }
-import ./typing { down, four_parts }
+import ./typing { down, four_parts, sample }
 
 fn sheet_for(source: Str, gap: Size) -> Text { text(App.open(source, gap)) }
 
@@ -42,6 +42,30 @@ test "it has the title, the actors who can't double and those with no part" {
     New 1: +BOB
 
     New 2: +CY
+
+    """
+}
+
+test "in the example play, one actor doubles" {
+  expect sheet_for(sample, 150) == """
+    The Spare Key
+    6 actors for 7 parts, with a gap of 150 words.
+    Check the 1 flag first.
+
+    New 1: +VERA
+
+    New 2: +OTTO, +POSTMAN
+    Tightest change: 520 words, from POSTMAN (line 30) to OTTO (line 116).
+    1 change, in the play's order:
+      520 words, from POSTMAN (line 30) to OTTO (line 116).
+
+    New 3: +NELL
+
+    New 4: +TOM
+
+    New 5: +MRS PIKE
+
+    New 6: +INSPECTOR
 
     """
 }

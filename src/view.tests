@@ -197,6 +197,24 @@ test "? shows the keys, and Esc puts them away" {
   expect screen_after(sample, "?{escape}") == screen_after(sample, "")
 }
 
+test "q, ? and Enter put the keys away too, and the program goes on running" {
+  var state = App.open(sample), session = ui.Session.new((80, 24))
+  session.send_keys("?{each("q", "?", "\r")}")
+  frame = session.render((edit provider) => with ui.View = edit provider { show(edit state) })
+  expect frame.text() == screen_after(sample, "") and not session.has_quit()
+}
+
+test "the keys for the zoom and the gap work with or without Shift" {
+  (usual, other) = each(("-", "_"), ("+", "="), ("<", ","), (">", "."))
+  expect screen_after(sample, "--{other}") == screen_after(sample, "--{usual}")
+  expect screen_after(sample, "--{other}") != screen_after(sample, "--")
+}
+
+test "the dialogue says what the gap has become" {
+  var state = App.open(sample, gap: 995)
+  expect typing.type_into(edit state, ".").contains("The gap is 1,005 words.")
+}
+
 const all_keys: List<Str> = [
   "z",
   "-",

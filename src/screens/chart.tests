@@ -1,5 +1,5 @@
 import /src/drafts { Length, Person, Step, Swap }
-import /src/typing { band_of, row_of, sample, screen_after }
+import /src/typing { band_of, page_down, row_of, sample, screen_after }
 
 const scene = """
   [Enter ANN]
@@ -44,6 +44,18 @@ test "zooming keeps the place" {
 test "moving along the chart and zooming in goes to that word" {
   source = "A: {List.filled_by(40, line => "verse {line}").join("\n")}"
   expect screen_after(source, "--llllll{each("l", "llh")}\r").contains("▶            verse 7 ")
+}
+
+test "PgDn moves along a long scene, whose title stays in sight" {
+  var app = App.open("# Morning\n[Enter ANN and BOB]\nANN: {"la ".repeat(1200)}")
+  expect typing.type_into(edit app, "-").contains(" 1 per column")
+  expect typing.type_into(edit app, "").contains("▏Morning")
+  for word in [12, 24, 36] {
+    expect typing.type_into(edit app, page_down).contains(" {word} of 1,200 words")
+  }
+
+  expect typing.type_into(edit app, "").contains("‹Morning")
+  expect typing.type_into(edit app, "js").contains("Silence 1 of 1: 1,200 words.")
 }
 
 test "a large cast scrolls" {
