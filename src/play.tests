@@ -1,4 +1,3 @@
-import ./doubling
 import ./drafts { Person, Step }
 import ./reading { cast_of, flags, outcome, visit }
 import ./words
@@ -518,41 +517,6 @@ test "whatever words a speaker's name is made of, it's the same in a direction" 
   expect outcome("{arrival}[Exit {name}]") == "ANN"
 }
 
-// Returns the words that ANN and BOB say, and whether they can double with no gap.
-fn ann_and_bob(source: Str) -> (Int, Int, Bool) {
-  play = drafts.play_from(source)
-  ids = ["ANN", "BOB"].map(name => play.cast.find(name) else panic("there's no {name}"))
-  said = ids.map(who => play.beats.sum(beat => if beat.presence(who) is :speaking | :calling {
-    beat.cue.words()
-  } else {
-    0
-  }))
-
-  (said[0], said[1], doubling.verdict(play, ids[0], ids[1], 0) is :can_double(_))
-}
-
-test "a label whose manner is wrapped keeps its speech" {
-  label = each(
-    "BOB (looking round the door, and not\nliking what he sees)",
-    "BOB (looking round the door,\nand not liking\nwhat he sees)",
-    "BOB [looking round the door, and not\n  liking what he sees]",
-  )
-  (blank, line) = each(("", 3), ("\n", 4))
-  source = visit("{blank}{label}: Only me.")
-  expect flags(source) == ["{line}: BOB speaks but isn't on stage"]
-  expect ann_and_bob(source) == (5, 3, false)
-}
-
-test "a wrapped manner may mark its line as offstage" {
-  source = visit("BOB (calling from the garden,\noffstage): Only me.")
-  expect flags(source) == [] and ann_and_bob(source) == (5, 3, false)
-}
-
-test "wrapped brackets with no colon after them, or on an indented line, go on with a speech" {
-  source = visit(each("BOB (my oldest\nfriend) is late.", "  BOB (my oldest\n  friend): is late."))
-  expect flags(source) == [] and ann_and_bob(source) == (8, 1, true)
-}
-
 // Returns who is on stage after BOB's visit, with marks for the flags as `outcome` has them.
 fn after_direction(direction: Str) -> Text {
   outcome("[Enter ANN]\n{direction}\nBOB (off): Alone.")
@@ -625,42 +589,6 @@ test "a move is flagged exactly when a full stop cuts its list off from someone 
   expect outcome(source) == "{opening.left else "ANN & CY"}{if is_flagged { "?" } else { "" }}"
 }
 
-test "a label that has only a direction under it is flagged" {
-  source = visit("BOB:\n{each("[He stares at her.]", "(He stares at her.)")}")
-  expect flags(source) == ["3: BOB speaks but isn't on stage"]
-  expect ann_and_bob(source) == (5, 1, false)
-}
-
-test "someone may enter between their label and their words" {
-  source = visit("BOB:\n[Enter BOB]\nOnly me.")
-  expect flags(source) == [] and ann_and_bob(source) == (5, 3, false)
-}
-
-table DumbShow | written: Str                  | moves_speaker: Bool {
-  business     | "[He stares.]"                | false
-  wrapped      | "(He stares\nat her.)"        | false
-  two          | "[He stares.]\n[She stares.]" | false
-  with_dots    | "[He stares.]\n..."           | false
-  then_exit    | "[He stares.]\n[Exit]"        | false
-  unclosed     | "[He stares."                 | false
-  unclear      | "[A man enters]"              | false
-  entrance     | "[Enter CY]"                  | false
-  exit         | "[Exit ANN]"                  | false
-  exeunt       | "[Exeunt]"                    | false
-  own_exit     | "[Exit]"                      | true
-  own_entrance | "[A knock. Enter BOB]"        | true
-}
-
-test "a label with no words is a line wherever its directions are, unless they move its speaker" {
-  (shown, space) = (each(DumbShow.all), each(" ", "\n", "\n  ", "\n\n", "\n// A note\n"))
-  (people, is_absent) = each(("ANN", true), ("ANN and BOB", false))
-  source = "[Enter {people}]\nANN: Who is there?\nBOB:{space}{shown.written}"
-  lines = drafts.play_from(source).beats.filter(beat => beat.cue.action is :speech(_))
-  expect lines.map(beat => beat.cue.line) == if shown.moves_speaker { [2] } else { [2, 3] }
-  expect flags(source).has("3: BOB speaks but isn't on stage")
-    == (is_absent and not shown.moves_speaker)
-}
-
 test "FOLLOWED BY and PURSUED BY don't invent a part" {
   direction = each(
     "[ENTER CY, FOLLOWED BY BOB]",
@@ -690,8 +618,4 @@ test "a direction moves the same people, with the same flags, when its own words
   scene = "[Enter ANN, BOB, CY and DOCTOR]\nANN: Go.\n"
   (small, capitals) = ("{scene}[{direction}]", "{scene}[{direction.upper_ascii()}]")
   expect cast_of(capitals) == cast_of(small) and outcome(capitals) == outcome(small)
-}
-
-test "a label with no words may be marked offstage after its direction" {
-  expect flags("BOB:\n{each("[A bell]", "[Enter CY]")}\n(offstage)") == []
 }

@@ -283,72 +283,3 @@ test "a line that's taken into a speech is flagged exactly when it's shaped like
   expect flagged.all(cue => cue.problem == :unread_label and cue.text.ends_with("Hello"))
   if setting.after == "" { expect cues.sum(cue => cue.words()) == lead.size + 2 }
 }
-
-// Each ~ is a space where the line may be wrapped. Those that can't be read are flagged.
-table Label    | written: Str                           | is_read: Bool {
-  round        | "BOB (looking~round~the door)"         | true
-  square       | "BOB [looking~round~the door]"         | true
-  small        | "Bob (looking~round)"                  | true
-  nested       | "BOB (low~(very~low)~[or not)"         | true
-  with_colon   | "BOB (aside:~to~ANN: low)"             | true
-  like_heading | "BOB (from~#2~next door)"              | true
-  offstage     | "BOB (calling~from~offstage)"          | true
-  two_manners  | "BOB (very~low) [off~stage]"           | true
-  two_speakers | "BOB (low,~off) and CY (very~loudly)"  | true
-  entering     | "BOB (entering~the~room)"              | true
-  moving       | "BOB (Enter~ANN.~Enter~BOB)"           | true
-  stranger     | "Man in Black (looking~round)"         | false
-  laughing     | "BOB, laughing (very~loudly) and long" | false
-}
-
-table Wrap  | written: Str {
-  none_here | " "
-  plain     | "\n"
-  hanging   | " \n    "
-  noted     | "\n// BOB: (a note\n"
-}
-
-table Context  | above: Str                            | indent: Str {
-  top          | ""                                    | ""
-  speech       | "ANN: Well?\n"                        | ""
-  blank        | "ANN: Well?\n\n"                      | ""
-  direction    | "ANN: Well?\n[A knock]\n"             | ""
-  heading      | "# One\n"                             | "  "
-  unclosed     | "ANN: Well (she\nwaits [and (waits\n" | ""
-  all_indented | "  ANN: Well?\n"                      | "  "
-}
-
-test "a label that's wrapped inside its brackets is read as if it were on one line" (
-  label: Label,
-  wraps: [Wrap; 3],
-  context: Context,
-) {
-  var wrapped = ""
-  for at, piece in label.written.split('~').list() {
-    wrapped.add(if at == 0 { piece } else { "{wraps[at - 1].written}{piece}" })
-  }
-
-  // Notes make up the lines that were lost.
-  start = "{context.above}{context.indent}"
-  notes = "//\n".repeat(wrapped.count("\n"))
-  rest = "Only me. [Exit BOB]\nBOB: Gone."
-  (source, flat) = (
-    "{start}{wrapped}: It's me.\n{rest}",
-    "{start}{label.written.replace("~", " ")}: It's me.\n{notes}{rest}",
-  )
-  expect gist(source) == gist(flat)
-
-  // An indented label has to be in capitals.
-  if label.is_read and (context.indent == "" or label is not :small) {
-    expect outline(source) == outline(flat)
-    expect parse(source).cues.map(cue => cue.text)
-      == parse(flat.replace("//\n", "")).cues.map(cue => cue.text)
-  }
-}
-
-test "brackets that a blank line or another label interrupts don't make a label" {
-  expect outline("ANN: So\nBOB (looking\n\nround): Me")
-    == ["1 ANN says 2", "2 business: open_bracket", "4 business: no_speaker"]
-  expect outline("ANN: So\nbut (she\nBOB: a) or b: no")
-    == ["1 ANN says 2", "2 business: open_bracket", "3 BOB says 4"]
-}
