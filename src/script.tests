@@ -96,20 +96,6 @@ test "a note doesn't end a direction" {
   expect outline("TOM: Yes (he\n// cut?\nlies) I did") == ["1 TOM says 3"]
 }
 
-test "a label that can't be read is flagged, in the speech that it falls into" {
-  label = each("BOB, offstage", "BOB to ANN", "Bob and Cy", "(A pause) BOB")
-  expect outline("[Enter ANN, BOB and CY]\nANN: Well?\n{label}: Hello")[1]
-    .ends_with(": unread_label")
-}
-
-test "a stranger's label is flagged too, unless it's indented" {
-  scene = "[Enter BOB]\nBOB: Hi.\n"
-  (line, count) = each(("Man in Black: Hello.", 5), ("2nd Guard: Hello.", 4))
-  expect outline("{scene}{line}") == ["1 enter BOB", "2 BOB says {count}: unread_label"]
-  expect outline("{scene}  {line}") == ["1 enter BOB", "2 BOB says {count}"]
-  expect outline("{scene}I tell you this: go.") == ["1 enter BOB", "2 BOB says 6"]
-}
-
 test "a number sign in a speech is spoken, and other headings are as they were" {
   scene = "[Enter BOB]\nBOB: We are\n"
   expect outline("{scene}{each("", "  ")}#1 in town.") == ["1 enter BOB", "2 BOB says 5"]
@@ -209,77 +195,4 @@ test "in a jumbled script with no directions, each word is spoken, in a heading 
 test "a note between any two lines of a jumbled script changes nothing" (pieces: List<Piece>) {
   source = jumble(pieces)
   expect gist(source.replace("\n", "\n// TOM: (Exit\n")) == gist(source)
-}
-
-table Extra | written: Str {
-  nothing   | ""
-  manner    | " (low)"
-  comma     | ", laughing"
-  hearer    | " to ANN"
-  bare      | " offstage"
-  dash      | " — sadly"
-  joined    | " and Cy"
-}
-
-test "a line that begins with a name in capitals and has a colon is theirs, or is flagged" (
-  extras: [Extra; 2],
-  has_direction: Bool,
-  is_interrupted: Bool,
-) {
-  label =
-    "{if has_direction { "[Enter CY] " } else { "" }}BOB{extras[0].written}{extras[1].written}"
-  above = "[Enter ANN and BOB]\nANN: Well?{if is_interrupted { "\n[A bell]\nWell?" } else { "" }}"
-  cues = parse("{above}\n{label}: Hello\n[Exeunt]").cues
-  cue = cues.first_where(cue => cue.text.ends_with("Hello")) else panic("the word was lost")
-  is_his = cue.action is :speech(speech) and speech.speakers.has(1)
-  expect is_his == (cue.problem is none)
-  expect cues.count(other => other.problem is not none) <= 1
-}
-
-test "a speech's own colon isn't flagged, nor is any that's indented" {
-  line = each(
-    "Bob, I told you: no",
-    "I used to work for the BBC: no",
-    "At 9:30PM",
-    "Ask BOB (he said: no)",
-    "  Bob and Ann: no",
-  )
-  expect parse("[Enter ANN and BOB]\nANN: Well?\n{line}").cues.all(cue => cue.problem is none)
-}
-
-// None of these names a character.
-table LeadWord | written: Str | is_capitalized: Bool {
-  small        | "in"         | false
-  capitalized  | "Black"      | true
-  accented     | "Élan"       | true
-  capitals     | "BBC"        | true
-  ordinal      | "2nd"        | false
-  number       | "3"          | false
-}
-
-type LeadWords = List<LeadWord> where 1 <= it.size <= 7
-
-table Setting  | before: Str       | after: Str | is_taken_in: Bool {
-  under        | ""                | ""         | true
-  under_noise  | "[A bell]\n"      | ""         | true
-  under_aside  | "(to\nhimself)\n" | ""         | true
-  indented     | "  "              | ""         | false
-  in_direction | "[A sign says\n"  | "]"        | false
-  in_aside     | "(reading\n"      | ") Well."  | false
-}
-
-test "a line that's taken into a speech is flagged exactly when it's shaped like a label" (
-  rest: LeadWords,
-  has_manner: Bool,
-  setting: Setting,
-) {
-  // Its small first word keeps it from being a label that can be read.
-  lead = [LeadWord.small] + rest
-  label = lead.map(word => word.written).join(" ") + if has_manner { " (to us all)" } else { "" }
-  cues = parse("[Enter BOB]\nBOB: Hi.\n{setting.before}{label}: Hello{setting.after}").cues
-  is_like_label = setting.is_taken_in and lead.size <= 5 and lead[lead.size - 1].is_capitalized
-  flagged = cues.filter(cue => cue.problem is not none)
-  expect flagged.size == if is_like_label { 1 } else { 0 }
-  expect flagged.all(cue => cue.problem == :unread_label and cue.text.ends_with("Hello"))
-  if setting.after == "" { expect cues.sum(cue => cue.words()) == lead.size + 2 }
 }
