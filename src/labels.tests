@@ -3,6 +3,8 @@ import ./doubling
 import ./drafts
 import ./reading { flags, gist, outline, visit }
 import ./script { parse }
+import ./sheet
+import ./app { App }
 
 // Returns the words that ANN and BOB say, and whether they can double with no gap.
 fn ann_and_bob(source: Str) -> (Int, Int, Bool) {
@@ -37,6 +39,20 @@ test "a wrapped manner may mark its line as offstage" {
 test "wrapped brackets with no colon after them, or on an indented line, go on with a speech" {
   source = visit(each("BOB (my oldest\nfriend) is late.", "  BOB (my oldest\n  friend): is late."))
   expect flags(source) == [] and ann_and_bob(source) == (8, 1, true)
+}
+
+test "an indented label is read on one line, and goes on with the speech above if it's wrapped" {
+  (whole, wrapped) = (visit("  BOB (very low): Hi"), visit("  BOB (very\n  low): Hi"))
+  expect flags(whole) == ["3: BOB speaks but isn't on stage"]
+  expect sheet.text(App.open(whole, 0)).contains("\n2 actors for 2 parts,")
+  expect flags(wrapped) == [] and ann_and_bob(wrapped) == (7, 1, true)
+  expect sheet.text(App.open(wrapped, 0)).contains("\n1 actor for 2 parts,")
+}
+
+test "the lines below a wrapped label keep their numbers, even if it has no words" {
+  source = visit("BOB (very\nlow):\n[Enter CY]\n[Exit DI]")
+  expect flags(source) == ["3: BOB speaks but isn't on stage", "6: DI exits but isn't on stage"]
+  expect drafts.play_from(source).words == 6
 }
 
 // Each ~ is a space where the line may be wrapped. Those that can't be read are flagged.
@@ -142,6 +158,13 @@ test "a label with no words is a line wherever its directions are, unless they m
   expect lines.map(beat => beat.cue.line) == if shown.moves_speaker { [2] } else { [2, 3] }
   expect flags(source).has("3: BOB speaks but isn't on stage")
     == (is_absent and not shown.moves_speaker)
+}
+
+test "a label with no words is a line for just those whom its direction doesn't move" {
+  source = visit("BOB and CY: [Enter CY]")
+  expect outline(source)[2..5] == ["3 BOB says 0", "3 enter CY", "4 ANN says 2"]
+  expect flags(source) == ["3: BOB speaks but isn't on stage"]
+  expect sheet.text(App.open(source, 0)).contains("New 1: +ANN\n\nNew 2: +BOB, +CY\n")
 }
 
 test "a label with no words may be marked offstage after its direction" {

@@ -92,6 +92,18 @@ test "those who are listed move together, with no flag" {
   expect outcome("{both}[{three}]") == "ANN & BOB & CY & DI & EVE"
 }
 
+test "which words link a name to a move depends on where the verb is" {
+  (direction, entered) = each(
+    ("[Enter CY, then BOB]", "CY & BOB"),
+    ("[CY followed by BOB enters]", "CY & BOB"),
+    ("[CY enters, then BOB]", "CY?"),
+    ("[CY enters, helped by BOB]", "CY?"),
+    ("[CY enters with DI & Bob]", "CY & DI?"),
+  )
+  expect after_direction(direction) == "ANN & {entered}"
+  expect flags(visit(direction)).size == entered.count("?")
+}
+
 test "someone who is named after all but isn't kept on stage" {
   ending = each(", ANN weeping", " with ANN", ", followed by ANN")
   expect outcome("[Enter ANN, BOB and CY]\n[All but BOB exit{ending}]") == "BOB?"
