@@ -11,21 +11,27 @@ pub type Kind =
   | speech(speakers: List<Text>)
   | unspoken  // Directions, and any text that has no speaker.
 
-// What comes before the colon on a line that goes on with a speech, and isn't indented. It may have
-// been meant as a label, and may be wrapped as one is. `span` is its place in the block's text.
-pub data Lead { line: Size, span: Span }
-
-// `text` has a line break for each in the file, so that a place in it gives a line number. The
-// exceptions are those inside a wrapped label, which `label_breaks` counts.
-pub data Block {
-  line: Size,
-  kind: Kind,
-  text: Text,
-  label_breaks: Size = 0,
-  leads: List<Lead> = [],
+// All of a wrapped label, with whatever follows its colon, counts as being on the first line.
+pub type Block {
+  pub line: Size,
+  pub kind: Kind,
+  pub text: Text,
   // Whose each of the text's first brackets is, for those that followed a name in the label other
   // than its last.
-  manner_owners: List<Text> = [],
+  pub manner_owners: List<Text> = [],
+  // What comes before the colon on each line that goes on with a speech, and isn't indented. It may
+  // have been meant as a label, and may be wrapped as one is.
+  pub leads: List<Span> = [],
+  later_lines: List<LaterLine> = [],
+}
+
+// One of a block's lines after its first, and where it is in the block's text.
+data LaterLine { number: Size, span: Span }
+
+// Returns the line of the script that this place in the text is on.
+pub fn Block.line_at(self, offset: Size) -> Size {
+  so_far = @later_lines[..@later_lines.partition_point(line => line.span.start <= offset)]
+  so_far.last()?.number else @line
 }
 
 pub fn split(source: Str) -> List<Block> {
@@ -56,16 +62,17 @@ pub fn split(source: Str) -> List<Block> {
         and not is_indented_under(written, blocks, lines)
         and opening(line, unwrapped(to_colon), is_indented, follows_speech) is some(block) {
       label_breaks = to_colon.size - 1
-      blocks.push(Block { ..block, label_breaks })
+      blocks.push(block)
     } else if may_continue
         and edit blocks.last() is some(open)
         and open.kind is :speech(_) | :unspoken {
       // Notes leave a space on their lines, since an empty line would end a direction.
       skipped = (if follows_blank { "\n" } else { " \n" }).repeat(line - last_line - 1)
       open.text.add("\n{skipped}{text}")
+      start = open.text.size - text.size
+      open.later_lines.push(LaterLine { number: line, span: Span { start, end: open.text.size } })
       if follows_speech and not is_indented and label_end(as_text(to_colon)) is some(colon) {
-        start = open.text.size - text.size
-        open.leads.push(Lead { line, span: Span { start, end: start + colon } })
+        open.leads.push(Span { start, end: start + colon })
       }
     } else {
       blocks.push(Block { line, kind: :unspoken, text })

@@ -1,10 +1,10 @@
 // Tests of a speaker's label, from the script's lines through to its cues and flags.
+import ./app { App }
 import ./doubling
 import ./drafts
 import ./reading { flags, gist, outline, visit }
 import ./script { parse }
 import ./sheet
-import ./app { App }
 
 // Returns the words that ANN and BOB say, and whether they can double with no gap.
 fn ann_and_bob(source: Str) -> (Int, Int, Bool) {

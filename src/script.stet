@@ -1,7 +1,7 @@
 // Reads a script into cues: the things that happen, in order. Nothing is dropped. What can't be
 // understood becomes a cue with a problem.
 import ./actors { Actor, Choices, Miscast }
-import ./blocks { Block, Lead }
+import ./blocks { Block }
 import ./cast { Cast, Id, Mention }
 import ./directions { Move, Sentence }
 import ./roster { Roster }
@@ -93,11 +93,10 @@ fn Script.check_leads(edit self, block: Block) {
   said = words.spoken(block.text)
   for lead in block.leads {
     // A label or a heading may have ended the speech inside a wrapped lead's brackets.
-    if lead.span.end > block.text.size { continue }
-    is_label =
-      has_label_shape(block.text, said, lead) or names_speaker(@cast, lead.span.of(block.text))
+    if lead.end > block.text.size { continue }
+    is_label = has_label_shape(block.text, said, lead) or names_speaker(@cast, lead.of(block.text))
     if not is_label { continue }
-    so_far = @cues.partition_point(cue => cue.line <= lead.line)
+    so_far = @cues.partition_point(cue => cue.line <= block.line_at(lead.start))
     if @cues[..so_far].find_last_where(cue => cue.action is :speech(_)) is some(at) {
       @cues[at].problem = :unread_label
     }
@@ -108,14 +107,14 @@ const max_label_words = 5
 
 // It has a few words, and the last is capitalized. They're taken from `said`, the whole speech's
 // words, since the line may be inside a direction that began above it.
-fn has_label_shape(speech: Str, said: [Span], lead: Lead) -> Bool {
-  first = said.partition_point(word => word.start < lead.span.start)
-  end = said.partition_point(word => word.start < lead.span.end)
+fn has_label_shape(speech: Str, said: [Span], lead: Span) -> Bool {
+  first = said.partition_point(word => word.start < lead.start)
+  end = said.partition_point(word => word.start < lead.end)
   if not 1 <= end - first <= max_label_words { return false }
 
   // A word such as 9:30PM goes on past the colon.
   last = said[end - 1]
-  directions.is_capitalized(speech[last.start..min(last.end, lead.span.end)])
+  directions.is_capitalized(speech[last.start..min(last.end, lead.end)])
 }
 
 // It begins with a character's name in capitals, or has nothing but their names.
@@ -138,7 +137,7 @@ fn Script.ids(edit self, names: [Text]) -> List<Id> {
 // A speech is cut wherever a direction interrupts it, since the stage may be different after that.
 fn Script.add_block(edit self, block: Block, speakers: [Id], known: Roster) {
   (text, first_cue) = (block.text, @cues.size)
-  var line = block.line, start = 0, offstage = List<Id>()
+  var start = 0, offstage = List<Id>()
   var unlabeled = 0  // The cues of a direction that has taken the label's place.
 
   // An offstage mark has to come before the first word, or the first since the speech was cut.
@@ -162,28 +161,20 @@ fn Script.add_block(edit self, block: Block, speakers: [Id], known: Roster) {
     if not speakers.is_empty() and not is_apart and not interrupts(bracket, sentences) { continue }
 
     if not before.is_blank() {
-      @add_text(line, before, speakers, offstage, is_first: start == 0)
+      @add_text(block, Span { start, end: bracket.span.start }, speakers, offstage)
     }
 
-    line += before.count("\n")
-    @add_direction(line, text, bracket, sentences, speakers, known)
+    @add_direction(block, bracket, sentences, speakers, known)
     if follows_bare_label { unlabeled = @cues.size - first_cue }
-    line += bracket.span.of(text).count("\n")
     (start, is_opening) = (bracket.span.end, true)
   }
 
-  rest = text[start..]
-  if start == 0 or not rest.is_blank() {
-    @add_text(line, rest, speakers, offstage, is_first: start == 0)
+  if start == 0 or not text[start..].is_blank() {
+    @add_text(block, Span { start, end: text.size }, speakers, offstage)
   }
 
   if unlabeled > 0 {
     @keep_label(block.line, first_cue, unlabeled, speakers, offstage)
-  }
-
-  // A wrapped label is all on its first line, but the lines below it keep their numbers.
-  for edit cue in @cues[first_cue..] {
-    if cue.line > block.line { cue.line += block.label_breaks }
   }
 }
 
@@ -241,17 +232,11 @@ fn says_offstage(direction: Str) -> Bool {
   false
 }
 
-fn Script.add_text(
-  edit self,
-  line: Size,
-  text: Str,
-  speakers: [Id],
-  offstage: [Id],
-  is_first: Bool,
-) {
+fn Script.add_text(edit self, block: Block, span: Span, speakers: [Id], offstage: [Id]) {
   // A speech begins on the line that names its speaker.
-  skipped = if is_first { 0 } else { text[..text.size - text.trim_start().size].count("\n") }
-  var cue = Cue { line: line + skipped, text: text.trim(), action: :business }
+  is_first = span.start == 0
+  line = if is_first { block.line } else { block.line_at(span.start_after_spaces(block.text)) }
+  var cue = Cue { line, text: span.of(block.text).trim(), action: :business }
   count = words.spoken(cue.text).size
   if speakers.is_empty() {
     if count > 0 { cue.problem = :no_speaker }
@@ -264,16 +249,16 @@ fn Script.add_text(
 
 fn Script.add_direction(
   edit self,
-  line: Size,
-  text: Str,
+  block: Block,
   bracket: Bracket,
   sentences: [Sentence],
   speakers: [Id],
   known: Roster,
 ) {
-  inside = bracket.inside(text)
+  inside = bracket.inside(block.text)
   if not bracket.is_closed or not sentences.any(sentence => matters(sentence)) {
     problem: Problem? = if bracket.is_closed { none } else { :open_bracket }
+    line = block.line_at(bracket.span.start)
     return @cues.push(Cue { line, text: inside.trim(), action: :business, problem })
   }
 
@@ -295,7 +280,7 @@ fn Script.add_direction(
     }
 
     @cues.push(Cue {
-      line: line + inside[..sentence.span.end - written.trim_start().size].count("\n"),
+      line: block.line_at(bracket.span.start + 1 + sentence.span.start_after_spaces(inside)),
       text: written.trim(),
       action: action else :business,
       problem: if is_unclear { :unclear_move } else { none },

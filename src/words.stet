@@ -10,6 +10,8 @@ pub fn Span.of(self, text: Str) -> Str {
   text[@start..@end]
 }
 
+pub fn Span.start_after_spaces(self, text: Str) -> Size { @end - @of(text).trim_start().size }
+
 // A stage direction, with its round or square brackets. One that's never closed runs to the next
 // blank line, so that a slip costs no more than a paragraph.
 pub data Bracket { span: Span, is_closed: Bool }
