@@ -19,14 +19,12 @@ pub type Block {
   // Whose each of the text's first brackets is, for those that followed a name in the label other
   // than its last.
   pub manner_owners: List<Text> = [],
-  // What comes before the colon on each line that goes on with a speech, and isn't indented. It may
-  // have been meant as a label, and may be wrapped as one is.
-  pub leads: List<Span> = [],
+  indent: Size = 0,  // That of a speech's label.
   later_lines: List<LaterLine> = [],
 }
 
 // One of a block's lines after its first, and where it is in the block's text.
-data LaterLine { number: Size, span: Span }
+data LaterLine { number: Size, span: Span, is_indented: Bool, lines_to_colon: Size }
 
 // Returns the line of the script that this place in the text is on.
 pub fn Block.line_at(self, offset: Size) -> Size {
@@ -34,73 +32,86 @@ pub fn Block.line_at(self, offset: Size) -> Size {
   so_far.last()?.number else @line
 }
 
+// Returns what comes before the colon on each line that goes on with a speech, and isn't indented.
+// It may have been meant as a label, and may be wrapped as one is.
+pub fn Block.leads(self) -> List<Span> {
+  if @kind is not :speech(_) { return [] }
+  var found = List<Span>()
+  for at, line in @later_lines {
+    if line.is_indented { continue }
+    to_colon = @later_lines[at..].first_items(line.lines_to_colon)
+    colon = label_end(@text[line.span.start..to_colon[to_colon.size - 1].span.end]) else continue
+    found.push(Span { start: line.span.start, end: line.span.start + colon })
+  }
+
+  found
+}
+
 pub fn split(source: Str) -> List<Block> {
-  var blocks = List<Block>(), last_line = 0, follows_blank = false
   tidied =
     source.trim_prefix("\u{feff}").replace("\r\n", "\n").replace("\r", "\n").replace("\t", " ")
-  lines = tidied.lines()
-  colons = colon_lines(lines)
-  for index, written in lines {
-    line = index + 1
-    text = unicode.trim(written)
-    if text.is_empty() { follows_blank = true }
-    if text.is_empty() or is_note(text) or line <= last_line { continue }
-
-    is_indented = not written.starts_with(text)
-    may_continue = not follows_blank or is_indented or text[0] is '[' | '('
-    follows_speech = blocks.last()?.kind is some(:speech(_))
-    is_spoken = text.starts_with("#")
-      and follows_speech
-      and (is_indented
-        or (not follows_blank and is_spoken_number(text, blocks[blocks.size - 1].text)))
-    to_colon = lines[index..=(colons.get(index) else index)]
-    var label_breaks: Size = 0
-    if not is_spoken and opening(line, text, is_indented, follows_speech) is some(block) {
+  lines = lines_of(tidied)
+  var blocks = List<Block>(), at = 0
+  while lines.get(at) is some(line) {
+    speech: read Block? = blocks.last_items(1).first_where(block => block.kind is :speech(_))
+    if is_heading(line, speech) {
+      text = line.text.trim_chars("#").trim()
+      blocks.push(Block { line: line.number, kind: :heading, text })
+      at += 1
+    } else if may_begin_block(line, speech)
+        and opening(line, unwrapped(lines[at..]), follows_speech: speech is not none)
+          is some(block) {
       blocks.push(block)
-    } else if to_colon.size > 1
-        and not is_spoken
-        and not is_indented_under(written, blocks, lines)
-        and opening(line, unwrapped(to_colon), is_indented, follows_speech) is some(block) {
-      label_breaks = to_colon.size - 1
-      blocks.push(block)
-    } else if may_continue
-        and edit blocks.last() is some(open)
-        and open.kind is :speech(_) | :unspoken {
-      // Notes leave a space on their lines, since an empty line would end a direction.
-      skipped = (if follows_blank { "\n" } else { " \n" }).repeat(line - last_line - 1)
-      open.text.add("\n{skipped}{text}")
-      start = open.text.size - text.size
-      open.later_lines.push(LaterLine { number: line, span: Span { start, end: open.text.size } })
-      if follows_speech and not is_indented and label_end(as_text(to_colon)) is some(colon) {
-        open.leads.push(Span { start, end: start + colon })
-      }
+      at += line.lines_to_colon
+    } else if edit blocks.last() is some(open) and open.goes_on_with(line) {
+      open.add_line(line, skipped: line.number - lines[at - 1].number - 1)
+      at += 1
     } else {
-      blocks.push(Block { line, kind: :unspoken, text })
+      blocks.push(Block { line: line.number, kind: :unspoken, text: line.text })
+      at += 1
     }
-
-    (last_line, follows_blank) = (line + label_breaks, false)
   }
 
   blocks
 }
 
-fn is_note(text: Str) -> Bool { text.starts_with("//") }
+// A line of the script that isn't blank or a note, without the spaces around it.
+data Line {
+  number: Size,
+  text: Str,
+  indent: Size,
+  follows_blank: Bool,
+  // This is more than 1 if its first colon outside brackets is on a later line.
+  lines_to_colon: Size = 1,
+}
 
-// Finds the lines whose first colon outside brackets is on a later line, and maps the index of each
-// to that line's. Where several lead to one line, the rest are inside the first one's brackets, and
-// are left out. This goes backward, so that a bracket that's never closed costs no search.
-fn colon_lines(lines: [Str]) -> Map<Size, Size> {
+fn lines_of(source: Str) -> List<Line> {
+  var lines = List<Line>(), follows_blank = false
+  for index, written in source.lines() {
+    text = unicode.trim(written)
+    if text.is_empty() { follows_blank = true }
+    if text.is_empty() or text.starts_with("//") { continue }
+    indent = if written.starts_with(text) { 0 } else { written.cut_text(text).0.char_count() }
+    lines.push(Line { number: index + 1, text, indent, follows_blank })
+    follows_blank = false
+  }
+
+  for last, first in wrapped_colons(lines) { lines[first].lines_to_colon = last - first + 1 }
+  lines
+}
+
+// Finds the lines whose first colon outside brackets is on a later line, and maps the index of that
+// later line to theirs. Where several lead to one line, the rest are inside the first one's
+// brackets, and are left out. This goes backward, so that a bracket that's never closed costs no
+// search.
+fn wrapped_colons(lines: [Line]) -> Map<Size, Size> {
   var firsts = Map<Size, Size>()
 
   // For each closing bracket that has no opener yet, the line of the first such colon after it.
   var round = List<Size?>(), square = List<Size?>()
-  for index, written in reverse lines {
-    text = unicode.trim(written)
-    if text.is_empty() { (round, square) = ([], []) }
-    if is_note(text) { continue }
-
+  for index, line in reverse lines {
     var colon: Size? = none
-    for _, byte in reverse text.bytes {
+    for _, byte in reverse line.text.bytes {
       match byte {
         ':' => colon = index
         ')' => round.push(colon)
@@ -112,31 +123,48 @@ fn colon_lines(lines: [Str]) -> Map<Size, Size> {
     }
 
     if colon is some(later) and later > index { firsts[later] = index }
+    if line.follows_blank { (round, square) = ([], []) }
   }
 
-  Map.of_pairs(firsts.map((later, first) => (first, later)))
+  firsts
 }
 
-fn unwrapped(lines: [Str]) -> Text {
-  lines.map(line => unicode.trim(line)).filter(text => not is_note(text)).join(" ")
+// Returns the first of these lines, joined to any others that its label is wrapped onto.
+fn unwrapped(lines: [Line]) -> Text {
+  var text: Text = lines[0].text
+  for line in lines[1..lines[0].lines_to_colon] { text.add(" {line.text}") }
+  text
 }
 
-// Returns these lines as a block's text has them.
-fn as_text(lines: [Str]) -> Text {
-  lines
-    .map(line => unicode.trim(line))
-    .map(text => if is_note(text) { " " } else { text })
-    .join("\n")
+// `speech` is the block above, if it's a speech.
+fn is_heading(line: Line, speech: read Block?) -> Bool {
+  if not line.text.starts_with("#") { return false }
+  above = speech else return true
+  line.indent == 0 and (line.follows_blank or not is_spoken_number(line.text, above.text))
 }
 
-// Whether the last block is a speech, and this line is indented further than its label.
-fn is_indented_under(written: Str, blocks: [Block], lines: [Str]) -> Bool {
-  blocks.last() is some(above)
-    and above.kind is :speech(_)
-    and indent_of(written) > indent_of(lines[above.line - 1])
+// A speech keeps a # line that isn't a heading, and a wrapped label that's indented past its own.
+fn may_begin_block(line: Line, speech: read Block?) -> Bool {
+  above = speech else return true
+  not line.text.starts_with("#") and (line.lines_to_colon == 1 or line.indent <= above.indent)
 }
 
-fn indent_of(line: Str) -> Int { line.cut_text(unicode.trim(line)).0.char_count() }
+fn Block.goes_on_with(self, line: Line) -> Bool {
+  @kind is :speech(_) | :unspoken
+    and (not line.follows_blank or line.indent > 0 or line.text[0] is '[' | '(')
+}
+
+// `skipped` blank lines and notes come before it.
+fn Block.add_line(edit self, line: Line, skipped: Size) {
+  // Notes leave a space on their lines, since an empty line would end a direction.
+  @text.add("\n{(if line.follows_blank { "\n" } else { " \n" }).repeat(skipped)}{line.text}")
+  @later_lines.push(LaterLine {
+    number: line.number,
+    span: Span { start: @text.size - line.text.size, end: @text.size },
+    is_indented: line.indent > 0,
+    lines_to_colon: line.lines_to_colon,
+  })
+}
 
 // A line such as "#1 in town" goes on with the speech that it's directly under. Under a line that's
 // only a direction, or the end of one, it's more likely to number a scene.
@@ -149,12 +177,10 @@ fn is_spoken_number(text: Str, speech: Str) -> Bool {
   not is_direction
 }
 
-// Returns the block that this line begins, with its text so far.
-fn opening(line: Size, text: Str, is_indented: Bool, follows_speech: Bool) -> Block? {
-  if text.starts_with("#") {
-    return Block { line, kind: :heading, text: text.trim_chars("#").trim() }
-  }
-
+// Returns the block that a field or a label begins, with its text so far. `text` is all of its
+// line, unwrapped.
+fn opening(first: Line, text: Str, follows_speech: Bool) -> Block? {
+  (line, is_indented) = (first.number, first.indent > 0)
   if text.strip_prefix("Alias:") is some(field) and alias_in(field) is some(alias) {
     return Block { line, kind: alias, text }
   }
@@ -195,7 +221,7 @@ fn opening(line: Size, text: Str, is_indented: Bool, follows_speech: Bool) -> Bl
   speakers = try speakers_in(names, needs_capitals)
   manner_owners =
     names_before.filter(count => count < speakers.size).map(count => speakers[max(count, 1) - 1])
-  Block { line, kind: :speech(speakers), text: said.trim(), manner_owners }
+  Block { line, kind: :speech(speakers), text: said.trim(), manner_owners, indent: first.indent }
 }
 
 // Returns where the first colon is that isn't in brackets.

@@ -127,5 +127,5 @@ test "a line that begins with # is a heading exactly when no speech goes on with
 
 test "a long chain of wrapped brackets is tried as a label just once" {
   [speech] = split("A: So\nand (a\n{"b) and (a\n".repeat(500)}b) then: no") else panic("it was cut")
-  expect speech.leads.map(lead => speech.line_at(lead.start)) == [2, 503]
+  expect speech.leads().map(lead => speech.line_at(lead.start)) == [2, 503]
 }

@@ -89,11 +89,10 @@ fn Script.add_actors(edit self, written: [Block]) {
 
 // Flags a speech that has a line such as "BOB, laughing: No" or "Man in Black: No" in it.
 fn Script.check_leads(edit self, block: Block) {
-  if block.leads.is_empty() { return }
+  leads = block.leads()
+  if leads.is_empty() { return }
   said = words.spoken(block.text)
-  for lead in block.leads {
-    // A label or a heading may have ended the speech inside a wrapped lead's brackets.
-    if lead.end > block.text.size { continue }
+  for lead in leads {
     is_label = has_label_shape(block.text, said, lead) or names_speaker(@cast, lead.of(block.text))
     if not is_label { continue }
     so_far = @cues.partition_point(cue => cue.line <= block.line_at(lead.start))
