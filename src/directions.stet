@@ -8,11 +8,14 @@ pub type Move = enter(List<Text>) | exit(List<Text>) | exit_all_but(List<Text>) 
 pub data Sentence {
   span: Span,
   move: Move? = none,
+  has_verb: Bool = false,  // A word such as "enters", even if no move could be read from it.
   is_unclear: Bool = false,
   has_unread_move: Bool = false,  // As in "exiting" or "manet BOB".
   // What may be names, after a word such as "with". A move may have been meant to cover them.
   linked_names: List<Text> = [],
 }
+
+pub fn Sentence.is_about_moving(self) -> Bool { @has_verb or @has_unread_move }
 
 // Plain text has these for italics, as in _Exit._
 const emphasis = ascii_set("_*")
@@ -197,26 +200,37 @@ fn read_sentence(span: Span, written: [Str]) -> Sentence {
   }
 
   if verb_at == 0 and move is some(:enter(_) | :exit(_)) and is_excepted(tokens, listed.names[0]) {
-    return Sentence { span, is_unclear: true }
+    return Sentence { span, has_verb: true, is_unclear: true }
   }
 
   // A sentence that doesn't begin with its verb may have other clauses, about other people.
   before = listed.names.partition_point(name => name.start < verb_at)
   if move is some(:exit_all_but(_)) and before > 0 {
     kept = listed.names[..before].map(name => name.text)
-    return Sentence { span, move: :exit_all_but(kept), is_unclear: listed.names_others(kept) }
+    return Sentence {
+      span,
+      has_verb: true,
+      move: :exit_all_but(kept),
+      is_unclear: listed.names_others(kept),
+    }
   }
 
   if verb_at == 0 or move is not some(:enter(_) | :exit(_)) {
     is_clear = move is some(made) and not is_doubtful(made, tokens, listed.names)
-    return Sentence { span, move, is_unclear: not is_clear or listed.has_stray_name }
+    return Sentence {
+      span,
+      has_verb: true,
+      move,
+      is_unclear: not is_clear or listed.has_stray_name,
+    }
   }
 
   leaders = leaders_in(tokens[..verb_at], listed.names[..before])
-  if leaders.is_empty() { return Sentence { span, is_unclear: true } }
+  if leaders.is_empty() { return Sentence { span, has_verb: true, is_unclear: true } }
   movers = leaders + companions_in(tokens, listed.names[before..], verb_at)
   Sentence {
     span,
+    has_verb: true,
     move: if verbs[0] is :enter { :enter(movers) } else { :exit(movers) },
     is_unclear: listed.names_others(movers),
   }

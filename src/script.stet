@@ -1,9 +1,10 @@
 // Reads a script into cues: the things that happen, in order. Nothing is dropped. What can't be
 // understood becomes a cue with a problem.
 import ./actors { Actor, Choices, Miscast }
+import ./asides { Aside }
 import ./blocks { Block }
 import ./cast { Cast, Id, Mention }
-import ./directions { Move, Sentence }
+import ./directions { Move }
 import ./roster { Roster }
 import ./words { Bracket, Span }
 
@@ -22,6 +23,11 @@ pub type Action =
   | exit_all_but(List<Id>)
   | speech(Speech)
   | miscast(List<Miscast>)  // An Actor: line is a cue only if it has something to flag.
+
+// Whether it's a move that has this character in its list.
+fn Action.lists(self, who: Id) -> Bool {
+  self is :enter(ids) | :exit(ids) | :exit_all_but(ids) and ids.has(who)
+}
 
 pub table Problem | message: Str {
   no_speaker      | "nobody says this. Indent it to continue a speech"
@@ -133,102 +139,61 @@ fn Script.ids(edit self, names: [Text]) -> List<Id> {
   ids
 }
 
-// A speech is cut wherever a direction interrupts it, since the stage may be different after that.
-fn Script.add_block(edit self, block: Block, speakers: [Id], known: Roster) {
-  (text, first_cue) = (block.text, @cues.size)
-  var start = 0, offstage = List<Id>()
-  var unlabeled = 0  // The cues of a direction that has taken the label's place.
+// Where a direction cuts a block, and its own cues. The text before it is offstage for `offstage`.
+data Cut { bracket: Bracket, cues: List<Cue>, offstage: List<Id> }
 
-  // An offstage mark has to come before the first word, or the first since the speech was cut.
-  var is_opening = true, last_end = 0
-  for at, bracket in words.brackets(text) {
-    is_opening = is_opening and words.spoken(text[last_end..bracket.span.start]).is_empty()
-    last_end = bracket.span.end
-    inside = bracket.inside(text)
-    sentences = directions.read(inside, known.names_in(inside))
-    if is_opening and is_offstage_mark(text, bracket, sentences) {
+// Adds the stretches of a block's text and the directions between them, in order.
+fn Script.add_block(edit self, block: Block, speakers: [Id], known: Roster) {
+  (cuts, offstage) = @cuts_in(block, speakers, known)
+  if cuts.first() is some(cut) and asides.follows_bare_label(block.text, cut.bracket) {
+    @add_bare_label(block, speakers, offstage, cut.cues)
+  }
+
+  var start = 0
+  for cut in take cuts {
+    before = Span { start, end: cut.bracket.span.start }
+    if not before.of(block.text).is_blank() { @add_text(block, before, speakers, cut.offstage) }
+    start = cut.bracket.span.end
+    @cues.append(take cut.cues)
+  }
+
+  rest = Span { start, end: block.text.size }
+  if start == 0 or not rest.of(block.text).is_blank() { @add_text(block, rest, speakers, offstage) }
+}
+
+// Also returns the speakers who are marked as offstage by the end of the block.
+fn Script.cuts_in(edit self, block: Block, speakers: [Id], known: Roster) -> (List<Cut>, List<Id>) {
+  var cuts = List<Cut>(), offstage = List<Id>()
+  for at, aside in asides.read(block, known) {
+    if aside.is_offstage_mark {
       owner = block.manner_owners.get(at).map(name => @cast.add(name))
       for who in speakers {
         if owner is none or owner == who { _ = offstage.push_unique(who) }
       }
     }
 
-    // With no words to carry it, a label would be lost if its first direction were taken out.
-    before = text[start..bracket.span.start]
-    follows_bare_label = at == 0 and before.is_blank() and words.spoken(text).is_empty()
-    is_apart = has_own_lines(text, bracket) and not follows_bare_label
-    if not speakers.is_empty() and not is_apart and not interrupts(bracket, sentences) { continue }
-
-    if not before.is_blank() {
-      @add_text(block, Span { start, end: bracket.span.start }, speakers, offstage)
+    if aside.cuts {
+      cues = @direction_cues(block, aside, speakers, known)
+      cuts.push(Cut { bracket: aside.bracket, cues, offstage })
     }
-
-    @add_direction(block, bracket, sentences, speakers, known)
-    if follows_bare_label { unlabeled = @cues.size - first_cue }
-    (start, is_opening) = (bracket.span.end, true)
   }
 
-  if start == 0 or not text[start..].is_blank() {
-    @add_text(block, Span { start, end: text.size }, speakers, offstage)
-  }
-
-  if unlabeled > 0 {
-    @keep_label(block.line, first_cue, unlabeled, speakers, offstage)
-  }
+  (cuts, offstage)
 }
 
-// Puts a line with no words before the direction that has `count` cues from `at`. Those whom it
-// moves need none, since "BOB: [Exit]" is just his exit.
-fn Script.keep_label(edit self, line: Size, at: Size, count: Size, speakers: [Id], offstage: [Id]) {
-  unmoved = speakers.filter(
-    who => not @cues[at..at + count].any(
-      cue => cue.action is :enter(ids) | :exit(ids) | :exit_all_but(ids) and ids.has(who)
-    )
-  )
+// A label with no words is still a line, except for those whom the direction after it moves or
+// keeps. "BOB: [Exit]" is just his exit.
+fn Script.add_bare_label(
+  edit self,
+  block: Block,
+  speakers: [Id],
+  offstage: [Id],
+  direction: [Cue],
+) {
+  unmoved = speakers.filter(who => not direction.any(cue => cue.action.lists(who)))
   if unmoved.is_empty() { return }
   speech = Speech { speakers: unmoved, words: 0, offstage }
-  @cues.insert(at, Cue { line, text: "", action: :speech(speech) })
-}
-
-// A direction stays inside its speech unless it has lines to itself, or interrupts it.
-fn has_own_lines(text: Str, bracket: Bracket) -> Bool {
-  text[..bracket.span.start].ends_with("\n")
-    and (text.get(bracket.span.end) is none | some('\n'))
-    and not says_offstage(bracket.inside(text))
-}
-
-// It moves someone or has a problem.
-fn interrupts(bracket: Bracket, sentences: [Sentence]) -> Bool {
-  not bracket.is_closed or sentences.any(sentence => matters(sentence))
-}
-
-fn matters(sentence: Sentence) -> Bool { has_verb(sentence) or sentence.has_unread_move }
-
-// Whether it has a word such as "enters", whether or not that could be read as a move.
-fn has_verb(sentence: Sentence) -> Bool { sentence.move is not none or sentence.is_unclear }
-
-// It may be flagged too, as "(off, exiting)" is. Where someone enters or exits, it may be theirs.
-fn is_offstage_mark(text: Str, bracket: Bracket, sentences: [Sentence]) -> Bool {
-  bracket.is_closed
-    and not sentences.any(sentence => has_verb(sentence))
-    and says_offstage(bracket.inside(text))
-}
-
-// It has to be a whole phrase, so "looking offstage" isn't one.
-fn says_offstage(direction: Str) -> Bool {
-  var manner = direction.lower_ascii()
-  for mark in ["—", "–", "…", "--", " - "] { manner = manner.replace(mark, ",") }
-  phrases =
-    manner.split_in(ascii_set(",;:.!?/")).map(phrase => phrase.trim_chars(ascii_set(" \n_*")))
-  for at, phrase in phrases {
-    if phrase is "offstage" | "off stage" | "off-stage" | "off" | "within" | "os" | "vo"
-        or phrase.ends_with("from offstage")
-        or phrases[at..] is ["o", "s", ..] | ["v", "o", ..] {
-      return true
-    }
-  }
-
-  false
+  @cues.push(Cue { line: block.line, text: "", action: :speech(speech) })
 }
 
 fn Script.add_text(edit self, block: Block, span: Span, speakers: [Id], offstage: [Id]) {
@@ -246,24 +211,24 @@ fn Script.add_text(edit self, block: Block, span: Span, speakers: [Id], offstage
   @cues.push(cue)
 }
 
-fn Script.add_direction(
+// A direction that's about moving has a cue for each sentence, and any other has just one.
+fn Script.direction_cues(
   edit self,
   block: Block,
-  bracket: Bracket,
-  sentences: [Sentence],
+  aside: Aside,
   speakers: [Id],
   known: Roster,
-) {
-  inside = bracket.inside(block.text)
-  if not bracket.is_closed or not sentences.any(sentence => matters(sentence)) {
+) -> List<Cue> {
+  (bracket, inside) = (aside.bracket, aside.bracket.inside(block.text))
+  if not bracket.is_closed or not aside.sentences.any(sentence => sentence.is_about_moving()) {
     problem: Problem? = if bracket.is_closed { none } else { :open_bracket }
     line = block.line_at(bracket.span.start)
-    return @cues.push(Cue { line, text: inside.trim(), action: :business, problem })
+    return [Cue { line, text: inside.trim(), action: :business, problem }]
   }
 
   // In "BOB picks up his hat. Exits", the one who leaves may not be the last speaker.
-  var in_mind = List<Id>()
-  for sentence in sentences {
+  var cues = List<Cue>(), in_mind = List<Id>()
+  for sentence in aside.sentences {
     written = sentence.span.of(inside)
     if written.is_blank() { continue }
     action = if sentence.move is some(move) { @action_of(move, speakers) } else { none }
@@ -278,13 +243,15 @@ fn Script.add_direction(
       none => if @subject_of(written) is some(who) { in_mind = [who] }
     }
 
-    @cues.push(Cue {
+    cues.push(Cue {
       line: block.line_at(bracket.span.start + 1 + sentence.span.start_after_spaces(inside)),
       text: written.trim(),
       action: action else :business,
       problem: if is_unclear { :unclear_move } else { none },
     })
   }
+
+  cues
 }
 
 // Whether a move leaves out a character who may have been meant, as in "ANN exits, followed by
