@@ -1,6 +1,6 @@
 // Splits a script's lines into blocks. A heading, a field or a speaker's name begins one.
 import unicode
-import ./directions { is_capitalized, is_in_capitals, is_number, is_ordinal, is_particle }
+import ./shapes { is_capitalized, is_in_capitals, is_number, is_ordinal, is_particle }
 import ./words { Span }
 
 pub type Kind =

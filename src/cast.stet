@@ -1,6 +1,6 @@
 // The characters of a play, in the order that the script first names them.
 import unicode
-import ./directions { is_capitalized }
+import ./shapes { is_capitalized }
 import ./words { Span }
 
 // A position in `Cast.names`.

@@ -1,6 +1,9 @@
 // Reads the entrances and exits in a stage direction. A wrong guess here would put someone on stage
 // without anyone noticing, so a sentence that could be read two ways is marked as unclear.
 import unicode
+import ./shapes {
+  is_capitalized, is_in_capitals, is_number, is_ordinal, is_particle, is_possessive,
+}
 import ./words { Span }
 
 pub type Move = enter(List<Text>) | exit(List<Text>) | exit_all_but(List<Text>) | exit_last_speaker
@@ -409,12 +412,6 @@ fn list_names(tokens: [Str]) -> NameList {
   listed
 }
 
-// As in TOM'S or JAMES', though not 'JAMES' in quotes.
-pub fn is_possessive(name: Str) -> Bool {
-  plain = name.lower_ascii().replace("’", "'").replace("‘", "'")
-  plain.ends_with("'s") or (plain.ends_with("s'") and not plain.starts_with("'"))
-}
-
 // Returns how many of the tokens make up the name that they start with, which may be 0.
 fn name_size(tokens: [Str], uses_capitals: Bool) -> Size {
   var size = 0
@@ -444,26 +441,4 @@ fn is_connector(token: Str) -> Bool {
   verb_of(lowercase) is not none
     or lowercase is "and" | "&" | "with" | "then" | "followed" | "pursued"
     or lowercase is "all" | "omnes" | "but" | "except" | "a" | "an" | "the"
-}
-
-// These go by one letter, so that McDUFF is in capitals. A script without case passes both.
-pub fn is_in_capitals(word: Str) -> Bool {
-  word.char_list().last_where(char => unicode.is_letter(char)) is some(last)
-    and not unicode.is_lower(last)
-}
-
-pub fn is_capitalized(word: Str) -> Bool {
-  word.char_list().first_where(char => unicode.is_letter(char)) is some(first)
-    and not unicode.is_lower(first)
-}
-
-// These may come in the middle of a name, as in Duke of York.
-pub fn is_particle(word: Str) -> Bool { word is "of" | "de" | "van" | "von" }
-
-// As in GUARD 2 or GUARD #2.
-pub fn is_number(word: Str) -> Bool { word.trim_prefix("#").to_u64() is not none }
-
-// As in 1st GUARD.
-pub fn is_ordinal(word: Str) -> Bool {
-  ["st", "nd", "rd", "th"].any(ending => word.strip_suffix(ending)?.to_u64() is not none)
 }

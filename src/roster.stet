@@ -3,7 +3,8 @@
 import unicode
 import ./blocks { Block }
 import ./cast
-import ./directions { is_capitalized, is_number, is_ordinal, is_particle }
+import ./directions
+import ./shapes { is_capitalized, is_number, is_ordinal, is_particle }
 import ./words { Span }
 
 pub type Roster {
@@ -51,7 +52,7 @@ pub fn Roster.names_in(self, direction: Str) -> List<Span> {
 // Whether this text begins with one of these names. "Tom's Rover" doesn't.
 pub fn Roster.begins(self, text: Str) -> Bool {
   name = @names_in(text).first() else return false
-  name.start == 0 and not directions.is_possessive(name.of(text))
+  name.start == 0 and not shapes.is_possessive(name.of(text))
 }
 
 // The stop in "SAM JR. enters" is only the name's, but in "Exit SAM JR. Enter ANN" it's the

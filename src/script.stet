@@ -6,6 +6,7 @@ import ./blocks { Block }
 import ./cast { Cast, Id, Mention }
 import ./directions { Move }
 import ./roster { Roster }
+import ./shapes
 import ./words { Bracket, Span }
 
 pub data Speech {
@@ -119,7 +120,7 @@ fn has_label_shape(speech: Str, said: [Span], lead: Span) -> Bool {
 
   // A word such as 9:30PM goes on past the colon.
   last = said[end - 1]
-  directions.is_capitalized(speech[last.start..min(last.end, lead.end)])
+  shapes.is_capitalized(speech[last.start..min(last.end, lead.end)])
 }
 
 // It begins with a character's name in capitals, or has nothing but their names.
@@ -127,7 +128,7 @@ fn names_speaker(known: Cast, text: Str) -> Bool {
   said = words.spoken(text)
   names = known.mentions(text).map(mention => mention.span)
   first = names.first() else return false
-  (first.start == said[0].start and directions.is_in_capitals(first.of(text)))
+  (first.start == said[0].start and shapes.is_in_capitals(first.of(text)))
     or said.all(
       word => word.of(text) == "and" or names.any(name => name.start <= word.start < name.end)
     )
