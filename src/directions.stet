@@ -1,6 +1,7 @@
 // Reads the entrances and exits in a stage direction. A wrong guess here would put someone on stage
 // without anyone noticing, so a sentence that could be read two ways is marked as unclear.
 import unicode
+import ./keywords { Verb, is_followed_by, is_verb, last_link, link_of, small_link_of, verb_of }
 import ./shapes {
   is_capitalized, is_in_capitals, is_number, is_ordinal, is_particle, is_possessive,
 }
@@ -23,15 +24,6 @@ pub fn Sentence.is_about_moving(self) -> Bool { @has_verb or @has_unread_move }
 // Plain text has these for italics, as in _Exit._
 const emphasis = ascii_set("_*")
 const inner_marks = ascii_set(".-#_*")
-
-type Verb = enter | exit | exeunt
-
-table verb_of(lowercase: Str) -> Verb? {
-  "enter" or "enters" or "re-enter" or "re-enters" or "reenter" or "reenters" => :enter
-  "exit" or "exits" => :exit
-  "exeunt"          => :exeunt
-  else              => none
-}
 
 // Returns the sentences of a direction, which is given without its brackets. `known` has the places
 // where it's known to name someone, in order. No sentence ends inside one.
@@ -73,8 +65,8 @@ pub fn read(text: Str, known: [Span]) -> List<Sentence> {
 // etc." Its tokens leave out a leading &.
 fn carries_on_list(sentence: Str, tokens: [Str]) -> Bool {
   opening = split_words(sentence).filter(token => token == "&" or has_letters(token))
-  is_linked = opening.map(token => token[..]) is ["and" | "&" | "with", ..]
-    | ["followed" | "pursued", "by", ..]
+  is_linked = (opening.first() is some(first) and small_link_of(first).carries_on())
+    or is_followed_by(opening.map(token => token[..]))
   is_linked and not tokens.any(token => is_verb(token)) and has_name_in_capitals(tokens)
 }
 
@@ -141,8 +133,8 @@ fn tokens_of(text: Str, sentence: Span, known: [Span]) -> List<Text> {
 fn is_one_token(name: Str) -> Bool {
   parts = unicode.words(name)
   if parts.size < 2 or parts.any(part => is_verb(part)) { return false }
-  parts.any(part => is_connector(part) or not is_in_capitals(part))
-    and parts.any(part => is_connector(part) or is_in_capitals(part))
+  parts.any(part => link_of(part).connects() or not is_in_capitals(part))
+    and parts.any(part => link_of(part).connects() or is_in_capitals(part))
 }
 
 // A mark that can't be inside a name is a token of its own. Those that make a list become commas.
@@ -178,8 +170,6 @@ fn with_verb_apart(word: Str) -> List<Text> {
   unicode.words(parts.join(" - ")).map(part => "{part}")
 }
 
-fn is_verb(token: Str) -> Bool { verb_of(token.lower_ascii()) is not none }
-
 fn has_letters(token: Str) -> Bool { token.char_list().any(char => words.is_word_char(char)) }
 
 fn read_sentence(span: Span, written: [Str]) -> Sentence {
@@ -195,7 +185,7 @@ fn read_sentence(span: Span, written: [Str]) -> Sentence {
   listed = list_names(tokens)
   follows_name = verb_at == 0
     or listed.names.any(name => name.end == verb_at)
-    or tokens[verb_at - 1].lower_ascii() == "all"
+    or link_of(tokens[verb_at - 1]) is :everyone
   move = if verbs.size == 1 and follows_name {
     move_of(verbs[0], tokens, listed.names.map(name => name.text))
   } else {
@@ -244,23 +234,20 @@ fn read_sentence(span: Span, written: [Str]) -> Sentence {
 // the maid".
 fn is_doubtful(move: Move, tokens: [Str], names: [Name]) -> Bool {
   match move {
-    :enter(_) | :exit(_) => link_word(tokens[..names[0].start]) is "and" | "&" | "with" | "by"
-      or names.any(name => is_excepted(tokens, name))
-    :exit_all_but(kept) =>
-      kept.is_empty() and tokens.any(token => token.lower_ascii() is "but" | "except")
+    :enter(_) | :exit(_) => {
+      link = last_link(tokens[..names[0].start])
+      link.adds() or link.accompanies() or names.any(name => is_excepted(tokens, name))
+    }
+    :exit_all_but(kept) => kept.is_empty() and tokens.any(token => link_of(token) is :except)
     :exit_last_speaker => false
   }
 }
 
-// Keeps BY from being taken for the start of a name.
+// Keeps BY from being taken for the start of a name. "Pursued by" means the same.
 fn lower_followed_by(edit tokens: [Str]) {
   for at in 1..tokens.size {
     if tokens[at] is not "BY" | "By" { continue }
-    link = tokens[at - 1].lower_ascii()
-    if link is "followed" | "pursued" {
-      tokens[at - 1] = if link == "followed" { "followed" } else { "pursued" }
-      tokens[at] = "by"
-    }
+    if link_of(tokens[at - 1]) is :followed { (tokens[at - 1], tokens[at]) = ("followed", "by") }
   }
 }
 
@@ -269,13 +256,12 @@ fn move_of(verb: Verb, tokens: [Str], names: [Text]) -> Move? {
     return if names.is_empty() { none } else { :enter(names) }
   }
 
-  others = tokens.map(token => token.lower_ascii()).filter(token => verb_of(token) is none)
-  match others.map(token => token[..]) {
-    ["all", "but" | "except", ..] => if names.is_empty() { none } else { :exit_all_but(names) }
-    ["all" | "omnes"] | ["all" | "omnes", ",", ..] if names.is_empty() => :exit_all_but([])
+  match tokens.map(token => link_of(token)).filter(link => link is not :verb) {
+    [:everyone, :except, ..] => if names.is_empty() { none } else { :exit_all_but(names) }
+    [:everyone | :omnes] | [:everyone | :omnes, :comma, ..] if names.is_empty() => :exit_all_but([])
     // Someone may be leaving with the speaker, or in place of them.
-    ["," | "with" | "all", ..] if not names.is_empty() => none
-    [] | [",", ..] => if verb is :exeunt { :exit_all_but([]) } else { :exit_last_speaker }
+    [:comma | :with_word | :everyone, ..] if not names.is_empty() => none
+    [] | [:comma, ..] => if verb is :exeunt { :exit_all_but([]) } else { :exit_last_speaker }
     else => if names.is_empty() { none } else { :exit(names) }
   }
 }
@@ -284,31 +270,29 @@ fn move_of(verb: Verb, tokens: [Str], names: [Text]) -> Move? {
 // `tokens` stop short of the verb.
 fn leaders_in(tokens: [Str], names: [Name]) -> List<Text> {
   last = names.last() else return []
-  if tokens[last.end..].any(token => token.lower_ascii() != "all") { return [] }
+  if tokens[last.end..].any(token => link_of(token) is not :everyone) { return [] }
   var first = names.size - 1
   while first > 0 and is_plain_link(tokens[names[first - 1].end..names[first].start]) { first -= 1 }
   if is_excepted(tokens, names[first]) { [] } else { names[first..].map(name => name.text) }
 }
 
 // Those in "Slowly, all but VERA exit" or "Exeunt except VERA" are the very ones who don't.
-fn is_excepted(tokens: [Str], name: Name) -> Bool {
-  link_word(tokens[..name.start]) is "but" | "except"
-}
+fn is_excepted(tokens: [Str], name: Name) -> Bool { last_link(tokens[..name.start]) is :except }
 
 // Returns those of the names after the verb that are in a list led by "with", "followed by" or
 // "pursued by".
 fn companions_in(tokens: [Str], names: [Name], verb_at: Size) -> List<Text> {
   var companions = List<Text>(), is_companion = false, link_start = verb_at + 1
   for at, name in names {
-    link = tokens[link_start..name.start]
+    between = tokens[link_start..name.start]
 
     // A clause is taken to begin with one name or two.
     rest = tokens[name.end..names.get(at + 2)?.start else tokens.size]
-    word = link_word(link)
+    link = last_link(between)
     goes_on = is_companion
-      and (is_plain_link(link) or word is "and" | "&")
-      and not begins_clause(rest, follows_comma: word == ",")
-    is_companion = word is "with" | "by" or goes_on
+      and (is_plain_link(between) or link.adds())
+      and not begins_clause(rest, follows_comma: link is :comma)
+    is_companion = link.accompanies() or goes_on
     if is_companion { companions.push(name.text) }
     link_start = name.end
   }
@@ -317,25 +301,14 @@ fn companions_in(tokens: [Str], names: [Name], verb_at: Size) -> List<Text> {
 }
 
 // Whether the tokens between two names do no more than put them in one list.
-fn is_plain_link(link: [Str]) -> Bool {
-  link.all(token => {
-    lowercase = token.lower_ascii()
-    lowercase is "," | "by" or (is_connector(token) and lowercase is not "all" | "but" | "except")
-  })
-}
-
-// Returns the word that leads up to a name, in lower case, and not counting an article.
-fn link_word(link: [Str]) -> Text {
-  word = link.last_where(token => token.lower_ascii() is not "a" | "an" | "the") else ""
-  word.lower_ascii()
-}
+fn is_plain_link(between: [Str]) -> Bool { between.all(token => link_of(token).is_plain()) }
 
 // Returns each run of capitalized words that follows "and", "with", "by" or "leaving", unless it's
 // a possessive. It may begin with a number, as 2nd Guard does.
 fn linked_names(tokens: [Str]) -> List<Text> {
   var names = List<Text>()
   for at, token in tokens {
-    if link_word(tokens[..at]) is not "and" | "with" | "by" | "leaving" { continue }
+    if not last_link(tokens[..at]).may_hide_name() { continue }
     start = if is_number(token) or is_ordinal(token) { at + 1 } else { at }
     first = tokens.get(start) else continue
     size = name_size(tokens[start..], uses_capitals: is_in_capitals(first))
@@ -356,7 +329,7 @@ fn begins_clause(rest: [Str], follows_comma: Bool) -> Bool {
 }
 
 fn may_be_in_list(token: Str) -> Bool {
-  is_connector(token) or is_capitalized(token) or is_number(token)
+  link_of(token).connects() or is_capitalized(token) or is_number(token)
 }
 
 fn may_be_singular_verb(word: Str) -> Bool {
@@ -386,13 +359,12 @@ fn list_names(tokens: [Str]) -> NameList {
   while at < tokens.size {
     size = name_size(tokens[at..], uses_capitals)
     if size == 0 {
-      is_listing = is_connector(tokens[at])
-        or (tokens[at] == "by" and at > 0 and tokens[at - 1] is "followed" | "pursued")
-      may_be_name = at > 0 and tokens[at - 1] is "and" | "&" and is_capitalized(tokens[at])
+      is_listing = link_of(tokens[at]).connects() or (at > 0 and is_followed_by(tokens[at - 1..]))
+      may_be_name = at > 0 and small_link_of(tokens[at - 1]).adds() and is_capitalized(tokens[at])
       if may_be_name and not is_listing and not is_in_description { listed.has_stray_name = true }
       if tokens[at] is "(" | "[" { is_list_paused = not is_in_description }
-      resumes_list =
-        tokens[at] == "," or (is_list_paused and tokens[at..] is [")" | "]", "and" | "&", ..])
+      resumes_list = tokens[at] == ","
+        or (is_list_paused and tokens[at..] is [")" | "]", next, ..] and small_link_of(next).adds())
       is_in_description = not resumes_list and (is_in_description or not is_listing)
       at += 1
       continue
@@ -428,17 +400,10 @@ fn name_size(tokens: [Str], uses_capitals: Bool) -> Size {
 
 fn is_name_word(token: Str, uses_capitals: Bool) -> Bool {
   // A character may be called A, and THE may begin a name.
-  if token != "A" and token != "THE" and is_connector(token) { return false }
+  if token != "A" and token != "THE" and link_of(token).connects() { return false }
   if uses_capitals {
     is_in_capitals(token)
   } else {
     is_capitalized(token) and token is not "He" | "She" | "They" | "Both"
   }
-}
-
-fn is_connector(token: Str) -> Bool {
-  lowercase = token.lower_ascii()
-  verb_of(lowercase) is not none
-    or lowercase is "and" | "&" | "with" | "then" | "followed" | "pursued"
-    or lowercase is "all" | "omnes" | "but" | "except" | "a" | "an" | "the"
 }

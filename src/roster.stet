@@ -4,6 +4,7 @@ import unicode
 import ./blocks { Block }
 import ./cast
 import ./directions
+import ./keywords
 import ./shapes { is_capitalized, is_number, is_ordinal, is_particle }
 import ./words { Span }
 
@@ -99,9 +100,11 @@ fn Roster.first_starting(self, prefix: Str) -> Str? {
 // These may end a name, with a full stop that its speeches leave out.
 fn is_abbreviation(word: Str) -> Bool { cast.is_initial(word) or word.lower_ascii() is "jr" | "sr" }
 
-// Whether this text goes on with a sentence, and doesn't begin one.
+// Whether this text goes on with a sentence, and doesn't begin one. "And" or "Exits" may begin one,
+// but not in capitals.
 fn carries_on(rest: Str) -> Bool {
   next = rest.words().first() else return false
-  next is "&" | "AND" | "WITH" | "ENTERS" | "RE-ENTERS" | "REENTERS" | "EXITS"
-    or next.char_list().first() is some(letter) and unicode.is_lower(letter)
+  if next.char_list().first() is some(letter) and unicode.is_lower(letter) { return true }
+  next == next.upper_ascii()
+    and (keywords.link_of(next).carries_on() or (keywords.is_verb(next) and next.ends_with("S")))
 }
