@@ -1,10 +1,11 @@
 // Reads the entrances and exits in a stage direction. A wrong guess here would put someone on stage
 // without anyone noticing, so a sentence that could be read two ways is marked as unclear.
-import unicode
 import ./keywords { Verb, is_followed_by, is_verb, last_link, link_of, small_link_of, verb_of }
 import ./shapes {
   is_capitalized, is_in_capitals, is_number, is_ordinal, is_particle, is_possessive,
 }
+import ./stops
+import ./tokenizer { emphasis, has_letters, split_words, tokens_of }
 import ./words { Span }
 
 pub type Move = enter(List<Text>) | exit(List<Text>) | exit_all_but(List<Text>) | exit_last_speaker
@@ -21,24 +22,17 @@ pub data Sentence {
 
 pub fn Sentence.is_about_moving(self) -> Bool { @has_verb or @has_unread_move }
 
-// Plain text has these for italics, as in _Exit._
-const emphasis = ascii_set("_*")
-const inner_marks = ascii_set(".-#_*")
-
 // Returns the sentences of a direction, which is given without its brackets. `known` has the places
-// where it's known to name someone, in order. No sentence ends inside one.
+// where it's known to name someone, in order.
 pub fn read(text: Str, known: [Span]) -> List<Sentence> {
-  var sentences = List<Sentence>(), start = 0
+  var sentences = List<Sentence>()
 
   // The last sentence that has words, if it moves people and ends in a full stop.
   var stopped_move: Size? = none
-  for at in 0..text.size {
-    if at + 1 < text.size and not ends_sentence(text, at) { continue }
-    so_far = known[..known.partition_point(name => name.start <= at)]
-    names = so_far[so_far.partition_point(name => name.start < start)..]
-    if at + 1 < text.size and names.last() is some(name) and at < name.end { continue }
-    span = Span { start, end: at + 1 }
-    written = tokens_of(text, span, names)
+  for span in stops.sentences_in(text, known) {
+    so_far = known[..known.partition_point(name => name.start < span.end)]
+    written =
+      tokens_of(text, span, so_far[so_far.partition_point(name => name.start < span.start)..])
     tokens = written.map(token => token[..])
     var sentence = read_sentence(span, tokens)
     if sentence.move is not none { sentence.linked_names = linked_names(tokens) }
@@ -55,7 +49,6 @@ pub fn read(text: Str, known: [Span]) -> List<Sentence> {
     }
 
     sentences.push(sentence)
-    start = span.end
   }
 
   sentences
@@ -83,94 +76,9 @@ fn has_name_in_capitals(tokens: [Str]) -> Bool {
 // These words say that someone moves or stays, but aren't read. A hyphen doesn't hide one.
 fn has_unread_move(sentence: Str) -> Bool {
   plain = sentence.lower_ascii().replace("-", " ")
-  pieces_of(plain)
+  words.pieces_of(plain)
     .any(word => word.of(plain) is "entering" | "reentering" | "exiting" | "manet" | "manent")
 }
-
-// Returns a direction's words, including those in brackets, and split at each full stop.
-pub fn pieces_of(direction: Str) -> List<Span> {
-  var spaced: Text = direction
-  for mark in [".", ",", ":", "(", "["] { spaced = spaced.replace(mark, " ") }
-  words.spoken(spaced)
-}
-
-fn ends_sentence(text: Str, at: Size) -> Bool {
-  if text[at] == ';' { return true }
-  if not text[at + 1].is_space() { return false }
-  var stop = at
-  while stop > 0 and emphasis.has(text[stop]) { stop -= 1 }
-  if text[stop] is not '.' | '!' | '?' { return false }
-  var word_start = stop
-  while word_start > 0 and text[word_start - 1].is_letter() { word_start -= 1 }
-  not is_abbreviation(text[word_start..stop].lower_ascii())
-}
-
-fn is_abbreviation(lowercase: Str) -> Bool {
-  lowercase is "mr" | "mrs" | "ms" | "dr" | "st" | "prof" | "rev" | "capt" | "sgt" | "mme" | "mlle"
-}
-
-// Returns a sentence's words and the marks between them.
-fn tokens_of(text: Str, sentence: Span, known: [Span]) -> List<Text> {
-  var tokens = List<Text>(), start = sentence.start
-  for name in known {
-    if is_one_token(name.of(text)) {
-      tokens.append(split_words(text[start..name.start]))
-      tokens.push(name.of(text))
-      start = name.end
-    }
-  }
-
-  tokens.append(split_words(text[start..sentence.end]))
-
-  // Marks around the whole sentence say nothing about it.
-  first = tokens.find_where(token => has_letters(token)) else return []
-  last = tokens.find_last_where(token => has_letters(token)) else panic("there's a first")
-  tokens[first..last] + ["{tokens[last].trim_suffix(".")}"]
-}
-
-// A known name is one token if only a piece of it would be taken for a name, as with J. Alfred, 1st
-// GUARD or WOMAN WITH DOG.
-fn is_one_token(name: Str) -> Bool {
-  parts = unicode.words(name)
-  if parts.size < 2 or parts.any(part => is_verb(part)) { return false }
-  parts.any(part => link_of(part).connects() or not is_in_capitals(part))
-    and parts.any(part => link_of(part).connects() or is_in_capitals(part))
-}
-
-// A mark that can't be inside a name is a token of its own. Those that make a list become commas.
-fn split_words(text: Str) -> List<Text> {
-  trimmed = text.trim().trim_chars(ascii_set(".;!?_*"))
-  var spaced = ""
-  for char in trimmed.replace("--", "–").replace("...", "…").chars {
-    if char is ',' | ':' | '—' | '/' {
-      spaced.add(" , ")
-    } else if may_be_in_name(char) {
-      spaced.push_char(char)
-    } else {
-      spaced.add(" {char} ")
-    }
-  }
-
-  unicode.words(spaced).flat_map(word => with_verb_apart(word.trim_chars(emphasis)))
-}
-
-// Quotation marks stay on their words, so that the "Exit" on a sign isn't a verb.
-fn may_be_in_name(char: Char) -> Bool {
-  words.is_word_char(char)
-    or (u8.of(Int(char)) is some(byte) and inner_marks.has(byte))
-    or char is '\u{ad}' | '"' | '\'' | '‘'..='\u{201f}'
-}
-
-// Splits a word such as exits.Slowly at its marks, which would hide the verb.
-fn with_verb_apart(word: Str) -> List<Text> {
-  if word.is_empty() { return [] }
-  if is_verb(word.trim_chars(inner_marks)) { return [word.trim_chars(inner_marks)] }
-  parts = word.split_in(inner_marks).list()
-  if not parts.any(part => is_verb(part)) { return [word] }
-  unicode.words(parts.join(" - ")).map(part => "{part}")
-}
-
-fn has_letters(token: Str) -> Bool { token.char_list().any(char => words.is_word_char(char)) }
 
 fn read_sentence(span: Span, written: [Str]) -> Sentence {
   var tokens = copy written

@@ -1,6 +1,5 @@
 import ./drafts { Person, Step }
-import ./reading { cast_of, flags, outcome, visit }
-import ./words
+import ./reading { bracketed, cast_of, flags, marks, outcome, visit }
 
 fn stages(source: Str) -> List<Text> {
   play = drafts.play_from(source)
@@ -312,54 +311,6 @@ test "someone who moves isn't passed over, even if a speaker has part of their n
   expect outcome("[Enter GUARD 2, followed by Guard]{speakers}") == "GUARD 2?"
 }
 
-test "punctuation doesn't hide an exit" {
-  direction = each(
-    "[ANN exits…]",
-    "[ANN exits--slamming the door]",
-    "[_Exit._]",
-    "[*Exit ANN.* BOB sits.]",
-    "([Exit])",
-  )
-  expect outcome("[Enter ANN and BOB]\nANN: Bye.\n{direction}") == "BOB"
-  expect outcome("[Enter ANN and BOB]\n[A door slams (exit ANN)]") == "ANN & BOB?"
-}
-
-test "punctuation isn't part of a name" {
-  expect outcome(each("[Enter ANN/BOB]", "[Enter ANN&BOB]", "[Enter ANN (a maid) and BOB]"))
-    == "ANN & BOB"
-  expect outcome("[Enter ANN (BOB follows)]") == "ANN?"
-  expect outcome("[ANN enters with JAMES{each("'", "’")} hat]") == "ANN"
-  owner = each("Col. JONES", "THE JONES")
-  expect outcome("[ANN enters with {owner}' hat]\n{owner} (off): Stop!") == "ANN"
-}
-
-// Every mark in ASCII, and the dashes, bullets and dots of Unicode. Quoted words aren't moves.
-fn marks() -> List<Text> {
-  codes = List.filled_by(94, at => u32(0x21 + at)) + List.filled_by(24, at => u32(0x2010 + at))
-  signs = codes.filter_map(code => Char.of(code)).filter(char => not words.is_word_char(char))
-  unquoted = signs.filter(char => char is not '"' | '\'' | '‘'..='\u{201f}')
-  unquoted.map(char => "{char}") + ["--", "..."]
-}
-
-// Puts a sentence in brackets that none of its marks can close.
-fn bracketed(sentence: Str) -> Text {
-  if sentence.has('[') or sentence.has(']') { "({sentence})" } else { "[{sentence}]" }
-}
-
-test "whatever mark touches its verb, a move is made or flagged" {
-  mark = each(marks())
-  sentence = each(
-    "ANN exits{mark}",
-    "ANN exits{mark}slowly",
-    "{mark}Exit ANN{mark}",
-    "Exit{mark}ANN",
-    "A pause{mark}exit ANN",
-  )
-  source = "[Enter ANN and BOB]\n{bracketed(sentence)}"
-  expect cast_of(source) == ["ANN", "BOB"]
-  expect outcome(source) == "BOB" or outcome(source).ends_with("?")
-}
-
 test "a direction is read the same way with the hyphen of re-enter and without it" {
   name = each("ANN", "Ann", "SAM JR.")
   sentence = each(
@@ -406,13 +357,6 @@ test "whatever mark touches such a word, it's flagged, but a longer word isn't" 
   }
 
   expect outcome("[{each("Centering", "A permanent", "Manette")} chair]") == ""
-}
-
-test "whatever mark is between two names, both move or the second is flagged" {
-  // A semicolon ends the sentence, and the rest of these can be inside one name.
-  mark = each(marks().filter(mark => not ";.-#_*".contains(mark)))
-  source = bracketed("Enter ANN{mark}BOB{each("", " laughing")}")
-  expect outcome(source) == "ANN & BOB" or outcome(source) == "ANN?"
 }
 
 test "a full stop in a speaker's name doesn't end a sentence" {

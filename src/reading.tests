@@ -2,6 +2,7 @@
 import ./cast { Id }
 import ./drafts
 import ./script { Script }
+import ./words
 
 // Returns each cue as its line, what happens and any problem.
 pub fn outline(source: Str) -> List<Text> {
@@ -42,10 +43,10 @@ pub fn flags(source: Str) -> List<Text> {
 // other flag.
 pub fn outcome(source: Str) -> Text {
   play = drafts.play_from(source)
-  marks = play.beats
+  signs = play.beats
     .flat_map(beat => beat.flags)
     .map(flag => if flag is :misread(:unclear_move) { "?" } else { "!" })
-  "{play.names(play.beats[play.beats.size - 1].on_stage.value)}{marks.join("")}"
+  "{play.names(play.beats[play.beats.size - 1].on_stage.value)}{signs.join("")}"
 }
 
 pub fn cast_of(source: Str) -> List<Text> { script.parse(source).cast.names }
@@ -53,4 +54,17 @@ pub fn cast_of(source: Str) -> List<Text> { script.parse(source).cast.names }
 // A script in which BOB walks in on ANN at line 3, in these lines.
 pub fn visit(lines: Str) -> Text {
   "[Enter ANN]\nANN: Who is there?\n{lines}\nANN: Go away.\n[Exeunt]\n[Enter BOB]\nBOB: Alone."
+}
+
+// Every mark in ASCII, and the dashes, bullets and dots of Unicode. Quoted words aren't moves.
+pub fn marks() -> List<Text> {
+  codes = List.filled_by(94, at => u32(0x21 + at)) + List.filled_by(24, at => u32(0x2010 + at))
+  signs = codes.filter_map(code => Char.of(code)).filter(char => not words.is_word_char(char))
+  unquoted = signs.filter(char => char is not '"' | '\'' | '‘'..='\u{201f}')
+  unquoted.map(char => "{char}") + ["--", "..."]
+}
+
+// Puts a sentence in brackets that none of its marks can close.
+pub fn bracketed(sentence: Str) -> Text {
+  if sentence.has('[') or sentence.has(']') { "({sentence})" } else { "[{sentence}]" }
 }

@@ -3,7 +3,6 @@
 import unicode
 import ./blocks { Block }
 import ./cast
-import ./directions
 import ./keywords
 import ./shapes { is_capitalized, is_number, is_ordinal, is_particle }
 import ./words { Span }
@@ -36,7 +35,7 @@ pub fn Roster.new(written: [Block]) -> Roster {
 // Returns the places where a direction has one of these names, in order. Where names overlap, the
 // first wins, and then the longest.
 pub fn Roster.names_in(self, direction: Str) -> List<Span> {
-  pieces = directions.pieces_of(direction)
+  pieces = words.pieces_of(direction)
   var found = List<Span>(), at = 0
   while at < pieces.size {
     size = @name_size(direction, pieces[at..])
@@ -68,7 +67,7 @@ fn Roster.span_of(self, direction: Str, first: Span, last: Span) -> Span {
 
   rest = direction[bare.end..].strip_prefix(".") else return bare
   is_abbreviated =
-    is_abbreviation(last.of(direction)) or @ending_in_stop.has(cast.key_of(bare.of(direction)))
+    is_initial_or_suffix(last.of(direction)) or @ending_in_stop.has(cast.key_of(bare.of(direction)))
   if is_abbreviated and carries_on(rest) { Span { ..bare, end: bare.end + 1 } } else { bare }
 }
 
@@ -98,7 +97,9 @@ fn Roster.first_starting(self, prefix: Str) -> Str? {
 }
 
 // These may end a name, with a full stop that its speeches leave out.
-fn is_abbreviation(word: Str) -> Bool { cast.is_initial(word) or word.lower_ascii() is "jr" | "sr" }
+fn is_initial_or_suffix(word: Str) -> Bool {
+  cast.is_initial(word) or word.lower_ascii() is "jr" | "sr"
+}
 
 // Whether this text goes on with a sentence, and doesn't begin one. "And" or "Exits" may begin one,
 // but not in capitals.

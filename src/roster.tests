@@ -1,3 +1,5 @@
+import ./directions
+
 const source = """
   COL. PICKERING and ANN: Hello.
   THE LT. COL: Hello.

@@ -69,6 +69,13 @@ pub fn spoken(text: Str) -> List<Span> {
   found
 }
 
+// Returns a direction's words, including those in brackets, and split at each full stop.
+pub fn pieces_of(direction: Str) -> List<Span> {
+  var spaced: Text = direction
+  for mark in [".", ",", ":", "(", "["] { spaced = spaced.replace(mark, " ") }
+  spoken(spaced)
+}
+
 fn add_words(edit found: List<Span>, text: Str, part: Span) {
   // This is where a letter would have to be to carry on the last word.
   var continues_at: Int? = none
