@@ -1,24 +1,20 @@
-// Reads the entrances and exits in a stage direction. A wrong guess here would put someone on stage
-// without anyone noticing, so a sentence that could be read two ways is marked as unclear.
-import ./keywords { Verb, is_followed_by, is_verb, last_link, link_of, small_link_of, verb_of }
-import ./lists { Name, is_excepted, list_names, name_size }
-import ./shapes {
-  is_capitalized, is_in_capitals, is_number, is_ordinal, is_particle, is_possessive,
-}
+// Reads who enters and exits in a stage direction. src/doubts.stet decides whether to flag that.
+import ./keywords { Verb, is_verb, last_link, link_of, verb_of }
+import ./lists { Name, NameList, is_excepted }
+import ./shapes { is_capitalized, is_number }
 import ./stops
-import ./tokenizer { emphasis, has_letters, split_words, tokens_of }
+import ./tokenizer
 import ./words { Span }
 
 pub type Move = enter(List<Text>) | exit(List<Text>) | exit_all_but(List<Text>) | exit_last_speaker
 
 pub data Sentence {
   span: Span,
-  move: Move? = none,
+  tokens: List<Text>,
+  has_unread_move: Bool,  // As in "exiting" or "manet BOB".
   has_verb: Bool = false,  // A word such as "enters", even if no move could be read from it.
-  is_unclear: Bool = false,
-  has_unread_move: Bool = false,  // As in "exiting" or "manet BOB".
-  // What may be names, after a word such as "with". A move may have been meant to cover them.
-  linked_names: List<Text> = [],
+  listed: NameList = NameList {},  // These are looked for only if it has a verb.
+  move: Move? = none,
 }
 
 pub fn Sentence.is_about_moving(self) -> Bool { @has_verb or @has_unread_move }
@@ -26,52 +22,54 @@ pub fn Sentence.is_about_moving(self) -> Bool { @has_verb or @has_unread_move }
 // Returns the sentences of a direction, which is given without its brackets. `known` has the places
 // where it's known to name someone, in order.
 pub fn read(text: Str, known: [Span]) -> List<Sentence> {
-  var sentences = List<Sentence>()
-
-  // The last sentence that has words, if it moves people and ends in a full stop.
-  var stopped_move: Size? = none
-  for span in stops.sentences_in(text, known) {
+  stops.sentences_in(text, known).map(span => {
     so_far = known[..known.partition_point(name => name.start < span.end)]
-    written =
-      tokens_of(text, span, so_far[so_far.partition_point(name => name.start < span.start)..])
-    tokens = written.map(token => token[..])
-    var sentence = read_sentence(span, tokens)
-    if sentence.move is not none { sentence.linked_names = linked_names(tokens) }
-    sentence.has_unread_move = has_unread_move(span.of(text))
-    if stopped_move is some(earlier)
-        and not sentence.has_unread_move
-        and carries_on_list(span.of(text), tokens) {
-      sentences[earlier].is_unclear = true
-    }
-
-    if not tokens.is_empty() {
-      is_stopped = sentence.move is not none and span.of(text).trim_chars(emphasis).ends_with(".")
-      stopped_move = if is_stopped { sentences.size } else { none }
-    }
-
-    sentences.push(sentence)
-  }
-
-  sentences
+    read_sentence(text, span, so_far[so_far.partition_point(name => name.start < span.start)..])
+  })
 }
 
-// Whether a sentence seems to be the rest of a list, as "and BOB" is after "Enter CY, soldiers,
-// etc." Its tokens leave out a leading &.
-fn carries_on_list(sentence: Str, tokens: [Str]) -> Bool {
-  opening = split_words(sentence).filter(token => token == "&" or has_letters(token))
-  is_linked = (opening.first() is some(first) and small_link_of(first).carries_on())
-    or is_followed_by(opening.map(token => token[..]))
-  is_linked and not tokens.any(token => is_verb(token)) and has_name_in_capitals(tokens)
+fn read_sentence(text: Str, span: Span, known: [Span]) -> Sentence {
+  written = tokenizer.tokens_of(text, span, known)
+  is_unread = has_unread_move(span.of(text))
+  var tokens = written.map(token => token[..])
+  verb_at = find_verb(tokens)
+    else return Sentence { span, tokens: written, has_unread_move: is_unread }
+  lower_followed_by(edit tokens)
+  listed = lists.list_names(tokens)
+  move = move_in(tokens, verb_at, listed.names)
+  Sentence { span, tokens: written, has_unread_move: is_unread, has_verb: true, listed, move }
 }
 
-// As elsewhere, a possessive doesn't name its owner.
-fn has_name_in_capitals(tokens: [Str]) -> Bool {
-  for at in 0..tokens.size {
-    size = name_size(tokens[at..], uses_capitals: true)
-    if size > 0 and not is_possessive(tokens[at..at + size].join(" ")) { return true }
+// There's none in "looks for the exit" or "is about to exit".
+fn find_verb(tokens: [Str]) -> Size? {
+  at = try tokens.find_where(token => is_verb(token))
+  is_mention = at > 0 and tokens[at - 1] is "the" | "an" | "to"
+  if is_mention and not tokens[at + 1..].any(token => is_verb(token)) { none } else { at }
+}
+
+// Returns none if there's no safe guess, as with two verbs.
+fn move_in(tokens: [Str], verb_at: Size, names: [Name]) -> Move? {
+  [verb] = tokens[verb_at..].filter_map(token => verb_of(token.lower_ascii())) else return none
+  follows_name = verb_at == 0
+    or names.any(name => name.end == verb_at)
+    or link_of(tokens[verb_at - 1]) is :everyone
+  if not follows_name { return none }
+  move = try move_of(verb, tokens, names.map(name => name.text))
+  if verb_at == 0 {
+    return if move is :enter(_) | :exit(_) and is_excepted(tokens, names[0]) { none } else { move }
   }
 
-  false
+  // A sentence that doesn't begin with its verb may have other clauses, about other people.
+  before = names.partition_point(name => name.start < verb_at)
+  if move is :exit_all_but(_) and before > 0 {
+    return :exit_all_but(names[..before].map(name => name.text))
+  }
+
+  if move is not :enter(_) | :exit(_) { return move }
+  leaders = leaders_in(tokens[..verb_at], names[..before])
+  if leaders.is_empty() { return none }
+  movers = leaders + companions_in(tokens, names[before..], verb_at)
+  if verb is :enter { :enter(movers) } else { :exit(movers) }
 }
 
 // These words say that someone moves or stays, but aren't read. A hyphen doesn't hide one.
@@ -79,77 +77,6 @@ fn has_unread_move(sentence: Str) -> Bool {
   plain = sentence.lower_ascii().replace("-", " ")
   words.pieces_of(plain)
     .any(word => word.of(plain) is "entering" | "reentering" | "exiting" | "manet" | "manent")
-}
-
-fn read_sentence(span: Span, written: [Str]) -> Sentence {
-  var tokens = copy written
-  verbs = tokens.filter_map(token => verb_of(token.lower_ascii()))
-  verb_at = tokens.find_where(token => is_verb(token)) else return Sentence { span }
-
-  if verb_at > 0 and tokens[verb_at - 1] is "the" | "an" | "to" and verbs.size == 1 {
-    return Sentence { span }  // As in "looks for the exit" or "is about to exit".
-  }
-
-  lower_followed_by(edit tokens)
-  listed = list_names(tokens)
-  follows_name = verb_at == 0
-    or listed.names.any(name => name.end == verb_at)
-    or link_of(tokens[verb_at - 1]) is :everyone
-  move = if verbs.size == 1 and follows_name {
-    move_of(verbs[0], tokens, listed.names.map(name => name.text))
-  } else {
-    none
-  }
-
-  if verb_at == 0 and move is some(:enter(_) | :exit(_)) and is_excepted(tokens, listed.names[0]) {
-    return Sentence { span, has_verb: true, is_unclear: true }
-  }
-
-  // A sentence that doesn't begin with its verb may have other clauses, about other people.
-  before = listed.names.partition_point(name => name.start < verb_at)
-  if move is some(:exit_all_but(_)) and before > 0 {
-    kept = listed.names[..before].map(name => name.text)
-    return Sentence {
-      span,
-      has_verb: true,
-      move: :exit_all_but(kept),
-      is_unclear: listed.names_others(kept),
-    }
-  }
-
-  if verb_at == 0 or move is not some(:enter(_) | :exit(_)) {
-    is_clear = move is some(made) and not is_doubtful(made, tokens, listed.names)
-    return Sentence {
-      span,
-      has_verb: true,
-      move,
-      is_unclear: not is_clear or listed.has_stray_name,
-    }
-  }
-
-  leaders = leaders_in(tokens[..verb_at], listed.names[..before])
-  if leaders.is_empty() { return Sentence { span, has_verb: true, is_unclear: true } }
-  movers = leaders + companions_in(tokens, listed.names[before..], verb_at)
-  Sentence {
-    span,
-    has_verb: true,
-    move: if verbs[0] is :enter { :enter(movers) } else { :exit(movers) },
-    is_unclear: listed.names_others(movers),
-  }
-}
-
-// Whether a sentence's own words show that its move isn't just what was meant. The speaker leaves
-// too in "Exit pursued by TOM", and someone stays in "Exit VERA but TOM stays" or "Exeunt, except
-// the maid".
-fn is_doubtful(move: Move, tokens: [Str], names: [Name]) -> Bool {
-  match move {
-    :enter(_) | :exit(_) => {
-      link = last_link(tokens[..names[0].start])
-      link.adds() or link.accompanies() or names.any(name => is_excepted(tokens, name))
-    }
-    :exit_all_but(kept) => kept.is_empty() and tokens.any(token => link_of(token) is :except)
-    :exit_last_speaker => false
-  }
 }
 
 // Keeps BY from being taken for the start of a name. "Pursued by" means the same.
@@ -160,6 +87,7 @@ fn lower_followed_by(edit tokens: [Str]) {
   }
 }
 
+// Returns the move as it would be if the sentence had just one clause, about all of these names.
 fn move_of(verb: Verb, tokens: [Str], names: [Text]) -> Move? {
   if verb is :enter {
     return if names.is_empty() { none } else { :enter(names) }
@@ -208,22 +136,6 @@ fn companions_in(tokens: [Str], names: [Name], verb_at: Size) -> List<Text> {
 
 // Whether the tokens between two names do no more than put them in one list.
 fn is_plain_link(between: [Str]) -> Bool { between.all(token => link_of(token).is_plain()) }
-
-// Returns each run of capitalized words that follows "and", "with", "by" or "leaving", unless it's
-// a possessive. It may begin with a number, as 2nd Guard does.
-fn linked_names(tokens: [Str]) -> List<Text> {
-  var names = List<Text>()
-  for at, token in tokens {
-    if not last_link(tokens[..at]).may_hide_name() { continue }
-    start = if is_number(token) or is_ordinal(token) { at + 1 } else { at }
-    first = tokens.get(start) else continue
-    size = name_size(tokens[start..], uses_capitals: is_in_capitals(first))
-    name = tokens[at..start + size].join(" ")
-    if size > 0 and not is_possessive(name) { names.push(name) }
-  }
-
-  names
-}
 
 // Whether what follows a name in a list makes it the subject of a clause, as NED is in "with TOM,
 // NED watching", "with TOM and NED sits" and "with TOM, NED and PAT stay".

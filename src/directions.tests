@@ -1,6 +1,15 @@
-// Describes each sentence in a few characters, with a ? if it's unclear.
+import ./cast { Cast }
+import ./doubts { Context }
+import ./roster { Roster }
+
+// Describes each sentence in a few characters, with a ? if it's unclear. The direction follows a
+// speech, in a script where no name is known.
 fn moves(text: Str) -> Text {
-  described = read(text, []).map(sentence => {
+  (nobody, known, speakers) = (Cast.new(), Roster.new([]), [cast.Id(0)])
+  context = Context { cast: nobody, known, people: speakers, in_mind: [] }
+  sentences = read(text, [])
+  described = List.filled_by(sentences.size, at => {
+    sentence = sentences[at]
     move: Text = match sentence.move {
       some(:enter(names)) => "+{names.join("+")}"
       some(:exit(names)) => "-{names.join("-")}"
@@ -9,7 +18,7 @@ fn moves(text: Str) -> Text {
       none => ""
     }
 
-    if sentence.is_unclear { "{move}?" } else { move }
+    if doubts.is_unclear(text, sentence, sentences[at + 1..], context) { "{move}?" } else { move }
   })
 
   described.join("|")

@@ -12,10 +12,6 @@ pub data NameList {
   has_stray_name: Bool = false,
 }
 
-pub fn NameList.names_others(self, people: [Text]) -> Bool {
-  @has_stray_name or @names.any(name => not people.has(name.text))
-}
-
 // A name is listed if it's at the start, or after a comma or a listed name, with nothing but
 // connecting words in between. A list also goes on after brackets, as in "VERA (wet) and TOM".
 pub fn list_names(tokens: [Str]) -> NameList {

@@ -5,6 +5,7 @@ import ./asides { Aside }
 import ./blocks { Block }
 import ./cast { Cast, Id, Mention }
 import ./directions { Move }
+import ./doubts { Context }
 import ./roster { Roster }
 import ./shapes
 import ./words { Bracket, Span }
@@ -25,9 +26,9 @@ pub type Action =
   | speech(Speech)
   | miscast(List<Miscast>)  // An Actor: line is a cue only if it has something to flag.
 
-// Whether it's a move that has this character in its list.
-fn Action.lists(self, who: Id) -> Bool {
-  self is :enter(ids) | :exit(ids) | :exit_all_but(ids) and ids.has(who)
+// Returns those whom a move brings on, takes off or keeps.
+fn Action.people(self) -> [Id] {
+  if self is :enter(ids) | :exit(ids) | :exit_all_but(ids) { ids } else { [] }
 }
 
 pub table Problem | message: Str {
@@ -191,7 +192,7 @@ fn Script.add_bare_label(
   offstage: [Id],
   direction: [Cue],
 ) {
-  unmoved = speakers.filter(who => not direction.any(cue => cue.action.lists(who)))
+  unmoved = speakers.filter(who => not direction.any(cue => cue.action.people().has(who)))
   if unmoved.is_empty() { return }
   speech = Speech { speakers: unmoved, words: 0, offstage }
   @cues.push(Cue { line: block.line, text: "", action: :speech(speech) })
@@ -227,39 +228,28 @@ fn Script.direction_cues(
     return [Cue { line, text: inside.trim(), action: :business, problem }]
   }
 
-  // In "BOB picks up his hat. Exits", the one who leaves may not be the last speaker.
   var cues = List<Cue>(), in_mind = List<Id>()
-  for sentence in aside.sentences {
+  for at, sentence in aside.sentences {
     written = sentence.span.of(inside)
     if written.is_blank() { continue }
-    action = if sentence.move is some(move) { @action_of(move, speakers) } else { none }
-    is_unclear = sentence.is_unclear
-      or sentence.has_unread_move
-      or (sentence.move is not none and action is none)
-      or (action is some(made) and @passes_over(made, sentence.linked_names, known))
-      or (sentence.move is some(:exit_last_speaker) and in_mind.any(who => not speakers.has(who)))
+    action = if sentence.move is some(move) { @action_of(move, speakers) } else { Action.business }
+    context = Context { cast: @cast, known, people: action.people(), in_mind }
+    is_unclear = doubts.is_unclear(inside, sentence, aside.sentences[at + 1..], context)
     match action {
-      some(:enter(ids)) => in_mind = ids
-      some(_) => in_mind = []
-      none => if @subject_of(written) is some(who) { in_mind = [who] }
+      :enter(ids) => in_mind = ids
+      :business => if @subject_of(written) is some(who) { in_mind = [who] }
+      else => in_mind = []
     }
 
     cues.push(Cue {
       line: block.line_at(bracket.span.start + 1 + sentence.span.start_after_spaces(inside)),
       text: written.trim(),
-      action: action else :business,
+      action,
       problem: if is_unclear { :unclear_move } else { none },
     })
   }
 
   cues
-}
-
-// Whether a move leaves out a character who may have been meant, as in "ANN exits, followed by
-// Bob".
-fn Script.passes_over(self, action: Action, names: [Text], known: Roster) -> Bool {
-  (:enter(listed) | :exit(listed) | :exit_all_but(listed)) = action else return false
-  names.any(name => not (@cast.find(name) is some(who) and listed.has(who)) and known.begins(name))
 }
 
 // Returns the character whose name begins a sentence, with or without "the".
@@ -269,12 +259,12 @@ fn Script.subject_of(self, sentence: Str) -> Id? {
   if lead == "" or lead == "the" { mention.who } else { none }
 }
 
-// Returns none for a bare exit that doesn't follow a speech.
-fn Script.action_of(edit self, move: Move, speakers: [Id]) -> Action? {
+// A bare exit that doesn't follow a speech moves nobody.
+fn Script.action_of(edit self, move: Move, speakers: [Id]) -> Action {
   match move {
     :enter(names) => :enter(@ids(names))
     :exit(names) => :exit(@ids(names))
     :exit_all_but(names) => :exit_all_but(@ids(names))
-    :exit_last_speaker => if speakers.is_empty() { none } else { :exit(speakers) }
+    :exit_last_speaker => if speakers.is_empty() { :business } else { :exit(speakers) }
   }
 }
