@@ -68,3 +68,9 @@ pub fn marks() -> List<Text> {
 pub fn bracketed(sentence: Str) -> Text {
   if sentence.has('[') or sentence.has(']') { "({sentence})" } else { "[{sentence}]" }
 }
+
+// Returns who is on stage after a direction that follows ANN's entrance, with marks for the flags
+// as `outcome` has them.
+pub fn after_direction(direction: Str) -> Text {
+  outcome("[Enter ANN]\n{direction}\nBOB (off): Alone.")
+}
