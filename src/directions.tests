@@ -1,5 +1,6 @@
 import ./cast { Cast }
 import ./doubts { Context }
+import ./reading { outcome }
 import ./roster { Roster }
 
 // Describes each sentence in a few characters, with a ? if it's unclear. The direction follows a
@@ -135,4 +136,125 @@ test "what could be read two ways is unclear" {
 
 test "the sentences cover any text" (text: Text) {
   expect read(text, []).map(sentence => sentence.span.of(text)).join("") == text
+}
+
+test "a bystander doesn't move, and the direction is flagged" {
+  direction =
+    each("ANN exits, BOB stays.", "BOB stands, ANN exits.", "ANN exits and BOB sits down.")
+  expect outcome("[Enter ANN and BOB]\n[{direction}]") == "BOB?"
+  expect outcome("[Enter ANN]\n[CY enters, BOB waits outside.]") == "ANN & CY?"
+}
+
+test "those who are listed move together, with no flag" {
+  both = "[Enter ANN and BOB]\n"
+  together = each("ANN and BOB exit.", "ANN exits with BOB.", "ANN exits, followed by BOB.")
+  expect outcome("{both}[{together}]") == ""
+  expect outcome("{both}[{each("All but BOB exit", "Exit ANN. BOB sits.")}]") == "BOB"
+
+  three = each("CY enters, followed by DI and EVE.", "Enter CY, DI and EVE laughing")
+  expect outcome("{both}[{three}]") == "ANN & BOB & CY & DI & EVE"
+}
+
+test "someone who is named after all but isn't kept on stage" {
+  ending = each(", ANN weeping", " with ANN", ", followed by ANN")
+  expect outcome("[Enter ANN, BOB and CY]\n[All but BOB exit{ending}]") == "BOB?"
+}
+
+// The pieces of a sentence such as "GUS stands, ANN and BOB exit with DI, HAL stays".
+type Few = Int where 1 <= it <= 3
+data Bystanders { count: Few, link: Link, business: Business }
+data Company { count: Few, lead: Lead, is_laughing: Bool }
+
+table Link   | written: Str {
+  comma      | ", "
+  comma_and  | ", and "
+  comma_then | ", then "
+  only_and   | " and "
+  dash       | "—"
+}
+
+table Business | of_one: Str         | of_several: Str {
+  stay         | "stays"             | "stay"
+  sit          | "sits down"         | "sit down"
+  wait         | "waits by the door" | "wait by the door"
+}
+
+table Lead   | written: Str {
+  along      | " with "
+  comma_with | ", with "
+  followed   | ", followed by "
+  pursued    | " pursued by the "
+  described  | ", weeping, followed by "
+}
+
+fn in_prose(names: [Str]) -> Text {
+  if names is [only] { return only }
+  "{names[..names.size - 1].join(", ")} and {names[names.size - 1]}"
+}
+
+fn Bystanders.clause(self, names: [Str]) -> Text {
+  "{in_prose(names[..@count])} {if @count == 1 { @business.of_one } else { @business.of_several }}"
+}
+
+test "only those who are said to enter or exit move, and naming anyone else is flagged" (
+  before: Bystanders?,
+  count: Few,
+  is_entrance: Bool,
+  company: Company?,
+  behind: Bystanders?,
+) {
+  everyone: List<Str> = [
+    "ANN", "BOB", "CY", "DI", "EVE", "MRS PIKE", "GUS", "HAL", "GUARD 2", "JO", "KIT", "LEN",
+  ]
+  var movers = copy everyone[..count], sentence = ""
+  if before is some(others) {
+    // In "GUS waits by HAL and ANN exits", nothing shows where the movers begin.
+    link = if others.link is :only_and { Link.comma_and } else { others.link }
+    sentence.add("{others.clause(everyone[6..])}{link.written}")
+  }
+
+  sentence.add("{in_prose(movers)} {if is_entrance { "enter" } else { "exit" }}")
+  if count == 1 { sentence.add("s") }
+  if company is some(others) {
+    movers.extend(everyone[3..3 + others.count])
+    sentence.add("{others.lead.written}{in_prose(everyone[3..3 + others.count])}")
+    if others.is_laughing { sentence.add(" laughing") }
+  }
+
+  if behind is some(others) {
+    // Nor does anything show whether JO leaves in "with DI and JO, KIT and LEN stay".
+    most = if company is none { 3 } else if others.link is :only_and { 1 } else { 2 }
+    staying = Bystanders { ..others, count: min(others.count, most) }
+    sentence.add("{others.link.written}{staying.clause(everyone[9..])}")
+  }
+
+  flag = if before is none and behind is none { "" } else { "?" }
+  if is_entrance {
+    expect outcome("[{sentence}.]") == "{movers.join(" & ")}{flag}"
+  } else {
+    left = everyone.filter(name => not movers.has(name))
+    expect outcome("[Enter {everyone.join(", ")}]\n[{sentence}.]") == "{left.join(" & ")}{flag}"
+  }
+}
+
+test "only those who are left out of all stay, and naming anyone else is flagged" (
+  count: Few,
+  says_except: Bool,
+  company: Company?,
+  behind: Bystanders?,
+) {
+  everyone: List<Str> = ["ANN", "BOB", "CY", "DI", "EVE", "MRS PIKE", "JO", "KIT", "LEN"]
+  var sentence =
+    "All {if says_except { "except" } else { "but" }} {in_prose(everyone[..count])} exit"
+  if company is some(others) {
+    sentence.add("{others.lead.written}{in_prose(everyone[3..3 + others.count])}")
+  }
+
+  if behind is some(others) {
+    sentence.add("{others.link.written}{others.clause(everyone[6..])}")
+  }
+
+  flag = if company is none and behind is none { "" } else { "?" }
+  expect outcome("[Enter {everyone.join(", ")}]\n[{sentence}.]")
+    == "{everyone[..count].join(" & ")}{flag}"
 }
