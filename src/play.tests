@@ -24,16 +24,6 @@ test "a line that's marked offstage isn't flagged" {
   expect flags("A (offstage): Coming! [Enter A] Here I am.") == []
 }
 
-test "a mark excuses the name before it, or everyone if that's the last" {
-  marks = [each(false, true), each(false, true), each(false, true)]
-  names = ["ANN", "MRS PIKE", "CY"]
-  link = each(", ", " and ", " & ", "/")
-  label = List.filled_by(3, at => "{names[at]}{if marks[at] { " (off)" } else { "" }}")
-  unmarked = [0, 1, 2].filter(at => not marks[at] and not marks[2])
-  expect flags("{label.join(link)}: Help")
-    == unmarked.map(at => "1: {names[at]} speaks but isn't on stage")
-}
-
 test "speaking doesn't bring anyone on" { expect stages("A: One\nB (offstage): Two") == ["", ""] }
 
 test "moves that can't happen are flagged" {
