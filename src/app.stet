@@ -27,7 +27,7 @@ pub type App {
   // This is none unless the company is on the screen, since it can take seconds to work out.
   pub readonly company: Frozen<Plan>? = none,
   pub readonly highlighted_actor: Size = 0,
-  pub sheet_top: Size = 0,      // The rows about that actor that have been paged past.
+  pub panel_top: Size = 0,      // The rows of that actor's panel that have been paged past.
   pub typed_gap: Text? = none,  // This is none unless the user is being asked for a gap.
   pub is_showing_help: Bool = false,
   pub margin_turns: Size = 0,  // The margin's pages that have been turned since any other key.
@@ -222,7 +222,7 @@ pub fn App.hide_company(edit self) { @company = none }
 // Stops at either end of the company.
 pub fn App.highlight_actor(edit self, row: Int) {
   shown = @company else return
-  (@highlighted_actor, @sheet_top) = (max(min(row, shown.members.size - 1), 0), 0)
+  (@highlighted_actor, @panel_top) = (max(min(row, shown.members.size - 1), 0), 0)
 }
 
 pub fn App.actor(self) -> read Member? { (try @company).members.get(@highlighted_actor) }

@@ -1,4 +1,4 @@
-// The casting plan: a row for each actor, and below those a sheet that has all of one actor's parts
+// The casting plan: a row for each actor, and below those a panel that has all of one actor's parts
 // and changes.
 import extra/term_ui as ui
 import extra/tui { Frame, Key, Run, Style }
@@ -18,10 +18,10 @@ pub fn show(edit app: App, plan: Plan) {
     rows = rows_of(plan)
     above = min(rows.size + 1, height / 2)
     room = max(height - above - 1, 1)
-    sheet = sheet_of(app, max(columns - 2, 1))
-    top = min(app.sheet_top, max(sheet.size - room, 0))
+    panel = panel_of(app, max(columns - 2, 1))
+    top = min(app.panel_top, max(panel.size - room, 0))
     ui.canvas(height: :fixed(above), (edit frame) => draw_actors(edit frame, app, plan, rows))
-    ui.canvas((edit frame) => draw_sheet(edit frame, sheet, top, room))
+    ui.canvas((edit frame) => draw_panel(edit frame, panel, top, room))
     ui.on_event(event => event is :key(key, :plain) and press(edit app, key, plan, top, room))
   })
 }
@@ -32,8 +32,8 @@ fn press(edit app: App, key: Key, plan: Plan, top: Size, room: Size) -> Bool {
     :down | :char('j') => app.highlight_actor(app.highlighted_actor + 1)
     :home => app.highlight_actor(0)
     :end => app.highlight_actor(plan.members.size - 1)
-    :page_down | :char(' ') => app.sheet_top = top + room
-    :page_up | :char('b') => app.sheet_top = max(top - room, 0)
+    :page_down | :char(' ') => app.panel_top = top + room
+    :page_up | :char('b') => app.panel_top = max(top - room, 0)
     :char('c') => app.read_tightest_change()
     :char('f') => app.read_next_flag()
     :char('a') | :escape => app.hide_company()
@@ -156,7 +156,7 @@ fn why_not(app: App, conflict: Conflict) -> Text {
   "{a} and {b} can't double: {details.reason(app, conflict.verdict)}."
 }
 
-fn sheet_of(app: App, width: Size) -> List<List<Run>> {
+fn panel_of(app: App, width: Size) -> List<List<Run>> {
   member = app.actor() else return []
   lines_about(app, member).flat_map(runs => tui.wrap(runs, width))
 }
@@ -184,11 +184,11 @@ pub fn lines_about(app: App, member: Member) -> List<List<Run>> {
   lines
 }
 
-fn draw_sheet(edit frame: Frame, sheet: [List<Run>], top: Size, room: Size) {
-  shown = sheet[top..].first_items(room)
+fn draw_panel(edit frame: Frame, panel: [List<Run>], top: Size, room: Size) {
+  shown = panel[top..].first_items(room)
   frame.put(0, 0, "─".repeat(frame.columns), styles.muted)
-  if shown.size < sheet.size {
-    place = " rows {top + 1} to {top + shown.size} of {sheet.size}, by PgUp and PgDn "
+  if shown.size < panel.size {
+    place = " rows {top + 1} to {top + shown.size} of {panel.size}, by PgUp and PgDn "
     frame.put(1, 0, place, styles.plain)
   }
 

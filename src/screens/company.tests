@@ -22,7 +22,7 @@ fn listed(shown: [Text]) -> List<Text> {
 }
 
 // Returns the rows about the highlighted actor.
-fn sheet(shown: [Text]) -> List<Text> { shown[rule_in(shown) + 1..] }
+fn panel(shown: [Text]) -> List<Text> { shown[rule_in(shown) + 1..] }
 
 fn rule_in(shown: [Text]) -> Size {
   shown.find_where(row => row.starts_with("─")) else panic("there's no rule")
@@ -140,13 +140,13 @@ test "each of thirty actors can be reached" {
 }
 
 test "the highlighted actor's changes are listed, with their parts, lines and words" {
-  expect sheet(rows_after(four_parts, 0, "a")) == [
+  expect panel(rows_after(four_parts, 0, "a")) == [
     "New 1: +ANN, +CY",
     "Tightest change: 2 words, from ANN (line 10) to CY (line 12).",
     "1 change, in the play's order:",
     "2 words, from ANN (line 10) to CY (line 12).",
   ]
-  expect sheet(rows_after(four_parts, each(0, 3), "a{down}"))[2..] == [
+  expect panel(rows_after(four_parts, each(0, 3), "a{down}"))[2..] == [
     "2 changes, in the play's order:",
     "3 words, from DI (line 6) to BOB (line 9).",
     "4 words, from BOB (line 13) to DI (line 15).",
@@ -155,7 +155,7 @@ test "the highlighted actor's changes are listed, with their parts, lines and wo
 
 test "a change is marked if it's under the gap" {
   (gap, mark) = each((0, ""), (1, "! Under the gap: "), (6, "! Under the gap: "))
-  expect sheet(rows_after("{four_parts}\nActor: Jo = di, Ann", gap, "a")).last_items(3) == [
+  expect panel(rows_after("{four_parts}\nActor: Jo = di, Ann", gap, "a")).last_items(3) == [
     "{mark}0 words, from ANN (line 3) to DI (line 4).",
     "{mark}0 words, from DI (line 6) to ANN (line 7).",
     "6 words, from ANN (line 10) to DI (line 15).",
@@ -163,9 +163,9 @@ test "a change is marked if it's under the gap" {
 }
 
 test "an actor whose parts share the stage has no list, whichever pair is the first to clash" {
-  expect sheet(rows_after("{four_parts}\nActor: Jo = ANN, BOB", 0, "a"))
+  expect panel(rows_after("{four_parts}\nActor: Jo = ANN, BOB", 0, "a"))
     == ["Jo: ANN, BOB", "ANN and BOB can't double: they share the stage."]
-  expect sheet(rows_after("{four_parts}\nActor: Jo = BOB, DI, ANN", 1, "a"))
+  expect panel(rows_after("{four_parts}\nActor: Jo = BOB, DI, ANN", 1, "a"))
     == ["Jo: ANN, DI, BOB", "ANN and DI can't double: a change is under the gap of 1 word."]
 }
 
@@ -190,7 +190,7 @@ test "a change goes to the next part that's seen, and a voice needs none" {
     "New 1 6 no change +ACTOR",
     "New 2 1 no change +GHOST",
   ]
-  expect sheet(rows_after(source, 2, "a"))[2..] == [
+  expect panel(rows_after(source, 2, "a"))[2..] == [
     "2 changes, in the play's order:",
     "3 words, from MAID (line 4) to COOK (line 6).",
     "2 words, from COOK (line 7) to PAGE (line 10).",
@@ -210,14 +210,14 @@ test "c says when an actor has no change, and a returns to the actor whose chang
   expect company(four_parts, 0, "{down}ca") == company(four_parts, 0, down)
 }
 
-// Returns each row of the highlighted actor's sheet once, by paging to its end.
-fn whole_sheet(edit state: App) -> List<Text> {
+// Returns each row of the highlighted actor's panel once, by paging to its end.
+fn whole_panel(edit state: App) -> List<Text> {
   var shown = rows(typing.type_into(edit state, "")), found = List<Text>()
   loop {
     ["─", "rows", first, "to", last, "of", total, ..] =
-      shown[rule_in(shown)].words().list() else return sheet(shown)
+      shown[rule_in(shown)].words().list() else return panel(shown)
     top = (first.to_int() else panic("that isn't a row")) - 1
-    found = found[..top] + sheet(shown)
+    found = found[..top] + panel(shown)
     if last == total.trim_suffix(",") { return found }
     shown = rows(typing.type_into(edit state, page_down))
   }
@@ -229,7 +229,7 @@ test "each of one actor's thirty parts and twenty-nine changes can be reached" {
   expect listed(rows(first)).size == 2
   expect rows(first)[0] == "1 actor for 30 parts, with a gap of 0 words."
 
-  found = whole_sheet(edit state)
+  found = whole_panel(edit state)
   expect found.join(" ").contains("New 1: {List.filled_by(30, at => "+P{at}").join(", ")} ")
   expect found.last_items(29) == List.filled_by(
     29,
@@ -251,7 +251,7 @@ test "however long the names are and however full the screen is, nothing is out 
     + "Actor: {actor} = {names.join(", ")}, EVE\n{procession(12, "")}"
   var state = App.open(source)
   state.show_company()
-  found = whole_sheet(edit state).join("").replace(" ", "")
+  found = whole_panel(edit state).join("").replace(" ", "")
   expect found.starts_with("{actor}:{names.join(",")}{names[0]}and{names[1]}can'tdouble:")
   for at in 1..count {
     expect found.contains(
