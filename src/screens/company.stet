@@ -5,7 +5,7 @@ import extra/tui { Frame, Key, Run, Style }
 import /src/app { App }
 import /src/plan { Conflict, Member, Plan }
 import /src/wardrobe
-import ./details { in_words }
+import ./details
 import ./styles
 
 const words_title = "words"
@@ -55,7 +55,7 @@ pub fn sentence(app: App, plan: Plan) -> Text {
 // An earlier sheet is known by this sentence, so sheets that have been saved depend on its wording.
 fn sentence_for(actors: Int, parts: Int, gap: Int) -> Text {
   cast = "{actors.with_noun("actor", "actors")} for {parts.with_noun("part", "parts")}"
-  "{cast}, with a gap of {in_words(gap)}."
+  "{cast}, with a gap of {gap.with_noun("word", "words")}."
 }
 
 // Whether this is the sentence of some company.
@@ -134,7 +134,8 @@ fn fitted(text: Str, width: Int) -> Text { tui.truncate(text, max(width, 0)) }
 
 fn summary_of(app: App, member: Member) -> Text {
   words = member.parts.sum(who => app.parts[who].spoken)
-  change = wardrobe.tightest(member.changes).map(tightest => in_words(tightest.words))
+  change =
+    wardrobe.tightest(member.changes).map(tightest => tightest.words.with_noun("word", "words"))
   "{numbers(app, words.with_commas(), change else "no change")}{parts_of(app, member)}"
 }
 

@@ -40,13 +40,13 @@ fn show_part(app: App, who: Id) {
   line([
     name(app, who),
     plain(
-      " says {in_words(part.spoken)}, hears {part.listening.with_commas()}, and is talked about for {part.talked_about.with_commas()}."
+      " says {part.spoken.with_noun("word", "words")}, hears {part.listening.with_commas()}, and is talked about for {part.talked_about.with_commas()}."
     ),
   ])
   if part.silences.first() is some(longest) {
     line([
       plain(
-        "Longest silence: {in_words(longest.words())}, from line {app.play.line_of(longest.first_beat)}."
+        "Longest silence: {longest.words().with_noun("word", "words")}, from line {app.play.line_of(longest.first_beat)}."
       ),
     ])
   } else {
@@ -64,7 +64,7 @@ fn show_partners(app: App) {
   }
 
   line([
-    plain("With a gap of {in_words(app.gap)}, "),
+    plain("With a gap of {app.gap.with_noun("word", "words")}, "),
     name(app, app.subject()),
     plain(" could double with {partners}."),
   ])
@@ -72,7 +72,7 @@ fn show_partners(app: App) {
 }
 
 pub fn reason(app: App, verdict: Verdict) -> Text {
-  gap = in_words(app.gap)
+  gap = app.gap.with_noun("word", "words")
   match verdict {
     :shares_stage => "they share the stage"
     :heard_offstage(beat) => "both are needed at line {app.play.line_of(beat)}, one as a voice"
@@ -123,7 +123,7 @@ fn warn_of_ticks(app: App) {
 fn show_meetings(app: App, pair: Pair) {
   if pair.meetings.is_empty() { return line([plain("They never meet.")]) }
   each_one = pair.meetings.map(
-    meeting => "line {app.play.line_of(meeting.first_beat)} ({in_words(meeting.words())})"
+    meeting => "line {app.play.line_of(meeting.first_beat)} ({meeting.words().with_noun("word", "words")})"
   )
   line([plain("{pair.meetings.size.with_noun("meeting", "meetings")}: {each_one.join(", ")}.")])
 }
@@ -135,7 +135,7 @@ fn show_change(app: App, pair: Pair) {
 
 pub fn describe(app: App, change: Change) -> List<Run> {
   [
-    plain("{in_words(change.words)}, from "),
+    plain("{change.words.with_noun("word", "words")}, from "),
     name(app, change.from),
     plain(" (line {app.play.line_of(change.departure(app.play.value))}) to "),
     name(app, change.to),
@@ -149,7 +149,3 @@ fn line(take runs: List<Run>) { ui.styled_text(runs, wraps: false) }
 fn plain(text: Str) -> Run { Run { text } }
 
 fn name(app: App, who: Id) -> Run { Run { text: app.play.name(who), style: styles.name_of(who) } }
-
-pub fn in_words(count: Int) -> Text {
-  "{count.with_commas()} {if count == 1 { "word" } else { "words" }}"
-}
