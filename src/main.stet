@@ -8,9 +8,9 @@ import terminal
 import extra/term_ui as ui
 import ./app { App }
 import ./casting
-import ./screens/company
 import ./sheet
 import ./view
+import ./wording
 
 // Shows who is on stage in a play script, as dialogue or as a chart.
 data Options {
@@ -50,7 +50,7 @@ fn holds_other_work(path: Path) -> Bool {
   if standard_streams.has(path.display()) { return false }
   found = io.stat(path) else return false
   if found.kind is not :file or found.size == 0 { return false }
-  not (second_line(path) is some(line) and company.is_sentence(line))
+  not (second_line(path) is some(line) and wording.is_sentence(line))
 }
 
 // A company's sentence has three numbers and a few words, and is always shorter than this.

@@ -2,7 +2,7 @@
 import extra/tui { Run }
 import ./app { App }
 import ./plan { Plan }
-import ./screens/company
+import ./wording
 
 pub fn text(app: App) -> Text {
   planned = Plan.new(app.play.value, app.gap)
@@ -12,11 +12,11 @@ pub fn text(app: App) -> Text {
     "Untitled"
   }
 
-  var sheet = line([Run { text: title }]) + line([Run { text: company.sentence(app, planned) }])
-  for warning in company.warnings(app, planned) { sheet.add(line([warning])) }
+  var sheet = line([Run { text: title }]) + line([Run { text: wording.sentence(app, planned) }])
+  for warning in wording.warnings(app, planned) { sheet.add(line([warning])) }
   for member in planned.members {
     sheet.add("\n")
-    for runs in company.lines_about(app, member) { sheet.add(line(runs)) }
+    for runs in wording.lines_about(app, member) { sheet.add(line(runs)) }
   }
 
   sheet

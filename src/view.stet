@@ -8,7 +8,7 @@ import ./screens/dialogue
 import ./screens/gap_dialog
 import ./screens/grid { Grid }
 import ./screens/help
-import ./screens/styles
+import ./styles
 
 const gap_step = 10
 

@@ -5,10 +5,10 @@ import /src/app { App }
 import /src/band { words_within }
 import /src/cast { Id }
 import /src/play { Beat, Play, Presence }
+import /src/styles
 import ./details
 import ./grid { Grid, mark_width }
 import ./lane
-import ./styles
 
 table Shade    | glyph: Str | meaning: Str {
   speaking     | "█"        | "speaks"

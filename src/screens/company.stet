@@ -4,9 +4,9 @@ import extra/term_ui as ui
 import extra/tui { Frame, Key, Run, Style }
 import /src/app { App }
 import /src/plan { Conflict, Member, Plan }
+import /src/styles
 import /src/wardrobe
-import ./details
-import ./styles
+import /src/wording
 
 const words_title = "words"
 const change_title = "tightest change"
@@ -44,43 +44,8 @@ fn press(edit app: App, key: Key, plan: Plan, top: Size, room: Size) -> Bool {
 }
 
 fn show_summary(app: App, plan: Plan) {
-  ui.text(sentence(app, plan), style: styles.strong)
-  for warning in warnings(app, plan) { ui.label(warning.text, style: warning.style) }
-}
-
-pub fn sentence(app: App, plan: Plan) -> Text {
-  sentence_for(plan.members.size, plan.members.sum(member => member.parts.size), app.gap)
-}
-
-// An earlier sheet is known by this sentence, so sheets that have been saved depend on its wording.
-fn sentence_for(actors: Int, parts: Int, gap: Int) -> Text {
-  cast = "{actors.with_noun("actor", "actors")} for {parts.with_noun("part", "parts")}"
-  "{cast}, with a gap of {gap.with_noun("word", "words")}."
-}
-
-// Whether this is the sentence of some company.
-pub fn is_sentence(line: Str) -> Bool {
-  [actors, parts, gap] =
-    line.words().filter_map(word => word.replace(",", "").parse_digits(10)) else return false
-  line == sentence_for(actors, parts, gap)
-}
-
-// Each has a line of its own, below the sentence.
-pub fn warnings(app: App, plan: Plan) -> List<Run> {
-  var found = List<Run>()
-  if details.flag_warning(app) is some(text) { found.push(Run { text, style: styles.warning }) }
-
-  stuck = plan.members.count(member => member.conflict is not none)
-  if stuck > 0 {
-    text = "{stuck.with_noun("actor", "actors")} can't double."
-    found.push(Run { text, style: styles.warning })
-  }
-
-  if not plan.is_smallest {
-    found.push(Run { text: "A smaller company may be possible." })
-  }
-
-  found
+  ui.text(wording.sentence(app, plan), style: styles.strong)
+  for warning in wording.warnings(app, plan) { ui.label(warning.text, style: warning.style) }
 }
 
 // An actor has a row, and another if their parts can't double.
@@ -113,7 +78,7 @@ fn draw_actors(edit frame: Frame, app: App, plan: Plan, rows: [Row]) {
   for at, row in shown {
     y = at + 1
     if row.conflict is some(conflict) {
-      frame.put(4, y, fitted(why_not(app, conflict), frame.columns - 4), styles.warning)
+      frame.put(4, y, fitted(wording.why_not(app, conflict), frame.columns - 4), styles.warning)
       continue
     }
 
@@ -136,7 +101,7 @@ fn summary_of(app: App, member: Member) -> Text {
   words = member.parts.sum(who => app.parts[who].spoken)
   change =
     wardrobe.tightest(member.changes).map(tightest => tightest.words.with_noun("word", "words"))
-  "{numbers(app, words.with_commas(), change else "no change")}{parts_of(app, member)}"
+  "{numbers(app, words.with_commas(), change else "no change")}{wording.parts_of(app, member)}"
 }
 
 // Lines up the two columns that come before the parts.
@@ -145,44 +110,9 @@ fn numbers(app: App, words: Str, change: Str) -> Text {
   "{words.pad_start(width)}  {change.pad_end(change_title.size)}  "
 }
 
-fn parts_of(app: App, member: Member) -> Text {
-  if member.parts.is_empty() { return "no part" }
-  member.parts
-    .map(who => "{if member.given.has(who) { "+" } else { "" }}{app.play.name(who)}")
-    .join(", ")
-}
-
-fn why_not(app: App, conflict: Conflict) -> Text {
-  (a, b) = (app.play.name(conflict.a), app.play.name(conflict.b))
-  "{a} and {b} can't double: {details.reason(app, conflict.verdict)}."
-}
-
 fn panel_of(app: App, width: Size) -> List<List<Run>> {
   member = app.actor() else return []
-  lines_about(app, member).flat_map(runs => tui.wrap(runs, width))
-}
-
-// Nothing is cut off here, as it may be in the actor's row.
-pub fn lines_about(app: App, member: Member) -> List<List<Run>> {
-  var lines: List<List<Run>> = [
-    [Run { text: member.name, style: styles.strong }, Run { text: ": {parts_of(app, member)}" }],
-  ]
-  if member.conflict is some(conflict) {
-    lines.push([Run { text: why_not(app, conflict), style: styles.warning }])
-  }
-
-  if wardrobe.tightest(member.changes) is some(change) {
-    lines.push([Run { text: "Tightest change: " }] + details.describe(app, change))
-    count = member.changes.size.with_noun("change", "changes")
-    lines.push([Run { text: "{count}, in the play's order:", style: styles.muted }])
-  }
-
-  for change in member.changes {
-    mark: Str = if change.words < app.gap { "! Under the gap: " } else { "  " }
-    lines.push([Run { text: mark, style: styles.warning }] + details.describe(app, change))
-  }
-
-  lines
+  wording.lines_about(app, member).flat_map(runs => tui.wrap(runs, width))
 }
 
 fn draw_panel(edit frame: Frame, panel: [List<Run>], top: Size, room: Size) {

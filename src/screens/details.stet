@@ -5,8 +5,8 @@ import extra/tui { Run }
 import /src/app { App }
 import /src/cast { Id }
 import /src/casting { Pair }
-import /src/doubling { Change, Verdict }
-import ./styles
+import /src/styles
+import /src/wording { name, plain }
 
 pub fn show(app: App) {
   ui.canvas(height: :fixed(1), (edit frame) => {
@@ -71,17 +71,6 @@ fn show_partners(app: App) {
   if not app.partners.is_empty() { warn_of_flags(app) }
 }
 
-pub fn reason(app: App, verdict: Verdict) -> Text {
-  gap = app.gap.with_noun("word", "words")
-  match verdict {
-    :shares_stage => "they share the stage"
-    :heard_offstage(beat) => "both are needed at line {app.play.line_of(beat)}, one as a voice"
-    :too_tight(_) => "a change is under the gap of {gap}"
-    :can_double(some(_)) => "every change leaves the gap of {gap}"
-    :can_double(none) => "no change is needed"
-  }
-}
-
 fn show_verdict(app: App, pair: Pair) {
   answer = if pair.verdict is :can_double(_) {
     Run {
@@ -97,20 +86,14 @@ fn show_verdict(app: App, pair: Pair) {
     plain(" and "),
     name(app, pair.b),
     answer,
-    plain(": {reason(app, pair.verdict)}."),
+    plain(": {wording.reason(app, pair.verdict)}."),
   ])
   if pair.verdict is :can_double(_) { warn_of_flags(app) }
 }
 
-// Any flag may hide a meeting.
-pub fn flag_warning(app: App) -> Text? {
-  flags = app.play.flag_count()
-  if flags > 0 { "Check the {flags.with_noun("flag", "flags")} first." } else { none }
-}
-
 // This has a row to itself, so that a long sentence can't cut it off.
 fn warn_of_flags(app: App) {
-  if flag_warning(app) is some(warning) { ui.label(warning, style: styles.warning) }
+  if wording.flag_warning(app) is some(warning) { ui.label(warning, style: styles.warning) }
 }
 
 // The first choice's partners stay ticked, even while the two that are chosen can't double.
@@ -130,22 +113,8 @@ fn show_meetings(app: App, pair: Pair) {
 
 fn show_change(app: App, pair: Pair) {
   change = pair.tightest else return line([plain("No change from one to the other.")])
-  ui.styled_text([plain("Tightest change: ")] + describe(app, change))
-}
-
-pub fn describe(app: App, change: Change) -> List<Run> {
-  [
-    plain("{change.words.with_noun("word", "words")}, from "),
-    name(app, change.from),
-    plain(" (line {app.play.line_of(change.departure(app.play.value))}) to "),
-    name(app, change.to),
-    plain(" (line {app.play.line_of(change.next_seen)})."),
-  ]
+  ui.styled_text([plain("Tightest change: ")] + wording.describe(app, change))
 }
 
 // This is cut off at the edge of the screen. The verdict and the change wrap instead.
 fn line(take runs: List<Run>) { ui.styled_text(runs, wraps: false) }
-
-fn plain(text: Str) -> Run { Run { text } }
-
-fn name(app: App, who: Id) -> Run { Run { text: app.play.name(who), style: styles.name_of(who) } }

@@ -2,9 +2,9 @@
 import extra/term_ui as ui
 import extra/tui { Frame, Key }
 import /src/app { App }
+import /src/styles
 import ./margin
 import ./page
-import ./styles
 
 const max_margin_width = 23
 const cursor_width = 2

@@ -1,7 +1,7 @@
 // Asks how many words a costume change needs.
 import extra/term_ui as ui
 import /src/app { App }
-import ./styles
+import /src/styles
 
 pub fn show(edit app: App) {
   if app.typed_gap is none { return }

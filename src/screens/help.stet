@@ -2,7 +2,7 @@
 import extra/term_ui as ui
 import extra/tui
 import /src/app { App }
-import ./styles
+import /src/styles
 
 const keys: List<(Str, Str)> = [
   ("- +", "zoom out and in"),

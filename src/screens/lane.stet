@@ -3,8 +3,8 @@
 import extra/tui { Frame, Style }
 import /src/app { App }
 import /src/casting { Pair }
+import /src/styles
 import ./grid { Grid, mark_width }
-import ./styles
 
 pub fn draw(edit frame: Frame, app: App, grid: Grid, y: Int) {
   if app.pair is some(pair) {

@@ -4,7 +4,7 @@ import extra/tui { Run }
 import /src/app { App }
 import /src/cast { Id }
 import /src/play { Beat }
-import ./styles
+import /src/styles
 
 // A crowded margin has them in this order, so that the speakers come first and no group is split.
 table Group    | title: Str {

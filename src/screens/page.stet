@@ -5,8 +5,8 @@ import extra/tui { Run, Style, StyledRange }
 import /src/place { Place }
 import /src/play { Beat, Play }
 import /src/script { Speech }
+import /src/styles
 import /src/words
-import ./styles
 
 // `place` is where the row's text begins. The cursor skips a row that has none.
 pub data Row { runs: List<Run> = [], place: Place? = none }

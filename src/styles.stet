@@ -1,6 +1,6 @@
-// The colors that the screens share. Nothing is shown by color alone.
+// The colors that the screens and their wording share. Nothing is shown by color alone.
 import extra/tui { Style }
-import /src/cast { Id }
+import ./cast { Id }
 
 pub const plain = Style {}
 pub const strong = Style { bold: true }
