@@ -10,7 +10,6 @@ import ./app { App }
 import ./casting
 import ./sheet
 import ./view
-import ./wording
 
 // Shows who is on stage in a play script, as dialogue or as a chart.
 data Options {
@@ -50,22 +49,7 @@ fn holds_other_work(path: Path) -> Bool {
   if standard_streams.has(path.display()) { return false }
   found = io.stat(path) else return false
   if found.kind is not :file or found.size == 0 { return false }
-  not (second_line(path) is some(line) and wording.is_sentence(line))
-}
-
-// A company's sentence has three numbers and a few words, and is always shorter than this.
-const max_sentence_bytes = 200
-
-// Returns none if it's too long to be that sentence. The file may be too large to hold in memory.
-fn second_line(path: Path) -> Text? {
-  var reader = io.open(path).into_reader()
-  while reader.fill(1) > 0 and not reader.buffered().has('\n') {
-    reader.skip(reader.buffered().size)
-  }
-
-  _ = reader.read_line()
-  line = reader.read_line(max_sentence_bytes) catch io.Error { reason: :too_large, .. } { none }
-  (try line).into_text()
+  not sheet.is_sheet(io.open(path).into_reader())
 }
 
 // Replaces the file all at once or not at all, and returns the exit status.

@@ -12,16 +12,9 @@ pub fn sentence(app: App, plan: Plan) -> Text {
 }
 
 // An earlier sheet is known by this sentence, so sheets that have been saved depend on its wording.
-fn sentence_for(actors: Int, parts: Int, gap: Int) -> Text {
+pub fn sentence_for(actors: Int, parts: Int, gap: Int) -> Text {
   cast = "{actors.with_noun("actor", "actors")} for {parts.with_noun("part", "parts")}"
   "{cast}, with a gap of {gap.with_noun("word", "words")}."
-}
-
-// Whether this is the sentence of some company.
-pub fn is_sentence(line: Str) -> Bool {
-  [actors, parts, gap] =
-    line.words().filter_map(word => word.replace(",", "").parse_digits(10)) else return false
-  line == sentence_for(actors, parts, gap)
 }
 
 // Each has a line of its own, below the sentence.
