@@ -1,6 +1,7 @@
 // The state of the interface, and what the user can do to it. It knows nothing about the screen.
 import ./cast { Id }
-import ./casting { Pair }
+import ./doubling
+import ./pairing { Pair }
 import ./part { Part }
 import ./place { Place }
 import ./plan { Member, Plan }
@@ -37,7 +38,7 @@ pub type App {
   // What's shown is never stale.
   claim @parts.size == @play.cast.names.size
   claim every who in 0..@parts.size { @parts[who] == Part.new(@play.value, who) }
-  claim @partners == casting.partners(@play.value, @chosen.first() else @highlighted, @gap)
+  claim @partners == pairing.partners(@play.value, @chosen.first() else @highlighted, @gap)
   claim (@pair is not none) == (@chosen.size == 2)
   claim if @pair is some(pair) and @chosen is [a, b] {
     pair.value == Pair.new(@play.value, a, b, @gap)
@@ -48,11 +49,11 @@ pub type App {
   // A part is never judged against itself.
   claim @chosen.size < 2 or @chosen is [a, b] and a != b
 
-pub fn App.open(source: Str, gap: Size = casting.default_gap) -> App {
+pub fn App.open(source: Str, gap: Size = doubling.default_gap) -> App {
   staged = Play.new(script.parse(source))
   if staged.beats.all(beat => beat.cue.action is :miscast(_)) { fail EmptyScript {} }
   parts = List.filled_by(staged.cast.names.size, who => Part.new(staged, who))
-  partners = casting.partners(staged, 0, gap)
+  partners = pairing.partners(staged, 0, gap)
   App { play: Frozen.of(staged), parts: Frozen.of(parts), gap, partners }
 }
 
@@ -133,7 +134,7 @@ fn App.recast(edit self, highlighted: Id, take chosen: List<Id>, gap: Size) {
   proved require @company is none or gap == @gap
 
   (@highlighted, @chosen, @gap) = (highlighted, chosen, gap)
-  @partners = casting.partners(@play.value, @chosen.first() else @highlighted, @gap)
+  @partners = pairing.partners(@play.value, @chosen.first() else @highlighted, @gap)
   @pair = if @chosen is [a, b] { Frozen.of(Pair.new(@play.value, a, b, @gap)) } else { none }
 }
 

@@ -3,6 +3,9 @@ import ./cast { Id }
 import ./part { Stretch }
 import ./play { Beat, Play }
 
+// About a minute of speech.
+pub const default_gap = 150
+
 // The actor is last seen as `from` at one beat, and next seen as `to` at another, with `words`
 // spoken in between.
 pub data Change { from: Id, to: Id, last_seen: Size, next_seen: Size, words: Size }
@@ -102,6 +105,21 @@ pub fn verdict(play: Play, a: Id, b: Id, gap: Size) -> Verdict {
 }
 
 pub fn is_needed(beat: Beat, who: Id) -> Bool { beat.presence(who) is not :absent | :talked_about }
+
+// Everyone who is ever seen or heard, in the chart's order.
+pub fn acted_parts(play: Play) -> List<Id> {
+  claim every who: Id {
+    result.has(who) == (who < play.cast.names.size and is_acted(play.beats, who))
+  }
+
+  List.filled_by(play.cast.names.size, who => Id(who)).filter(who => needs_actor(play, who))
+}
+
+pub spec fn is_acted(beats: [Beat], who: Id) -> Bool {
+  any beat in beats { needs(beat, who) }
+}
+
+pub fn needs_actor(play: Play, who: Id) -> Bool { play.beats.any(beat => is_needed(beat, who)) }
 
 // Returns the change with the fewest words to make it in, or the first of those that tie. For parts
 // that meet, it's the tightest that would be left if the meetings were written out.

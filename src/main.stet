@@ -7,14 +7,14 @@ import screen_io { ScreenIo }
 import terminal
 import extra/term_ui as ui
 import ./app { App }
-import ./casting
+import ./doubling
 import ./sheet
 import ./view
 
 // Shows who is on stage in a play script, as dialogue or as a chart.
 data Options {
   script: cli.File,
-  gap: Size = casting.default_gap,  // the spoken words that a costume change needs
+  gap: Size = doubling.default_gap,  // the spoken words that a costume change needs
   sheet: cli.File?,  // save the casting plan in FILE as plain text, and don't open the screen
 }
 

@@ -3,7 +3,6 @@ import bitset { BitSet }
 import unicode
 import ./actors { Actor }
 import ./cast { Id }
-import ./casting
 import ./clashes { Clashes }
 import ./doubling { Change, Verdict }
 import ./hiring { Puzzle }
@@ -27,7 +26,7 @@ pub data Plan { members: List<Member>, is_smallest: Bool }
 pub fn Plan.new(play: Play, gap: Size) -> Plan {
   // Every part that's seen or heard has exactly one actor.
   claim every who in 0..play.cast.names.size {
-    if casting.is_acted(play.beats, who) {
+    if doubling.is_acted(play.beats, who) {
       result.members.count(member => member.parts.has(who)) == 1
     }
   }
@@ -45,7 +44,7 @@ pub fn Plan.new(play: Play, gap: Size) -> Plan {
   claim every member in result.members { member.changes == wardrobe.changes(play, member.parts) }
 
   found = Clashes.new(play, gap)
-  acted = casting.acted_parts(play)
+  acted = doubling.acted_parts(play)
   (given, is_smallest) = share_out(play.actors, acted, found)
   company = play.actors + new_actors(play.actors, given.size - play.actors.size)
   members = List.filled_by(company.size, at => Member.new(company[at], given[at], play, found, gap))

@@ -1,6 +1,6 @@
-import ./casting
 import ./doubling
 import ./drafts { Person, Step }
+import ./pairing
 import ./plan { Plan }
 import ./typing {
   cursor_row, down, end, escape, home, margin, page_down, page_up, sample, screen_after, up,
@@ -257,7 +257,7 @@ test "any keys work on any play and screen, and what's shown is never stale" (
   var state = App.open(drafts.source_of(steps + [:heading]), gap: 2)
   for choice in choices.first_items(40) {
     _ = typing.type_into(edit state, all_keys[choice % all_keys.size], (columns, rows))
-    expect state.partners == casting.partners(state.play.value, state.subject(), state.gap)
+    expect state.partners == pairing.partners(state.play.value, state.subject(), state.gap)
     expected: doubling.Verdict? = if state.chosen is [a, b] {
       doubling.verdict(state.play.value, a, b, state.gap)
     } else {

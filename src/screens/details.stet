@@ -4,7 +4,7 @@ import extra/term_ui as ui
 import extra/tui { Run }
 import /src/app { App }
 import /src/cast { Id }
-import /src/casting { Pair }
+import /src/pairing { Pair }
 import /src/styles
 import /src/wording { name, plain }
 

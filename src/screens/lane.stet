@@ -2,7 +2,7 @@
 // are chosen, their meetings and tightest change.
 import extra/tui { Frame, Style }
 import /src/app { App }
-import /src/casting { Pair }
+import /src/pairing { Pair }
 import /src/styles
 import ./grid { Grid, mark_width }
 

@@ -1,11 +1,8 @@
-// The parts that the user has chosen to double, and what follows from that choice.
+// What the chart says about doubling: the verdict on two chosen parts, and one part's ✓ marks.
 import ./cast { Id }
-import ./doubling { Change, Verdict }
+import ./doubling { Change, Verdict, is_acted, needs_actor }
 import ./part { Stretch }
-import ./play { Beat, Play }
-
-// About a minute of speech.
-pub const default_gap = 150
+import ./play { Play }
 
 pub data Pair { a: Id, b: Id, verdict: Verdict, meetings: List<Stretch>, tightest: Change? }
 
@@ -54,21 +51,4 @@ pub fn partners(play: Play, who: Id, gap: Size) -> List<Id> {
       and needs_actor(play, other)
       and doubling.verdict(play, who, other, gap) is :can_double(_)
   )
-}
-
-// Everyone who is ever seen or heard, in the chart's order.
-pub fn acted_parts(play: Play) -> List<Id> {
-  claim every who: Id {
-    result.has(who) == (who < play.cast.names.size and is_acted(play.beats, who))
-  }
-
-  List.filled_by(play.cast.names.size, who => Id(who)).filter(who => needs_actor(play, who))
-}
-
-pub spec fn is_acted(beats: [Beat], who: Id) -> Bool {
-  any beat in beats { doubling.needs(beat, who) }
-}
-
-fn needs_actor(play: Play, who: Id) -> Bool {
-  play.beats.any(beat => doubling.is_needed(beat, who))
 }
