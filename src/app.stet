@@ -66,7 +66,7 @@ pub fn App.resume_from(edit self, earlier: App) {
 
   name = earlier.play.cast.names.get(earlier.highlighted)
   highlighted = if name is some(known) { @play.cast.find(known) else 0 } else { @highlighted }
-  @recast(highlighted, chosen, earlier.gap)
+  @set_choices(highlighted, chosen, earlier.gap)
   if earlier.company is not none { @show_company(earlier.actor()?.name) }
 
   line = earlier.beat().cue.line
@@ -82,7 +82,7 @@ pub fn App.go_to_word(edit self, word: Size) { @place = Place.of_word(@play.valu
 pub fn App.highlight_by(edit self, rows: Int) {
   row = @highlighted + rows
   if not 0 <= row < @parts.size { return }
-  if @chosen.is_empty() { @recast(row, [], @gap) } else { @highlighted = row }
+  if @chosen.is_empty() { @set_choices(row, [], @gap) } else { @highlighted = row }
 }
 
 // The part whose partners are shown.
@@ -97,15 +97,15 @@ pub fn App.toggle_choice(edit self) {
     @chosen.first_items(1) + [@highlighted]
   }
 
-  @recast(@highlighted, chosen, @gap)
+  @set_choices(@highlighted, chosen, @gap)
 }
 
-pub fn App.clear_choice(edit self) { @recast(@highlighted, [], @gap) }
+pub fn App.clear_choice(edit self) { @set_choices(@highlighted, [], @gap) }
 
 fn App.set_gap(edit self, gap: Size) {
   (was_showing, name) = (@company is not none, @actor()?.name)
   @hide_company()
-  @recast(@highlighted, @chosen, gap)
+  @set_choices(@highlighted, @chosen, gap)
   if was_showing { @show_company(name) }
 }
 
@@ -129,7 +129,7 @@ pub fn App.accept_typed_gap(edit self) {
 }
 
 // Sets the user's choices, along with what follows from them.
-fn App.recast(edit self, highlighted: Id, take chosen: List<Id>, gap: Size) {
+fn App.set_choices(edit self, highlighted: Id, take chosen: List<Id>, gap: Size) {
   proved require chosen.size < 2 or chosen is [a, b] and a != b
   proved require @company is none or gap == @gap
 

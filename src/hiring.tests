@@ -109,7 +109,7 @@ test "twenty leads can't fill a scene of twenty-one, and that's soon seen" {
   expect exact_hires(scene) == 1
 }
 
-test "past 30 parts, an answer that's cut short still keeps the rules, and says so" (
+test "an answer that's cut short still keeps the rules, and says so unless it's the smallest" (
   seed: u32,
   leads: Few,
   idle: Few,

@@ -88,7 +88,7 @@ fn drawn_play(seed: Int) -> (Text, List<Actor>) {
   (source, chosen)
 }
 
-// The rules in the ticket's words, which judge each pair as the chart does.
+// The rules of casting, put as plainly as can be. They judge each pair as the chart does.
 data Model { play: read Play, gap: Size }
 
 fn Model.can_double(self, a: Id, b: Id) -> Bool {

@@ -50,7 +50,7 @@ test "a note doesn't end a direction" {
   expect outline("TOM: Yes (he\n// cut?\nlies) I did") == ["1 TOM says 3"]
 }
 
-test "a number sign in a speech is spoken, and other headings are as they were" {
+test "under a speech, # before a digit is spoken, and before a word it's a heading" {
   scene = "[Enter BOB]\nBOB: We are\n"
   expect outline("{scene}{each("", "  ")}#1 in town.") == ["1 enter BOB", "2 BOB says 5"]
   expect outline("{scene}{each("# Night", "#Night")}")
