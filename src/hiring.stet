@@ -22,6 +22,13 @@ pub data Answer { actors: List<Size>, is_smallest: Bool }
 data Allowance { steps: Int, actors_per_step: Int }
 
 // A small cast gets a few seconds, however many actors there are. A larger one gets less.
+//
+// A BitSet holds 64 actors to a word, and a larger cast pays a step for each word. That's far more
+// than a word really costs, so hundreds of chosen actors would use up the steps in a moment. A
+// small cast has to be settled even then, so it pays a step for every 16 words.
+//
+// Keep these numbers, and what the search charges. They decide where a hard search stops, and so
+// which plan a script gets.
 table allowance_for(parts: Size) -> Allowance {
   0..=30 => Allowance { steps: 800_000_000, actors_per_step: 1024 }
   else   => Allowance { steps: 200_000_000, actors_per_step: 64 }
@@ -212,7 +219,7 @@ fn Search.bar_others(edit self, at: Size, part: Size, edit effort: Effort) -> Bi
   }
 
   group.barred.add_all(barred)
-  effort.steps_left -= @bars.size * @set_size()
+  effort.steps_left -= @bars.size * @steps_per_set()
   barred
 }
 
@@ -225,7 +232,7 @@ fn Search.find_actor(edit self, at: Size, edit effort: Effort) -> Bool {
   var asker = Map<Size, Size>()
   while queue.get(done) is some(group) {
     done += 1
-    effort.steps_left -= 10 * @set_size()
+    effort.steps_left -= 10 * @steps_per_set()
     var unasked = copy @groups[group].takers
     unasked.remove_all(asked)
     asked.add_all(unasked)
@@ -257,6 +264,6 @@ fn Search.reassign(edit self, at: Size, free: Size, asker: Map<Size, Size>) {
 }
 
 // The steps that it takes to go through a set of actors.
-fn Search.set_size(self) -> Int {
+fn Search.steps_per_set(self) -> Int {
   @group_of_actor.size / allowance_for(@clashes.size).actors_per_step + 1
 }
