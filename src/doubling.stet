@@ -125,9 +125,6 @@ pub fn needs_actor(play: Play, who: Id) -> Bool { play.beats.any(beat => is_need
 // that meet, it's the tightest that would be left if the meetings were written out.
 pub fn tightest_change(play: Play, a: Id, b: Id) -> Change? {
   claim is_tightest(play.beats, a, b, result)
-  claim if never_meet(play.beats, a, b) {
-    every j in 0..play.beats.size { is_no_tighter(play.beats, a, b, j, result) }
-  }
 
   // `last_seen` is the latest beat that showed either part.
   var tightest: Change? = none, last_seen: Size? = none
@@ -159,15 +156,6 @@ pub fn tightest_change(play: Play, a: Id, b: Id) -> Change? {
   }
 
   tightest
-}
-
-// No change that ends at beat `j` has fewer words than `tightest`.
-spec fn is_no_tighter(beats: [Beat], a: Id, b: Id, j: Int, tightest: Change?) -> Bool {
-  j < beats.size and every i in 0..j {
-    if swaps(beats[i], beats[j], a, b) {
-      tightest is some(change) and change.words <= beats[j].start - beats[i].end
-    }
-  }
 }
 
 // The change is a real one, and it beats every other that has no meeting in it. If it's none, there
