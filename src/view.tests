@@ -179,6 +179,13 @@ test "f goes to a flagged line, which says what's wrong" {
   expect screen_after("[Enter A]", "f").contains("Nothing is flagged.")
 }
 
+test "the keys in README.md's first play give the verdict and the plan that it shows" {
+  choose_two = "fz{"{down.repeat(3)} ".repeat(2)}"
+  expect screen_after(sample, choose_two)
+    .contains("POSTMAN and INSPECTOR can double: every change leaves the gap of 150 words.")
+  expect screen_after(sample, "{choose_two}a{down}").contains("New 2: +OTTO, +POSTMAN")
+}
+
 test "brackets move between scenes" {
   expect cursor_row(screen_after(sample, "]]")) == "▶ Night"
   expect cursor_row(screen_after(sample, "]]jj[[")) == "▶ Afternoon"
