@@ -59,8 +59,7 @@ pub fn split(source: Str) -> List<Block> {
       blocks.push(Block { line: line.number, kind: :heading, text })
       at += 1
     } else if may_begin_block(line, speech)
-        and opening(line, unwrapped(lines[at..]), follows_speech: speech is not none)
-          is some(block) {
+        and opening(lines[at..at + line.lines_to_colon], speech is not none) is some(block) {
       blocks.push(block)
       at += line.lines_to_colon
     } else if edit blocks.last() is some(open) and open.goes_on_with(line) {
@@ -129,13 +128,6 @@ fn wrapped_colons(lines: [Line]) -> Map<Size, Size> {
   firsts
 }
 
-// Returns the first of these lines, joined to any others that its label is wrapped onto.
-fn unwrapped(lines: [Line]) -> Text {
-  var text: Text = lines[0].text
-  for line in lines[1..lines[0].lines_to_colon] { text.add(" {line.text}") }
-  text
-}
-
 // `speech` is the block above, if it's a speech.
 fn is_heading(line: Line, speech: read Block?) -> Bool {
   if not line.text.starts_with("#") { return false }
@@ -177,10 +169,17 @@ fn is_spoken_number(text: Str, speech: Str) -> Bool {
   not is_direction
 }
 
-// Returns the block that a field or a label begins, with its text so far. `text` is all of its
-// line, unwrapped.
-fn opening(first: Line, text: Str, follows_speech: Bool) -> Block? {
+// Returns the block that a field or a label begins, with its text so far. `to_colon` has just one
+// line, unless it's a wrapped label.
+fn opening(to_colon: [Line], follows_speech: Bool) -> Block? {
+  first = to_colon[0]
   (line, is_indented) = (first.number, first.indent > 0)
+  text: Str = if to_colon.size == 1 {
+    first.text
+  } else {
+    to_colon.map(piece => piece.text).join(" ")
+  }
+
   if text.strip_prefix("Alias:") is some(field) and alias_in(field) is some(alias) {
     return Block { line, kind: alias, text }
   }
